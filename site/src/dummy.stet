@@ -1,0 +1,117 @@
+// The dummy holds every booking and says where each one is. Only this file can change one, so the
+// claims on its type hold whatever the page's handlers do.
+import json { Json }
+import ./booking { Booking }
+import ./grid { AdSize, Block, Spot }
+
+pub type AdId = Int
+
+// An ad has exactly one place, so it can't be on two pages, or on a page and the slip.
+pub type Place = slip | page(Spot)
+pub Place is Json
+
+pub data Ad is Json { booking: Booking, place: Place }
+
+pub type Refusal = not_booked | crosses_margin | overlaps(AdId)
+
+pub fn Ad.block(self) -> Block? {
+  match @place {
+    :slip => none
+    :page(spot) => Block { spot, size: @booking.size }
+  }
+}
+
+fn Ad.is_in_the_way_of(self, block: Block) -> Bool { @block() is some(own) and own.overlaps(block) }
+
+pub type Dummy { pub readonly ads: Map<AdId, Ad>, next_id: AdId }
+  // No ad crosses the margin.
+  claim every _, ad in @ads {
+    if ad.block() is some(block) { block.is_inside_margin() }
+  }
+  // No two ads overlap.
+  // allow(slow-guard): A week of an eight-page paper has a few dozen ads.
+  claim every id, ad in @ads {
+    every other_id, other in @ads {
+      if id != other_id and ad.block() is some(block) { not other.is_in_the_way_of(block) }
+    }
+  }
+  // A new booking can't take an old one's id.
+  claim every id, _ in @ads { id < @next_id }
+
+pub Dummy is Json
+
+pub fn Dummy.new() -> Dummy { Dummy { ads: Map(), next_id: 1 } }
+
+// Adds a booking to the slip.
+pub fn Dummy.book(edit self, booking: Booking) -> AdId {
+  claim not (old @ads).has(result) and @ads.get(result) == Ad { booking, place: :slip }
+  claim is_same_apart_from(result, self, old self)
+
+  id = @next_id
+  @next_id += 1
+  @ads[id] = Ad { booking, place: :slip }
+  id
+}
+
+pub fn Dummy.cancel(edit self, id: AdId) {
+  claim not @ads.has(id)
+  claim is_same_apart_from(id, self, old self)
+
+  @ads.retain((other, _) => other != id)
+}
+
+// Returns why an ad can't go to a place, or none if it can.
+pub fn Dummy.refusal(self, id: AdId, place: Place) -> Refusal? {
+  claim (result is none) == is_good_drop(self, id, place)
+
+  ad = @ads.get(id) else return :not_booked
+  :page(spot) = place else return none
+  block = Block { spot, size: ad.booking.size }
+  if not block.is_inside_margin() { return :crosses_margin }
+  for other_id, other in @ads {
+    if other_id != id and other.is_in_the_way_of(block) { return :overlaps(other_id) }
+  }
+
+  none
+}
+
+pub fn Dummy.move(edit self, id: AdId, place: Place) fails Refusal {
+  claim succeeds == is_good_drop(old self, id, place)
+  claim if fails { identical(self, old self) } else { @ads.get(id)?.place == place }
+  claim has_same_bookings(self, old self)
+  claim is_same_apart_from(id, self, old self)
+
+  if @refusal(id, place) is some(reason) { fail reason }
+  ad = @ads.get(id) else fail Refusal.not_booked
+  @ads[id] = Ad { ..ad, place }
+}
+
+// The slip takes any booked ad, and a page takes one that's inside the margin and clear of the
+// rest.
+spec fn is_good_drop(dummy: Dummy, id: AdId, place: Place) -> Bool {
+  ad = dummy.ads.get(id) else return false
+  :page(spot) = place else return true
+  block = Block { spot, size: ad.booking.size }
+  block.is_inside_margin()
+    and every other_id, other in dummy.ads { other_id == id or not other.is_in_the_way_of(block) }
+}
+
+// No booking is lost or added, and each has the same size, ink and words.
+pub spec fn has_same_bookings(a: Dummy, b: Dummy) -> Bool {
+  every id: AdId { a.ads.get(id)?.booking == b.ads.get(id)?.booking }
+}
+
+spec fn is_same_apart_from(id: AdId, a: Dummy, b: Dummy) -> Bool {
+  every other: AdId { other == id or a.ads.get(other) == b.ads.get(other) }
+}
+
+// This is the harm that the rules prevent: an advertiser pays for space that isn't on the page, or
+// that someone else has paid for too.
+pub proof fn no_space_is_sold_twice(dummy: Dummy, id: AdId, other_id: AdId, cell: Spot) {
+  claim if is_sold_to(dummy, id, cell) { grid.is_on_grid(cell) }
+  claim if is_sold_to(dummy, id, cell) and is_sold_to(dummy, other_id, cell) { id == other_id }
+}
+
+spec fn is_sold_to(dummy: Dummy, id: AdId, cell: Spot) -> Bool {
+  dummy.ads.get(id) is some(ad) and ad.block() is some(block) and block.covers(cell)
+}

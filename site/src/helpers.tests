@@ -1,0 +1,36 @@
+import ./booking { Booking, Ink }
+import ./dummy { AdId, Dummy, Place }
+import ./grid { AdSize, Columns, Inches, PageNumber, Spot }
+
+pub fn at(page: PageNumber, left: Int, top: Int) -> Place { :page(Spot { page, left, top }) }
+
+// Books an ad and moves it to a place.
+pub fn add(
+  edit dummy: Dummy,
+  columns: Columns,
+  inches: Inches,
+  place: Place,
+  ink: Ink = :black,
+) -> AdId {
+  id = dummy.book(Booking { advertiser: "Someone", size: AdSize { columns, inches }, ink })
+  dummy.move(id, place)
+  id
+}
+
+// These reach one cell past each margin, so that some drops are bad.
+pub type Left = Int where -1 <= it <= 5
+pub type Top = Int where -1 <= it <= 12
+pub data Drop { size: AdSize, ink: Ink, page: PageNumber, left: Left, top: Top }
+
+// An ad whose drop is refused stays on the slip.
+pub fn dummy_after(drops: [Drop]) -> Dummy {
+  var dummy = Dummy()
+  for drop in drops {
+    place = at(drop.page, drop.left, drop.top)
+    _ = add(edit dummy, drop.size.columns, drop.size.inches, place, ink: drop.ink) catch _ {
+      continue
+    }
+  }
+
+  dummy
+}
