@@ -1,0 +1,43 @@
+// The room that the ads leave for news, in column inches.
+import ./dummy { Ad, Dummy }
+import ./grid { AdSize, Block, PageNumber, Spot }
+import ./news_proof { areas_add_up, free_cells }
+
+pub fn ad_inches(dummy: Dummy, page: PageNumber) -> Int {
+  dummy.ads.values().sum(ad => area_on(ad, page))
+}
+
+pub fn news_inches(dummy: Dummy, page: PageNumber) -> Int {
+  // The figure is the number of cells that no ad covers, so no story is promised room that's sold.
+  claim result == free_cells(dummy.ads.values(), page, 60)
+  claim 0 <= result <= 60
+
+  proof areas_add_up(dummy.ads.values(), page)
+  grid.page_area - ad_inches(dummy, page)
+}
+
+pub fn area_on(ad: Ad, page: PageNumber) -> Int {
+  if ad.place is :page(spot) and spot.page == page { ad.booking.size.area() } else { 0 }
+}
+
+// Each unbroken stretch of a column that's left for news, from left to right and top to bottom.
+pub fn open_runs(dummy: Dummy, page: PageNumber) -> List<Block> {
+  blocks = dummy.ads.values().filter_map(ad => ad.block()).filter(block => block.spot.page == page)
+  var runs = List<Block>()
+  for left in 0..grid.page_columns {
+    var start = 0
+    for top in 0..=grid.page_inches {
+      is_open =
+        top < grid.page_inches and not blocks.any(block => block.covers(Spot { page, left, top }))
+      if is_open { continue }
+      if top > start {
+        size = AdSize { columns: 1, inches: top - start }
+        runs.push(Block { spot: Spot { page, left, top: start }, size })
+      }
+
+      start = top + 1
+    }
+  }
+
+  runs
+}
