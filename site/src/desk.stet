@@ -1,0 +1,4 @@
+// The dummy that's being worked on.
+import ./sample
+
+pub var dummy = sample.week()

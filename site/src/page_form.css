@@ -1,0 +1,80 @@
+.page { position: relative; padding: 0 var(--margin) 0.4rem; }
+
+h3 {
+  display: flex;
+  align-items: baseline;
+  gap: 0.4rem;
+  font: var(--label);
+  letter-spacing: 0.08em;
+  text-transform: uppercase;
+  color: var(--pencil);
+}
+
+h3 b { font: bold 1.2rem/1.7rem var(--serif); color: var(--ink); }
+
+/* The grid is five columns of two inches, by twelve inches. */
+.grid {
+  position: relative;
+  aspect-ratio: 10 / 12;
+  outline: 1px solid var(--rule);
+  background:
+    linear-gradient(to left, var(--rule) 1px, transparent 0) 1px 0 / 20% 100%,
+    linear-gradient(to top, var(--faint-rule) 1px, transparent 0) 0 0 / 100% calc(100% / 12);
+}
+
+.area { position: absolute; }
+
+/* An editor pencils an arrow down each column that's open for news, and notes its depth. */
+.run {
+  display: grid;
+  place-items: center;
+  background: linear-gradient(#0002, #0002) center / 1px calc(100% - 10px) no-repeat;
+  font: italic 0.75rem/1 var(--serif);
+  color: var(--pencil);
+}
+
+.run span { z-index: 1; padding: 1px 2px; background: var(--sheet); }
+
+.run::after {
+  content: "";
+  position: absolute;
+  bottom: 5px;
+  width: 5px;
+  height: 5px;
+  border: solid #0004;
+  border-width: 0 1px 1px 0;
+  rotate: 45deg;
+}
+
+dl { display: grid; grid-template-columns: auto 1fr; gap: 0; margin: 0.4rem -1px 0; border: 1px solid var(--ink); }
+dl div { display: flex; align-items: center; justify-content: space-between; gap: 0.25rem; padding: 0 0.3rem; }
+dl div + div { border-left: 1px solid var(--ink); background: var(--highlight); }
+dt { font: var(--label); text-transform: uppercase; white-space: nowrap; color: var(--pencil); }
+dd { min-width: 2ch; margin: 0; font: 0.9rem/1.4rem var(--typewriter); text-align: right; color: var(--pen); }
+.news-inches { font-size: 1.05rem; font-weight: bold; }
+
+.stamp {
+  position: absolute;
+  z-index: 4;
+  top: 0.2rem;
+  right: 0.35rem;
+  padding: 0.15rem 0.4rem;
+  border: 3px double;
+  border-radius: 4px;
+  background: #fffdf8d9;
+  font: bold 0.95rem/1 var(--typewriter);
+  letter-spacing: 0.12em;
+  text-align: center;
+  text-transform: uppercase;
+  color: var(--stamp);
+  rotate: -5deg;
+  pointer-events: none;
+  animation: stamp 0.18s ease-in;
+}
+
+.stamp:has(small) { rotate: 4deg; }
+.stamp small { display: block; font: var(--label); letter-spacing: 0.03em; color: inherit; }
+
+@keyframes stamp {
+  from { scale: 2.4; opacity: 0.2; }
+}

@@ -1,0 +1,57 @@
+// One page of the dummy, with its ruled columns, its ads and its boxed totals.
+import ./desk
+import ./grid { Block, PageNumber, page_columns, page_inches }
+import ./news
+import ./press { Printing }
+
+const sections = ["Front", "Town", "Opinion", "Neighbors", "Schools", "Records", "Sports", "Back"]
+
+pub view PageForm(number: PageNumber) {
+  <article class="page" id="page-{number}" aria-label="Page {number}">
+    <h3><span class="sr-only">"Page "</span><b>"{number}"</b>" {sections[number - 1]}"</h3>
+    <Stamp number={number} printing={press.printing(desk.dummy, number)}/>
+    <div class="grid" id="grid-{number}">
+      for run in news.open_runs(desk.dummy, number) key run.spot {
+        <Area block={run} class="run" aria-hidden="true"><span>"{run.size.inches}"</span></Area>
+      }
+      for id, ad in desk.dummy.ads key id {
+        block = ad.block() else continue
+        if block.spot.page == number {
+          <Area block={block} class="placed">{ad.booking.advertiser}</Area>
+        }
+      }
+    </div>
+    <dl>
+      <div><dt>"Ads"</dt><dd class="ad-inches">"{news.ad_inches(desk.dummy, number)}"</dd></div>
+      <div>
+        <dt>"News, col. in."</dt>
+        <dd class="news-inches">"{news.news_inches(desk.dummy, number)}"</dd>
+      </div>
+    </dl>
+  </article>
+}
+
+view Stamp(number: PageNumber, printing: Printing) {
+  if printing != :black {
+    <p class="stamp">
+      "Color"
+      if printing == :partners_color { <small>" with page {press.partner(number)}"</small> }
+    </p>
+  }
+}
+
+// A box that lies over a block of the grid.
+view Area(block: Block, children: view(), ...div) {
+  <div
+    class="area"
+    style.left="{percent(block.spot.left, page_columns)}%"
+    style.top="{percent(block.spot.top, page_inches)}%"
+    style.width="{percent(block.size.columns, page_columns)}%"
+    style.height="{percent(block.size.inches, page_inches)}%"
+    ...
+  >
+    children()
+  </div>
+}
+
+fn percent(part: Int, whole: Int) -> F64 { 100.0 * F64(part) / F64(whole) }
