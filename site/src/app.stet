@@ -1,8 +1,10 @@
 import ./press { Side }
 import ./sheet_side { SheetSide }
+import ./slip { Slip }
 
 view Page() {
   <div class="desk light">
+    <Slip/>
     <main class="form">
       <div class="sides">
         for side in Side.all { <SheetSide side={side}/> }

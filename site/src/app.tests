@@ -24,3 +24,11 @@ test "an ad is drawn at its place and its booked size" {
   expect (ad.x - grid.x - 3.0 * column).abs() < 0.5 and (ad.y - grid.y - 9.0 * inch).abs() < 0.5
   expect (ad.width - 2.0 * column).abs() < 0.5 and (ad.height - 3.0 * inch).abs() < 0.5
 }
+
+test "the slip lists the ads that aren't on a page, with their sizes and inks" {
+  tab = open_tab("/")
+  lines = tab.texts(css("#slip li"))
+  expect lines.size == 10 and tab.is_visible("10 to place") and tab.count(css(".placed")) == 8
+  expect lines[0] == "Bluebird Diner 2 col × 4 in Color"
+  expect lines[2] == "Pruitt Estate Sale 3 col × 5 in Black"
+}

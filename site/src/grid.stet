@@ -14,6 +14,7 @@ pub type Inches = Int where 1 <= it <= page_inches
 pub data AdSize is Json { columns: Columns, inches: Inches }
 
 pub fn AdSize.area(self) -> Int { @columns * @inches }
+pub fn AdSize.label(self) -> Text { "{@columns} col × {@inches} in" }
 
 // A cell, counted from zero at the top left corner of the margin. It may be outside the margin,
 // since an ad can be held there.

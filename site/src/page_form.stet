@@ -1,4 +1,5 @@
 // One page of the dummy, with its ruled columns, its ads and its boxed totals.
+import ./artwork { Artwork }
 import ./desk
 import ./grid { Block, PageNumber, page_columns, page_inches }
 import ./news
@@ -17,7 +18,7 @@ pub view PageForm(number: PageNumber) {
       for id, ad in desk.dummy.ads key id {
         block = ad.block() else continue
         if block.spot.page == number {
-          <Area block={block} class="placed">{ad.booking.advertiser}</Area>
+          <Area block={block} class="placed"><Artwork booking={ad.booking}/></Area>
         }
       }
     </div>

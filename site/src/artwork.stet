@@ -1,0 +1,68 @@
+// A sketch of an ad as it will print, which fills whatever box it's drawn in.
+import icons { Icon }
+import ./booking { Booking, Trade }
+import ./grid { AdSize }
+
+type Layout = tiny | narrow | small | strip | medium | large
+
+table layout(columns: Int, inches: Int) -> Layout {
+  1 | 1..=2 => :tiny
+  _ | 1     => :tiny
+  1 | _     => :narrow
+  2 | 2     => :small
+  2 | 3..=4 => :medium
+  _ | 2..=3 => :strip
+  _ | _     => :large
+}
+
+// Each trade has a picture, and a color for when the ad is booked in color.
+table style(trade: Trade) -> (icons.Drawing, Literal) {
+  :shop     => (icons.shopping_bag, "#b3471d")
+  :grocer   => (icons.apple, "#2c7a39")
+  :bakery   => (icons.croissant, "#b4560c")
+  :diner    => (icons.coffee, "#1271b5")
+  :florist  => (icons.flower_2, "#bd2f7c")
+  :hardware => (icons.hammer, "#b8360f")
+  :motors   => (icons.truck, "#c9282d")
+  :property => (icons.house, "#0b7570")
+  :bank     => (icons.landmark, "#1d4f9c")
+  :health   => (icons.heart_pulse, "#087891")
+  :animals  => (icons.paw_print, "#8f5318")
+  :farm     => (icons.wheat, "#5f7412")
+  :barber   => (icons.scissors, "#b71f45")
+  :music    => (icons.music, "#4a45b0")
+  :theater  => (icons.drama, "#6f2fa3")
+  :books    => (icons.book_open, "#8d2749")
+  :notice   => (icons.gavel, "#2b5d8c")
+}
+
+pub view Artwork(booking: Booking) {
+  (picture, color) = style(booking.trade)
+
+  <span
+    class="artwork set-{layout(booking.size.columns, booking.size.inches).name}"
+    class.in-color={booking.ink == :color}
+    style.--inches="{booking.size.inches}"
+    style.--color={color}
+    aria-hidden="true"
+  >
+    <span class="frame">
+      <Icon name={picture} class="picture"/>
+      <span class="words"><b>{booking.advertiser}</b><i>{booking.slogan}</i></span>
+    </span>
+  </span>
+}
+
+// The ad's shape on a very small page.
+pub view Thumbnail(booking: Booking) {
+  size = booking.size
+
+  <svg class="thumbnail" viewBox="0 0 10 12" aria-hidden="true">
+    <rect
+      y={grid.page_inches - size.inches}
+      width={size.columns * 2}
+      height={size.inches}
+      fill={if booking.ink == :color { style(booking.trade).1 } else { "#4a463f" }}
+    />
+  </svg>
+}

@@ -1,0 +1,36 @@
+// The booking slip, which lists the ads that aren't on a page yet.
+import ./artwork { Thumbnail }
+import ./booking { Booking }
+import ./desk
+
+pub view Slip() {
+  live waiting = desk.dummy.ads.count((_, ad) => ad.place == :slip)
+
+  <aside class="slip" id="slip" aria-label="Booking slip">
+    <header>
+      <h2>"Booking slip"</h2>
+      <p class="waiting">"{@waiting} to place"</p>
+    </header>
+    <ul>
+      for id, ad in desk.dummy.ads key id {
+        if ad.place == :slip {
+          <li><div class="line"><Line booking={ad.booking}/></div></li>
+        }
+      }
+    </ul>
+    if desk.dummy.ads.is_empty() {
+      <p class="nothing">"Nothing is booked yet."</p>
+    } else if @waiting == 0 {
+      <p class="nothing"><b>"All placed"</b>" The dummy is ready for the newsroom."</p>
+    }
+  </aside>
+}
+
+view Line(booking: Booking) {
+  <Thumbnail booking={booking}/>
+  <span class="entry">
+    <b>{booking.advertiser}</b>
+    <span>{booking.size.label()}</span>
+    <span class="ink" class.in-color={booking.ink == :color}>{booking.ink.label}</span>
+  </span>
+}
