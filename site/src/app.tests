@@ -32,3 +32,8 @@ test "the slip lists the ads that aren't on a page, with their sizes and inks" {
   expect lines[0] == "Bluebird Diner 2 col × 4 in Color"
   expect lines[2] == "Pruitt Estate Sale 3 col × 5 in Black"
 }
+
+test "the boxed totals are for the whole paper" {
+  tab = open_tab("/")
+  expect tab.texts(css(".totals dd")) == ["78 16%", "402", "1 4 5 8", "$480 2 sides"]
+}

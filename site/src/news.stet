@@ -20,6 +20,20 @@ pub fn area_on(ad: Ad, page: PageNumber) -> Int {
   if ad.place is :page(spot) and spot.page == page { ad.booking.size.area() } else { 0 }
 }
 
+// These are for the whole paper. The percentage is rounded to the nearest.
+pub data Totals { ad_inches: Int, news_inches: Int, ad_percent: Int }
+
+pub fn totals(dummy: Dummy) -> Totals {
+  whole = grid.page_count * grid.page_area
+  var sold = 0
+  for page in 1..=grid.page_count { sold += ad_inches(dummy, page) }
+  Totals {
+    ad_inches: sold,
+    news_inches: whole - sold,
+    ad_percent: (sold * 100 + whole / 2) / whole,
+  }
+}
+
 // Each unbroken stretch of a column that's left for news, from left to right and top to bottom.
 pub fn open_runs(dummy: Dummy, page: PageNumber) -> List<Block> {
   blocks = dummy.ads.values().filter_map(ad => ad.block()).filter(block => block.spot.page == page)

@@ -23,3 +23,11 @@ test "a page's open runs add up to its room for news" (drops: List<Drop>, page: 
   dummy = dummy_after(drops)
   expect open_runs(dummy, page).sum(run => run.size.area()) == news_inches(dummy, page)
 }
+
+test "the totals count the first page and the last, and round the ads' share" {
+  var dummy = Dummy()
+  expect totals(dummy) == Totals { ad_inches: 0, news_inches: 480, ad_percent: 0 }
+  _ = add(edit dummy, 1, 2, at(1, 0, 0))
+  _ = add(edit dummy, 2, 3, at(8, 0, 0))
+  expect totals(dummy) == Totals { ad_inches: 8, news_inches: 472, ad_percent: 2 }
+}
