@@ -24,7 +24,7 @@
   --radius: 3px;
 }
 
-body { background: var(--blotter); color: var(--ink); }
+html, body { background: var(--blotter); color: var(--ink); }
 h1, h2, h3, p { margin: 0; }
 
 /* The width follows the window's height, so that all eight pages are in view at once. */
@@ -53,6 +53,11 @@ h1, h2, h3, p { margin: 0; }
   -webkit-user-select: none;
   user-select: none;
 }
+
+body:has(.cutout:not(.flying)), body:has(.cutout:not(.flying)) * { cursor: grabbing; }
+
+/* Toasts go over the masthead, where they can't be in the way of a drop. */
+.toasts { --toasts-inset: 0.5rem auto auto 50%; translate: -50%; }
 
 @media (prefers-reduced-motion: reduce) {
   * { animation-duration: 0s !important; transition-duration: 0s !important; }

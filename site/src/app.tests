@@ -35,5 +35,5 @@ test "the slip lists the ads that aren't on a page, with their sizes and inks" {
 
 test "the boxed totals are for the whole paper" {
   tab = open_tab("/")
-  expect tab.texts(css(".totals dd")) == ["78 16%", "402", "1 4 5 8", "$480 2 sides"]
+  expect tab.texts(css(".totals dd")) == ["78 16%", "402", "1, 4, 5, 8", "$480 2 sides"]
 }

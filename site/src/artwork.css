@@ -25,7 +25,7 @@
 .picture { flex: none; width: 0.95em; height: 0.95em; stroke-width: 1.6; }
 .in-color .picture { color: #ffe680; }
 .words { display: grid; gap: 0.08em; overflow-wrap: anywhere; }
-b { font-size: 0.58em; font-weight: bold; }
+b { font-size: 0.55em; font-weight: bold; }
 i { font-size: 0.47em; }
 
 .set-large .frame { gap: 0.15em; padding: 0.3em; outline: 1px solid; outline-offset: -0.22em; }

@@ -19,6 +19,6 @@ dd small { margin-left: -0.3rem; font-size: 0.75rem; font-weight: normal; line-h
 
 /* Each box has room for its longest entry, so that a drop never shifts the pages. */
 .totals div:first-child { min-width: 5.7rem; }
-.color-pages { min-width: 9.5rem; }
-.color-pages dd { word-spacing: -0.35rem; }
+.color-pages { min-width: 9.9rem; }
+.color-pages dd { word-spacing: -0.5rem; }
 .color-charge { min-width: 7.7rem; }

@@ -22,7 +22,11 @@ pub view Masthead() {
       <div class="color-pages" class.in-color={@sides > 0}>
         <dt>"Pages in color"</dt>
         <dd>
-          if @pages.is_empty() { "None" } else { {@pages.join(" ")} }
+          match @pages.size {
+            0 => "None"
+            8 => "All"
+            else => "{@pages.join(", ")}"
+          }
         </dd>
       </div>
       <div class="color-charge" class.in-color={@sides > 0}>

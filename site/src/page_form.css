@@ -24,11 +24,18 @@ h3 b { font: bold 1.2rem/1.7rem var(--serif); color: var(--ink); }
 
 .area { position: absolute; }
 
+.landing { z-index: 3; outline: 2px solid var(--pen); background: #1f3f8f30; pointer-events: none; }
+
+.landing.refused {
+  outline-color: var(--refused);
+  background: repeating-linear-gradient(45deg, #c6281877 0 4px, #fff6 0 9px);
+}
+
 /* An editor pencils an arrow down each column that's open for news, and notes its depth. */
 .run {
   display: grid;
   place-items: center;
-  background: linear-gradient(#0002, #0002) center / 1px calc(100% - 10px) no-repeat;
+  background: repeating-linear-gradient(#0004 0 1px, #0000 0 4px) center / 1px calc(100% - 10px) no-repeat;
   font: italic 0.75rem/1 var(--serif);
   color: var(--pencil);
 }

@@ -1,7 +1,9 @@
 // One page of the dummy, with its ruled columns, its ads and its boxed totals.
+import ./ad_button { AdButton }
 import ./artwork { Artwork }
 import ./desk
 import ./grid { Block, PageNumber, page_columns, page_inches }
+import ./hand
 import ./news
 import ./press { Printing }
 
@@ -18,9 +20,12 @@ pub view PageForm(number: PageNumber) {
       for id, ad in desk.dummy.ads key id {
         block = ad.block() else continue
         if block.spot.page == number {
-          <Area block={block} class="placed"><Artwork booking={ad.booking}/></Area>
+          <Area block={block} class="placed">
+            <AdButton id={id} ad={ad}><Artwork booking={ad.booking}/></AdButton>
+          </Area>
         }
       }
+      <Landing number={number}/>
     </div>
     <dl>
       <div><dt>"Ads"</dt><dd class="ad-inches">"{news.ad_inches(desk.dummy, number)}"</dd></div>
@@ -38,6 +43,17 @@ view Stamp(number: PageNumber, printing: Printing) {
       "Color"
       if printing == :partners_color { <small>" with page {press.partner(number)}"</small> }
     </p>
+  }
+}
+
+// The outline of where the held ad would land.
+view Landing(number: PageNumber) {
+  if hand.held?.aim is some(:page(spot)) and spot.page == number and hand.ad is some(ad) {
+    <Area
+      block={Block { spot, size: ad.booking.size }}
+      class="landing"
+      class.refused={hand.is_refused}
+    />
   }
 }
 

@@ -37,7 +37,7 @@ h2 b { margin-left: 0.25rem; color: var(--ink); }
 
 /* These are the press's cyan, magenta, yellow and black plates. */
 .plates { display: flex; gap: 2px; justify-self: end; }
-.plates i { width: 0.65rem; height: 0.65rem; border-radius: 50%; border: 1px solid #0003; }
+.plates i { width: 0.625rem; height: 0.625rem; border-radius: 50%; border: 1px solid #0003; }
 .plates i:last-child { background: var(--ink); }
 .in-color .plates i:nth-child(1) { background: #00a6de; }
 .in-color .plates i:nth-child(2) { background: #e5097f; }

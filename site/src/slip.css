@@ -15,6 +15,8 @@
   user-select: none;
 }
 
+.aimed-at { outline: 3px dashed var(--pen); outline-offset: -6px; }
+
 header {
   display: flex;
   align-items: baseline;
@@ -27,7 +29,7 @@ header {
 h2 { font: bold 1.2rem var(--serif); }
 .waiting { font: bold 0.8rem var(--typewriter); color: var(--pen); }
 ul { margin: 0; padding: 0; overflow: auto; list-style: none; scrollbar-width: thin; }
-li { margin: 0; }
+li { margin: 0; --ring-offset: -3px; }
 
 .line {
   display: flex;

@@ -1,12 +1,19 @@
 // The booking slip, which lists the ads that aren't on a page yet.
+import ./ad_button { AdButton }
 import ./artwork { Thumbnail }
 import ./booking { Booking }
 import ./desk
+import ./hand
 
 pub view Slip() {
   live waiting = desk.dummy.ads.count((_, ad) => ad.place == :slip)
 
-  <aside class="slip" id="slip" aria-label="Booking slip">
+  <aside
+    class="slip"
+    id="slip"
+    class.aimed-at={hand.held?.aim == :slip and hand.ad?.place != :slip}
+    aria-label="Booking slip"
+  >
     <header>
       <h2>"Booking slip"</h2>
       <p class="waiting">"{@waiting} to place"</p>
@@ -14,7 +21,11 @@ pub view Slip() {
     <ul>
       for id, ad in desk.dummy.ads key id {
         if ad.place == :slip {
-          <li><div class="line"><Line booking={ad.booking}/></div></li>
+          <li>
+            <AdButton id={id} ad={ad}>
+              <span class="line"><Line booking={ad.booking}/></span>
+            </AdButton>
+          </li>
         }
       }
     </ul>

@@ -1,0 +1,17 @@
+.ad {
+  display: block;
+  width: 100%;
+  height: 100%;
+  min-width: 0;
+  min-height: 0;
+  padding: 0;
+  border: 0;
+  border-radius: 0;
+  white-space: normal;
+  cursor: grab;
+  -webkit-touch-callout: none;
+}
+
+.ad:hover { background: #fff7; }
+.ad:focus-visible { position: relative; z-index: 2; outline: 3px solid var(--pen); outline-offset: var(--ring-offset, 0px); }
+.lifted { opacity: 0.3; }

@@ -1,0 +1,60 @@
+// The ad that the editor is holding. It keeps its place on the dummy until a drop succeeds, so a
+// bad or interrupted drop has nothing to undo.
+import widgets/toasts
+import ./aiming { Grip }
+import ./desk
+import ./dummy { AdId, Dummy, Place }
+import ./wording
+
+pub type Grasp = dragged | picked
+
+// `aim` is where the ad would go if it were dropped now.
+pub data Held { id: AdId, grasp: Grasp, grip: Grip, aim: Place? = none }
+
+pub var held: Held? = none
+
+// What the latest good drop did.
+pub var report = ""
+
+pub live ad = if @held is some(held) { desk.dummy.ads.get(held.id) } else { none }
+
+// The dummy as a drop would leave it, if the drop would be a good one.
+pub live preview = if @held is some(held) { after_drop(desk.dummy, held) } else { none }
+pub live is_refused = @held?.aim is not none and @preview is none
+
+fn after_drop(take changed: Dummy, held: Held) -> Dummy? {
+  changed.move(held.id, try held.aim) catch _ { return none }
+  changed
+}
+
+pub fn hold(id: AdId, grasp: Grasp, grip: Grip) { @held = Held { id, grasp, grip } }
+
+pub fn aim(place: Place?) {
+  if @held is some(held) and held.aim != place { @held = Held { ..held, aim: place } }
+}
+
+pub fn let_go() { @held = none }
+
+// Returns false if the ad has to go back to where it was.
+pub fn drop() -> ignorable Bool {
+  dropped = @held else return false
+  home = @ad?.place else return false
+  let_go()
+  target = dropped.aim else {
+    say_returned(dropped.id, "missed the pages", home)
+    return false
+  }
+
+  outcome = wording.outcome(desk.dummy, dropped.id, target)
+  desk.move(dropped.id, target) catch refusal {
+    say_returned(dropped.id, wording.problem(desk.dummy, refusal), home)
+    return false
+  }
+
+  if target != home { @report = outcome }
+  true
+}
+
+fn say_returned(id: AdId, problem: Str, home: Place) {
+  toasts.show("{wording.name(desk.dummy, id)} {problem}, so it's back on {wording.place(home)}.")
+}

@@ -1,0 +1,47 @@
+import test_tabs { BrowserTab, css }
+
+// An ad, wherever it is, by the start of its advertiser's name.
+pub fn ad(name: Str) -> Text { css(".ad[aria-label^='{name}']") }
+
+// Moves the pointer to a point of a page, in columns and inches.
+pub fn point_on(tab: BrowserTab, page: Int, x: F64, y: F64) {
+  grid = tab.bounding_box(css("#grid-{page}"))
+  tab.point_at(css("#grid-{page}"), x * grid.width / 5.0, y * grid.height / 12.0)
+}
+
+// Takes an ad by its middle, and holds that over a point of a page.
+pub fn hold_over(tab: BrowserTab, name: Str, page: Int, x: F64, y: F64) {
+  tab.hover(ad(name))
+  tab.pointer_down()
+  point_on(tab, page, x, y)
+}
+
+pub fn drag_to(tab: BrowserTab, name: Str, page: Int, x: F64, y: F64) {
+  hold_over(tab, name, page, x, y)
+  tab.pointer_up()
+}
+
+// Measures something on a page, as "left top width height" in columns and inches.
+pub fn drawn_on(tab: BrowserTab, page: Int, target: Str) -> Text {
+  grid = tab.bounding_box(css("#grid-{page}"))
+  box = tab.bounding_box(target)
+  (column, inch) = (grid.width / 5.0, grid.height / 12.0)
+  cells = [
+    (box.x - grid.x) / column,
+    (box.y - grid.y) / inch,
+    box.width / column,
+    box.height / inch,
+  ]
+  cells.map(count => count.to_fixed(1).replace(".0", "")).join(" ")
+}
+
+// The room for news on pages 1 to 8.
+pub fn news_by_page(tab: BrowserTab) -> Text {
+  List.filled_by(8, i => tab.texts(css("#page-{i + 1} .news-inches")).join("")).join(" ")
+}
+
+pub const sample_news = "50 52 54 54 60 56 46 30"
+
+pub fn totals(tab: BrowserTab) -> Text { tab.texts(css(".totals dd")).join(" | ") }
+pub fn status(tab: BrowserTab) -> Text { tab.texts(css("#note")).join("") }
+pub fn has_toast(tab: BrowserTab, text: Str) -> Bool { tab.has_text(css(".toast"), text) }

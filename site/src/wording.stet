@@ -1,0 +1,51 @@
+// The sentences that tell the editor what a move does.
+import ./dummy { AdId, Dummy, Place, Refusal }
+import ./grid { Block }
+import ./news
+import ./press { Side }
+
+pub fn name(dummy: Dummy, id: AdId) -> Text { dummy.ads.get(id)?.booking.advertiser else "That ad" }
+
+pub fn place(where_it_is: Place) -> Text {
+  match where_it_is {
+    :slip => "the slip"
+    :page(spot) => "page {spot.page}"
+  }
+}
+
+pub fn position(block: Block) -> Text {
+  (first, last) = (block.spot.left + 1, block.spot.left + block.size.columns)
+  columns = if first == last { "col {first}" } else { "col {first}–{last}" }
+  if block.spot.top == 0 { "{columns}, at the top" } else { "{columns}, {block.spot.top} in down" }
+}
+
+pub fn problem(dummy: Dummy, refusal: Refusal) -> Text {
+  match refusal {
+    :not_booked => "is no longer booked"
+    :crosses_margin => "would cross the margin"
+    :overlaps(other) => "would overlap {name(dummy, other)}"
+  }
+}
+
+// What moving an ad to a place would do to the room for news and to the color, or why it can't go.
+pub fn outcome(before: Dummy, id: AdId, target: Place) -> Text {
+  var after = copy before
+  after.move(id, target) catch refusal { return "{name(before, id)} {problem(before, refusal)}." }
+  var text = "{name(before, id)} to {place(target)}"
+  if after.ads.get(id)?.block() is some(block) {
+    text += ", {position(block)}, leaves {news.news_inches(after, block.spot.page)} for news"
+  }
+
+  text += "."
+  for side in Side.all { text += color_change(side, before, after) }
+  text
+}
+
+fn color_change(side: Side, before: Dummy, after: Dummy) -> Text {
+  pages = "Pages {side.low} and {side.high}"
+  match (press.is_color(before, side), press.is_color(after, side)) {
+    (false, true) => " {pages} turn color: +${press.dollars_per_color_side}."
+    (true, false) => " {pages} turn black: −${press.dollars_per_color_side}."
+    else => ""
+  }
+}

@@ -1,0 +1,20 @@
+import ./helpers { add, at }
+
+test "a move's outcome gives the room left, and each side whose color changes" {
+  var dummy = Dummy()
+  id = add(edit dummy, 2, 3, at(4, 0, 9), ink: :color)
+  expect outcome(dummy, id, at(5, 3, 0))
+    == "Someone to page 5, col 4–5, at the top, leaves 54 for news."
+  expect outcome(dummy, id, :slip) == "Someone to the slip. Pages 4 and 5 turn black: −$240."
+  expect outcome(dummy, id, at(7, 0, 9))
+    == "Someone to page 7, col 1–2, 9 in down, leaves 54 for news."
+      + " Pages 2 and 7 turn color: +$240. Pages 4 and 5 turn black: −$240."
+}
+
+test "a bad move's outcome says what's wrong" {
+  var dummy = Dummy()
+  _ = add(edit dummy, 2, 3, at(4, 0, 9))
+  id = add(edit dummy, 1, 2, :slip)
+  expect outcome(dummy, id, at(4, 1, 8)) == "Someone would overlap Someone."
+  expect outcome(dummy, id, at(4, 4, 11)) == "Someone would cross the margin."
+}
