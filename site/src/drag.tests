@@ -85,3 +85,20 @@ test "a finger drags an ad after resting on it, unless it's interrupted" {
     expect tab.count(css("#page-5 .ad")) == if is_interrupted { 0 } else { 1 }
   }
 }
+
+test "each side quotes for the color ad that's held, and for no black one" {
+  tab = open_tab("/")
+  hold_over(tab, "Bluebird", 5, 3.0, 6.0)
+  expect tab.texts(css(".quote")) == ["No extra", "Adds $240", "Adds $240", "No extra"]
+  tab.pointer_up()
+  hold_over(tab, "Pruitt", 2, 3.5, 3.5)
+  expect tab.count(css(".quote, .penciled")) == 0
+}
+
+test "the stamps show what a drop would change" {
+  tab = open_tab("/")
+  hold_over(tab, "Petal", 2, 3.0, 3.5)
+  expect tab.texts(css(".quote")) == ["Saves $240", "No extra", "No extra", "No extra"]
+  expect tab.texts(css(".page:has(.penciled) h3 b")) == ["2", "7"]
+  expect tab.texts(css(".page:has(.struck) h3 b")) == ["4", "5"]
+}

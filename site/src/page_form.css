@@ -60,7 +60,7 @@ dt { font: var(--label); text-transform: uppercase; white-space: nowrap; color: 
 dd { min-width: 2ch; margin: 0; font: 0.9rem/1.4rem var(--typewriter); text-align: right; color: var(--pen); }
 .news-inches { font-size: 1.05rem; font-weight: bold; }
 
-.stamp {
+.stamp, .penciled {
   position: absolute;
   z-index: 4;
   top: 0.2rem;
@@ -81,6 +81,9 @@ dd { min-width: 2ch; margin: 0; font: 0.9rem/1.4rem var(--typewriter); text-alig
 
 .stamp:has(small) { rotate: 4deg; }
 .stamp small { display: block; font: var(--label); letter-spacing: 0.03em; color: inherit; }
+
+.penciled { border: 2px dashed; animation: none; }
+.struck { text-decoration: line-through; color: var(--pencil); }
 
 @keyframes stamp {
   from { scale: 2.4; opacity: 0.2; }

@@ -5,14 +5,14 @@ import ./desk
 import ./grid { Block, PageNumber, page_columns, page_inches }
 import ./hand
 import ./news
-import ./press { Printing }
+import ./press
 
 const sections = ["Front", "Town", "Opinion", "Neighbors", "Schools", "Records", "Sports", "Back"]
 
 pub view PageForm(number: PageNumber) {
   <article class="page" id="page-{number}" aria-label="Page {number}">
     <h3><span class="sr-only">"Page "</span><b>"{number}"</b>" {sections[number - 1]}"</h3>
-    <Stamp number={number} printing={press.printing(desk.dummy, number)}/>
+    <Stamp number={number}/>
     <div class="grid" id="grid-{number}">
       for run in news.open_runs(desk.dummy, number) key run.spot {
         <Area block={run} class="run" aria-hidden="true"><span>"{run.size.inches}"</span></Area>
@@ -37,12 +37,19 @@ pub view PageForm(number: PageNumber) {
   </article>
 }
 
-view Stamp(number: PageNumber, printing: Printing) {
+// While an ad is held, a stamp that its drop would add is penciled in, and one that it would take
+// away is struck out.
+view Stamp(number: PageNumber) {
+  printing = press.printing(desk.dummy, number)
+  after_drop = press.printing(hand.preview else desk.dummy, number)
+
   if printing != :black {
-    <p class="stamp">
+    <p class="stamp" class.struck={after_drop == :black}>
       "Color"
       if printing == :partners_color { <small>" with page {press.partner(number)}"</small> }
     </p>
+  } else if after_drop != :black {
+    <p class="penciled">"Color?"</p>
   }
 }
 

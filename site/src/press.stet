@@ -1,6 +1,6 @@
 // The eight pages print on two sheets, with two pages to each side. The printer charges for color
 // by the side, however many color ads are on it.
-import ./dummy { Ad, Dummy }
+import ./dummy { Ad, AdId, Dummy }
 import ./grid { PageNumber }
 
 pub const dollars_per_color_side = 240
@@ -67,6 +67,14 @@ pub fn color_charge(dummy: Dummy) -> Int {
   }
 
   color_sides(dummy).size * dollars_per_color_side
+}
+
+// How much the charge would rise if this color ad were moved to a side. A saving is negative.
+pub fn extra_charge(dummy: Dummy, id: AdId, side: Side) -> Int {
+  var others = copy dummy
+  others.cancel(id)
+  own = if is_color(others, side) { 0 } else { dollars_per_color_side }
+  color_charge(others) + own - color_charge(dummy)
 }
 
 spec fn holds_color(dummy: Dummy, page: PageNumber) -> Bool {

@@ -1,4 +1,4 @@
-import ./helpers { add, at }
+import ./helpers { Drop, add, at, dummy_after }
 
 test "a color ad on page two also makes page seven a color page" {
   var dummy = Dummy()
@@ -25,4 +25,14 @@ test "a side is paid for once, until its last color ad leaves" {
   expect color_pages(dummy) == [1, 3, 6, 8] and color_charge(dummy) == 480
   dummy.move(second, at(1, 0, 0))
   expect color_pages(dummy) == [1, 8] and color_charge(dummy) == 240
+}
+
+test "the quoted extra is what a move turns out to cost" (drops: List<Drop>, side: Side) {
+  before = dummy_after(drops)
+  for id, ad in before.ads {
+    if ad.booking.ink == :black { continue }
+    var after = copy before
+    after.move(id, at(side.high, 0, 0)) catch _ { continue }
+    expect color_charge(after) - color_charge(before) == extra_charge(before, id, side)
+  }
 }

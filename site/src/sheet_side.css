@@ -35,6 +35,18 @@ h2 b { margin-left: 0.25rem; color: var(--ink); }
 .charge { font: bold 0.875rem var(--typewriter); }
 .in-color .charge { color: var(--stamp); }
 
+.quote {
+  padding: 0.2rem 0.4rem;
+  border-radius: 2px;
+  background: #25683a;
+  font: var(--label);
+  letter-spacing: 0.06em;
+  text-transform: uppercase;
+  color: white;
+}
+
+.quote.costs { background: var(--ink); }
+
 /* These are the press's cyan, magenta, yellow and black plates. */
 .plates { display: flex; gap: 2px; justify-self: end; }
 .plates i { width: 0.625rem; height: 0.625rem; border-radius: 50%; border: 1px solid #0003; }

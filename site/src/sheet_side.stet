@@ -1,6 +1,7 @@
 // One side of a sheet. Its two pages are drawn one above the other, with the side's charge on the
 // fold between them, so the eight pages read along the top row and back along the bottom one.
 import ./desk
+import ./hand
 import ./page_form { PageForm }
 import ./press { Side }
 
@@ -19,7 +20,17 @@ pub view SheetSide(side: Side) {
       <p class="charge">
         if @is_color { "Color ${press.dollars_per_color_side}" } else { "Black only" }
       </p>
+      if hand.held is some(held) and hand.ad?.booking.ink == :color {
+        <Quote extra={press.extra_charge(desk.dummy, held.id, side)}/>
+      }
     </div>
     <PageForm number={side.high}/>
   </section>
+}
+
+// What it would cost to put the held color ad on this side.
+view Quote(extra: Int) {
+  <p class="quote" class.costs={extra > 0}>
+    if extra > 0 { "Adds ${extra}" } else if extra < 0 { "Saves ${-extra}" } else { "No extra" }
+  </p>
 }
