@@ -13,5 +13,13 @@
 }
 
 .ad:hover { background: #fff7; }
-.ad:focus-visible { position: relative; z-index: 2; outline: 3px solid var(--pen); outline-offset: var(--ring-offset, 0px); }
+
+.ad:focus-visible, .ad[aria-pressed="true"] {
+  position: relative;
+  z-index: 2;
+  outline: 2px solid var(--pen);
+  outline-offset: var(--ring-offset, 1px);
+}
+
+.ad[aria-pressed="true"] { outline: 3px dashed var(--pen); background: #fffa; }
 .lifted { opacity: 0.3; }

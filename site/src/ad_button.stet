@@ -3,14 +3,35 @@ import ./aiming { Grip }
 import ./drag
 import ./dummy { Ad, AdId }
 import ./hand
+import ./pick
 import ./wording
 
 pub view AdButton(id: AdId, ad: Ad, children: view()) {
+  live is_picked = pick.picked?.id == id
+
+  fn click(event: PointerEvent) {
+    is_by_key = event.click_count == 0
+
+    // With an ad in hand, a click on a page is a drop, whatever ad it lands on.
+    is_for_page = pick.picked is not none and ad.place != :slip and not is_by_key
+    if is_for_page or drag.is_under_way { return }
+    event.stop_propagation()
+    if not @is_picked {
+      pick.pick_up(id, if is_by_key { Grip {} } else { grip(ad, event) })
+    } else if is_by_key {
+      pick.put_down()
+    } else {
+      hand.let_go()
+    }
+  }
+
   <button
     id="ad-{id}"
     class="plain ad"
     class.lifted={drag.is_under_way and hand.held?.id == id}
     aria-label={description(ad)}
+    aria-pressed={@is_picked}
+    on.click={click(event)}
     on.pointerdown={drag.begin(id, grip(ad, event), event.handle)}
   >
     children()

@@ -1,5 +1,6 @@
 import widgets/toasts
 import ./drag { DraggedAd }
+import ./keys
 import ./masthead { Masthead }
 import ./press { Side }
 import ./sheet_side { SheetSide }
@@ -9,7 +10,7 @@ import ./toolbar { Toolbar }
 view Page() {
   <div
     class="desk light"
-    on.keydown.escape={drag.cancel()}
+    on.keydown={keys.press(event)}
     on.touchmove={if drag.is_under_way { event.prevent_default() }}
   >
     <Slip/>

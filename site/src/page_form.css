@@ -24,7 +24,7 @@ h3 b { font: bold 1.2rem/1.7rem var(--serif); color: var(--ink); }
 
 .area { position: absolute; }
 
-.landing { z-index: 3; outline: 2px solid var(--pen); background: #1f3f8f30; pointer-events: none; }
+.landing { z-index: 3; outline: 2px solid var(--pen); background: #1f3f8f40; opacity: 0.8; pointer-events: none; }
 
 .landing.refused {
   outline-color: var(--refused);

@@ -5,12 +5,23 @@ import ./desk
 import ./grid { Block, PageNumber, page_columns, page_inches }
 import ./hand
 import ./news
+import ./pick
 import ./press
 
 const sections = ["Front", "Town", "Opinion", "Neighbors", "Schools", "Records", "Sports", "Back"]
 
 pub view PageForm(number: PageNumber) {
-  <article class="page" id="page-{number}" aria-label="Page {number}">
+  <article
+    class="page"
+    id="page-{number}"
+    aria-label="Page {number}"
+    on.pointermove={if not event.touch { pick.aim_at_pointer(event) }}
+    on.pointerleave={if not event.touch { pick.aim_at_pointer(event) }}
+    on.click={
+      pick.aim_at_pointer(event)
+      pick.put_down()
+    }
+  >
     <h3><span class="sr-only">"Page "</span><b>"{number}"</b>" {sections[number - 1]}"</h3>
     <Stamp number={number}/>
     <div class="grid" id="grid-{number}">
@@ -60,7 +71,9 @@ view Landing(number: PageNumber) {
       block={Block { spot, size: ad.booking.size }}
       class="landing"
       class.refused={hand.is_refused}
-    />
+    >
+      if pick.picked is not none and not hand.is_refused { <Artwork booking={ad.booking}/> }
+    </Area>
   }
 }
 

@@ -1,18 +1,29 @@
 // The line between the masthead and the pages, which says what's happening and has the buttons.
 import ./desk
 import ./hand
+import ./pick
 import ./wording
 
 pub view Toolbar() {
   <div class="toolbar">
     <p id="note" role="status" class.refused={hand.is_refused}>{note()}</p>
+    if pick.picked is not none {
+      if hand.ad?.place != :slip {
+        <button class="small" on.click={pick.return_to_slip()}>"Back to the slip"</button>
+      }
+      <button class="small" on.click={hand.let_go()}>"Leave it"</button>
+    }
   </div>
 }
 
 fn note() -> Text {
   if hand.held is some(held) {
     if held.aim is some(target) { return wording.outcome(desk.dummy, held.id, target) }
-    return "Drop {wording.name(desk.dummy, held.id)} on a page, or on the slip."
+    name = wording.name(desk.dummy, held.id)
+    return match held.grasp {
+      :dragged => "Drop {name} on a page, or on the slip."
+      :picked => "Click or tap a place for {name}. Or press 1 to 8, then the arrows, then Enter."
+    }
   }
 
   if not hand.report.is_empty() { return hand.report }

@@ -1,0 +1,45 @@
+// The keyboard's shortcuts.
+import widgets/shortcuts { Command }
+import ./drag
+import ./grid { PageNumber }
+import ./hand
+import ./pick
+
+type Action = let_go | to_slip | to_page(PageNumber) | nudge(columns: Int, inches: Int)
+
+const while_held: List<Command<Action>> = [
+  Command { id: :let_go, label: "Leave it where it was", keys: "escape" },
+]
+
+const while_picked: List<Command<Action>> = [
+  Command { id: :nudge(-1, 0), label: "A column left", keys: "left" },
+  Command { id: :nudge(1, 0), label: "A column right", keys: "right" },
+  Command { id: :nudge(0, -1), label: "An inch up", keys: "up" },
+  Command { id: :nudge(0, 1), label: "An inch down", keys: "down" },
+  Command { id: :to_slip, label: "Back to the slip", keys: "delete" },
+  Command { id: :to_slip, label: "Back to the slip", keys: "backspace" },
+]
+
+const page_keys: List<Command<Action>> = List.filled_by(grid.page_count, i => page_key(i + 1))
+
+fn page_key(page: PageNumber) -> Command<Action> {
+  Command { id: :to_page(page), label: "To page {page}", keys: "{page}" }
+}
+
+var listener = shortcuts.Listener()
+
+pub fn press(event: KeyEvent) {
+  var commands = List<Command<Action>>()
+  if hand.held is not none { commands += while_held }
+  if pick.picked is not none { commands += while_picked + page_keys }
+  if @listener.press(event, commands) is some(chosen) { run(chosen) }
+}
+
+fn run(chosen: Action) {
+  match chosen {
+    :let_go => if drag.is_under_way { drag.cancel() } else { hand.let_go() }
+    :to_slip => pick.return_to_slip()
+    :to_page(page) => pick.aim_at_page(page)
+    :nudge(columns, inches) => pick.nudge(columns, inches)
+  }
+}

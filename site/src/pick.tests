@@ -1,0 +1,60 @@
+import test_tabs { css, open_tab, wait }
+import ./page_helpers { ad, drawn_on, has_toast, news_by_page, point_on, sample_news, status }
+
+with test_tabs
+
+test "one click picks an ad up, and another puts it where its outline is" {
+  tab = open_tab("/")
+  tab.click(ad("Ridgeway"))
+  point_on(tab, 8, 4.8, 5.5)
+  expect drawn_on(tab, 8, css(".landing")) == "2 0 3 6"
+  tab.pointer_down()
+  tab.pointer_up()
+  expect drawn_on(tab, 8, ad("Ridgeway")) == "2 0 3 6" and tab.count(css(".landing")) == 0
+}
+
+test "taps move an ad to another page, and back to the slip" {
+  tab = open_tab("/")
+  tab.tap(ad("Okafor"))
+  tab.tap(css("#grid-5"))
+  expect news_by_page(tab) == "50 52 60 54 54 56 46 30"
+  wait(1s)  // A tap in the same place at once would be ignored as a double tap.
+  tab.tap(ad("Okafor"))
+  tab.tap("Back to the slip")
+  expect news_by_page(tab) == "50 52 60 54 60 56 46 30" and tab.is_visible("11 to place")
+}
+
+test "a click on another ad is a bad drop" {
+  tab = open_tab("/")
+  tab.click(ad("Ives"))
+  tab.click(ad("Hovland"))
+  expect has_toast(tab, "Ives Piano would overlap Hovland Market, so it's back on the slip.")
+  expect news_by_page(tab) == sample_news
+}
+
+test "a double click leaves an ad where it was" {
+  tab = open_tab("/")
+  point_on(tab, 7, 2.2, 8.4)
+  tab.double_click(css("#grid-7"))
+  tab.double_click(ad("Ives"))
+  expect drawn_on(tab, 7, ad("Dunn")) == "2 8 3 4" and tab.is_visible("10 to place")
+  expect tab.count(css("[aria-pressed=true], .toast")) == 0
+}
+
+test "the keys place an ad, stop at the margin, and keep the focus on it" {
+  tab = open_tab("/")
+  tab.press_in(ad("Bluebird"), "enter")
+  for key in ["5", "right", "down", "left", "left", "right", "up", "up", "down"] { tab.press(key) }
+  expect status(tab) == "Bluebird Diner to page 5, col 3–4, 7 in down, leaves 52 for news."
+  tab.press("enter")
+  expect news_by_page(tab) == "50 52 54 54 52 56 46 30" and tab.is_focused(ad("Bluebird"))
+  for key in ["enter", "delete"] { tab.press(key) }
+  expect news_by_page(tab) == sample_news and tab.is_focused(ad("Bluebird"))
+}
+
+test "Escape leaves an ad where it was, and the keys then do nothing" {
+  tab = open_tab("/")
+  tab.press_in(ad("Okafor"), "enter")
+  for key in ["5", "escape", "6", "delete"] { tab.press(key) }
+  expect news_by_page(tab) == sample_news and tab.count(css(".landing")) == 0
+}
