@@ -1,4 +1,5 @@
 import widgets/toasts
+import widgets/tooltips
 import ./drag { DraggedAd }
 import ./keys
 import ./masthead { Masthead }
@@ -23,5 +24,6 @@ view Page() {
     </main>
     <DraggedAd/>
     <toasts.ToastList/>
+    <tooltips.Tooltips/>
   </div>
 }

@@ -1,7 +1,60 @@
-// The dummy that's being worked on.
-import ./dummy { AdId, Place }
+// The dummy that's being worked on. It's saved in the browser, and each change can be undone.
+import storage
+import extra/undo
+
+import ./dummy { AdId, Dummy, Place }
+import ./hand
 import ./sample
+import ./wording
 
-pub var dummy = sample.week()
+live saved = storage.slot("dummy", sample.week(), on.outside_change: follow_other_tab())
+var history = undo.History<Dummy>.new()
 
-pub fn move(id: AdId, place: Place) { @dummy.move(id, place) }
+pub live dummy = @saved.value
+pub live is_unreadable = @saved.is_unreadable
+pub live can_undo = @history.can_undo()
+pub live can_redo = @history.can_redo()
+
+// What the latest change did, in words.
+pub var report = ""
+
+pub fn move(id: AdId, place: Place) {
+  var changed = latest()
+  changed.move(id, place)
+  save(changed, wording.outcome(@dummy, id, place))
+}
+
+pub fn step_back() {
+  var earlier = latest()
+  if @history.undo(edit earlier) { show(earlier, "Undone.") }
+}
+
+pub fn step_forward() {
+  var later = latest()
+  if @history.redo(edit later) { show(later, "Redone.") }
+}
+
+// A tab that has been asleep may not have heard of another tab's changes.
+fn latest() -> Dummy {
+  @saved.read_again()
+  @dummy
+}
+
+fn save(changed: Dummy, summary: Str) {
+  if changed == @dummy { return }
+  @history.record(@dummy)
+  show(changed, summary)
+}
+
+fn show(changed: Dummy, summary: Str) {
+  @saved.set(changed)
+  @report = summary
+  hand.let_go()
+}
+
+// Undo would now erase the other tab's work.
+fn follow_other_tab() {
+  @history.clear()
+  @report = "The dummy was changed in another tab."
+  hand.let_go()
+}

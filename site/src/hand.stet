@@ -13,9 +13,6 @@ pub data Held { id: AdId, grasp: Grasp, grip: Grip, aim: Place? = none }
 
 pub var held: Held? = none
 
-// What the latest good drop did.
-pub var report = ""
-
 pub live ad = if @held is some(held) { desk.dummy.ads.get(held.id) } else { none }
 
 // The dummy as a drop would leave it, if the drop would be a good one.
@@ -45,13 +42,11 @@ pub fn drop() -> ignorable Bool {
     return false
   }
 
-  outcome = wording.outcome(desk.dummy, dropped.id, target)
   desk.move(dropped.id, target) catch refusal {
     say_returned(dropped.id, wording.problem(desk.dummy, refusal), home)
     return false
   }
 
-  if target != home { @report = outcome }
   true
 }
 

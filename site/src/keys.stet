@@ -4,8 +4,20 @@ import ./drag
 import ./grid { PageNumber }
 import ./hand
 import ./pick
+import ./desk
 
-type Action = let_go | to_slip | to_page(PageNumber) | nudge(columns: Int, inches: Int)
+type Action =
+  | undo
+  | redo
+  | let_go
+  | to_slip
+  | to_page(PageNumber)
+  | nudge(columns: Int, inches: Int)
+
+const at_any_time: List<Command<Action>> = [
+  Command { id: :undo, label: "Undo", keys: "mod+z" },
+  Command { id: :redo, label: "Redo", keys: "mod+shift+z" },
+]
 
 const while_held: List<Command<Action>> = [
   Command { id: :let_go, label: "Leave it where it was", keys: "escape" },
@@ -29,7 +41,7 @@ fn page_key(page: PageNumber) -> Command<Action> {
 var listener = shortcuts.Listener()
 
 pub fn press(event: KeyEvent) {
-  var commands = List<Command<Action>>()
+  var commands = copy at_any_time
   if hand.held is not none { commands += while_held }
   if pick.picked is not none { commands += while_picked + page_keys }
   if @listener.press(event, commands) is some(chosen) { run(chosen) }
@@ -37,6 +49,8 @@ pub fn press(event: KeyEvent) {
 
 fn run(chosen: Action) {
   match chosen {
+    :undo => desk.step_back()
+    :redo => desk.step_forward()
     :let_go => if drag.is_under_way { drag.cancel() } else { hand.let_go() }
     :to_slip => pick.return_to_slip()
     :to_page(page) => pick.aim_at_page(page)

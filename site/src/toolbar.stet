@@ -1,4 +1,6 @@
 // The line between the masthead and the pages, which says what's happening and has the buttons.
+import icons { Icon }
+
 import ./desk
 import ./hand
 import ./pick
@@ -12,8 +14,31 @@ pub view Toolbar() {
         <button class="small" on.click={pick.return_to_slip()}>"Back to the slip"</button>
       }
       <button class="small" on.click={hand.let_go()}>"Leave it"</button>
+    } else {
+      <DummyButtons/>
     }
   </div>
+}
+
+view DummyButtons() {
+  <button
+    class="ghost icon small"
+    aria-label="Undo"
+    data-tip="Undo"
+    disabled={not desk.can_undo}
+    on.click={desk.step_back()}
+  >
+    <Icon name={icons.undo_2}/>
+  </button>
+  <button
+    class="ghost icon small"
+    aria-label="Redo"
+    data-tip="Redo"
+    disabled={not desk.can_redo}
+    on.click={desk.step_forward()}
+  >
+    <Icon name={icons.redo_2}/>
+  </button>
 }
 
 fn note() -> Text {
@@ -26,6 +51,10 @@ fn note() -> Text {
     }
   }
 
-  if not hand.report.is_empty() { return hand.report }
+  if not desk.report.is_empty() { return desk.report }
+  if desk.is_unreadable {
+    return "The saved dummy couldn't be read, so this is the sample week."
+  }
+
   "Drag ads from the slip onto the pages. Pages print in pairs, so a color ad on page 2 makes page 7 color too."
 }
