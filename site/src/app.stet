@@ -3,6 +3,7 @@ import widgets/tooltips
 import ./drag { DraggedAd }
 import ./keys
 import ./masthead { Masthead }
+import ./pick
 import ./press { Side }
 import ./sheet_side { SheetSide }
 import ./slip { Slip }
@@ -18,12 +19,25 @@ view Page() {
     <main class="form">
       <Masthead/>
       <Toolbar/>
-      <div class="sides">
-        for side in Side.all { <SheetSide side={side}/> }
-      </div>
+      <Sides/>
     </main>
     <DraggedAd/>
     <toasts.ToastList/>
     <tooltips.Tooltips/>
+  </div>
+}
+
+view Sides() {
+  <div
+    class="sides"
+    role="presentation"
+    on.pointermove={if not event.touch { pick.aim_at_pointer(event) }}
+    on.pointerleave={if not event.touch { pick.aim_at_pointer(event) }}
+    on.click={
+      pick.aim_at_pointer(event)
+      pick.put_down()
+    }
+  >
+    for side in Side.all { <SheetSide side={side}/> }
   </div>
 }

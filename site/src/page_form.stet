@@ -11,17 +11,7 @@ import ./press
 const sections = ["Front", "Town", "Opinion", "Neighbors", "Schools", "Records", "Sports", "Back"]
 
 pub view PageForm(number: PageNumber) {
-  <article
-    class="page"
-    id="page-{number}"
-    aria-label="Page {number}"
-    on.pointermove={if not event.touch { pick.aim_at_pointer(event) }}
-    on.pointerleave={if not event.touch { pick.aim_at_pointer(event) }}
-    on.click={
-      pick.aim_at_pointer(event)
-      pick.put_down()
-    }
-  >
+  <article class="page" id="page-{number}" aria-label="Page {number}">
     <h3><span class="sr-only">"Page "</span><b>"{number}"</b>" {sections[number - 1]}"</h3>
     <Stamp number={number}/>
     <div class="grid" id="grid-{number}">
