@@ -50,6 +50,8 @@ pub fn pulled_in(spot: Spot, size: AdSize) -> Spot {
 // Every spot on a page that would take the ad. By custom, ads are stacked up from the bottom
 // outside corner, so that comes first.
 pub fn free_spots(dummy: Dummy, id: AdId, page: PageNumber) -> List<Spot> {
+  claim every spot in result { spot.page == page }
+
   var spots = List<Spot>()
   for top in reverse 0..page_inches {
     for from_outside in 0..page_columns {

@@ -1,0 +1,89 @@
+// Saving a side's color charge, by moving its color ads to sides that are already paid for.
+import ./aiming
+import ./dummy { Ad, AdId, Dummy, has_same_bookings }
+import ./grid { PageNumber, Spot }
+import ./press { Side, is_color }
+
+// Returns the dummy with this side back in black, or none if no way was found. Other ads are never
+// shifted to make room, so the editor may still find one.
+pub fn gather(dummy: Dummy, side: Side) -> Dummy? {
+  claim if result is some(after) {
+    has_same_bookings(dummy, after) and moves_only(side, dummy, after)
+  }
+
+  claim if result is some(after) {
+    every each: Side {
+      is_color(after, each) == (is_color(dummy, each) and each != side)
+    }
+  }
+
+  claim if result is some(after) { press.color_charge(after) == press.color_charge(dummy) - 240 }
+
+  if not is_color(dummy, side) { return none }
+  paid = Side.all.filter(other => other != side and is_color(dummy, other))
+  move_all(dummy, largest_first(dummy, side), paid)
+}
+
+fn has_to_move(ad: Ad, side: Side) -> Bool {
+  press.is_color_ad_on(ad, side.low) or press.is_color_ad_on(ad, side.high)
+}
+
+// The side's color ads. The large ones are the hardest to fit, so they get the first choice.
+fn largest_first(dummy: Dummy, side: Side) -> List<AdId> {
+  claim every id: AdId {
+    result.has(id) == (dummy.ads.get(id) is some(ad) and has_to_move(ad, side))
+  }
+
+  ids = dummy.ads.keys().filter(id => dummy.ads.get(id) is some(ad) and has_to_move(ad, side))
+  ids.sorted_by(id => -(dummy.ads.get(id)?.booking.size.area() else 0))
+}
+
+fn move_all(dummy: Dummy, ids: [AdId], sides: [Side]) -> Dummy? {
+  claim if result is some(after) { has_moved(ids, sides, dummy, after) }
+
+  var moved = copy dummy
+  for done, id in ids {
+    invariant has_moved(ids[..done], sides, dummy, moved)
+
+    spot = try find_room(moved, id, sides)
+    moved.move(id, :page(spot)) catch _ { panic("the spot was free") }
+  }
+
+  moved
+}
+
+// Looks from the back of the paper, so that the front page is the last to lose news.
+fn find_room(dummy: Dummy, id: AdId, sides: [Side]) -> Spot? {
+  claim if result is some(spot) { is_among(spot.page, sides) }
+
+  for page in reverse 1..=grid.page_count {
+    if not is_among(page, sides) { continue }
+    if aiming.free_spots(dummy, id, page).first() is some(spot) { return spot }
+  }
+
+  none
+}
+
+fn is_among(page: PageNumber, sides: [Side]) -> Bool { sides.any(side => side.has(page)) }
+
+// These ads are now on these sides, and nothing else has changed.
+spec fn has_moved(ids: [AdId], sides: [Side], before: Dummy, after: Dummy) -> Bool {
+  has_same_bookings(before, after) and every id: AdId {
+    if ids.has(id) {
+      after.ads.get(id)?.place is some(:page(spot)) and is_among(spot.page, sides)
+    } else {
+      after.ads.get(id) == before.ads.get(id)
+    }
+  }
+}
+
+// The side's color ads are still in the paper, and every other ad is where it was.
+spec fn moves_only(side: Side, before: Dummy, after: Dummy) -> Bool {
+  every id, ad in before.ads {
+    if has_to_move(ad, side) {
+      after.ads.get(id)?.place is some(:page(_))
+    } else {
+      after.ads.get(id) == ad
+    }
+  }
+}
