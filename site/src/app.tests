@@ -1,4 +1,5 @@
 import test_tabs { css, open_tab }
+import ./page_helpers { news_by_page, place, sample_news, status, totals }
 
 with test_tabs
 
@@ -36,4 +37,22 @@ test "the slip lists the ads that aren't on a page, with their sizes and inks" {
 test "the boxed totals are for the whole paper" {
   tab = open_tab("/")
   expect tab.texts(css(".totals dd")) == ["78 16%", "402", "1, 4, 5, 8", "$480 2 sides"]
+}
+
+test "Gather saves what it says, and can be undone" {
+  tab = open_tab("/")
+  expect tab.texts(css(".gather")) == ["Gather, save $240", "Gather, save $240"]
+  tab.click(css("#side-4 .gather"))
+  expect status(tab) == "Moved Petal & Stem to page 8. Pages 4 and 5 turn black: −$240."
+  expect totals(tab) == "78 16% | 402 | 1, 8 | $240 1 side" and tab.count(css(".gather")) == 0
+  expect news_by_page(tab) == "50 52 54 60 60 56 46 24"
+  tab.click("Undo")
+  expect news_by_page(tab) == sample_news
+}
+
+test "color on each side makes every page a color page" {
+  tab = open_tab("/")
+  place(tab, "Bluebird", 7)
+  place(tab, "Crumb", 3)
+  expect totals(tab) == "90 19% | 390 | All | $960 4 sides" and tab.count(css(".stamp")) == 8
 }

@@ -3,7 +3,9 @@ import storage
 import extra/undo
 
 import ./dummy { AdId, Dummy, Place }
+import ./gathering
 import ./hand
+import ./press { Side }
 import ./sample
 import ./wording
 
@@ -22,6 +24,11 @@ pub fn move(id: AdId, place: Place) {
   var changed = latest()
   changed.move(id, place)
   save(changed, wording.outcome(@dummy, id, place))
+}
+
+pub fn gather(side: Side) {
+  gathered = gathering.gather(latest(), side) else return
+  save(gathered, wording.gathered(@dummy, gathered, side))
 }
 
 pub fn step_back() {

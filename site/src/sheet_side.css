@@ -25,6 +25,7 @@
 .in-color .fold { background: #fde9ef; }
 
 h2 {
+  grid-area: 1 / 1 / 2 / 3;
   font: var(--label);
   letter-spacing: 0.06em;
   text-transform: uppercase;
@@ -47,8 +48,20 @@ h2 b { margin-left: 0.25rem; color: var(--ink); }
 
 .quote.costs { background: var(--ink); }
 
+.gather {
+  height: 1.4rem;
+  min-height: 0;
+  padding: 0 0.3rem;
+  border: 1px solid var(--stamp);
+  background: var(--sheet);
+  font: var(--label);
+  color: var(--stamp);
+}
+
+.gather:hover { background: var(--stamp); color: white; }
+
 /* These are the press's cyan, magenta, yellow and black plates. */
-.plates { display: flex; gap: 2px; justify-self: end; }
+.plates { grid-area: 1 / 2; display: flex; gap: 2px; justify-self: end; }
 .plates i { width: 0.625rem; height: 0.625rem; border-radius: 50%; border: 1px solid #0003; }
 .plates i:last-child { background: var(--ink); }
 .in-color .plates i:nth-child(1) { background: #00a6de; }

@@ -1,12 +1,14 @@
 // One side of a sheet. Its two pages are drawn one above the other, with the side's charge on the
 // fold between them, so the eight pages read along the top row and back along the bottom one.
 import ./desk
+import ./gathering
 import ./hand
 import ./page_form { PageForm }
 import ./press { Side }
 
 pub view SheetSide(side: Side) {
   live is_color = press.is_color(desk.dummy, side)
+  live can_gather = gathering.gather(desk.dummy, side) is not none
 
   <section
     class="sheet-side"
@@ -14,7 +16,7 @@ pub view SheetSide(side: Side) {
     aria-label="Pages {side.low} and {side.high}"
   >
     <PageForm number={side.low}/>
-    <div class="fold" id="side-{side.low}">
+    <div class="fold" id="side-{side.low}" tabindex="-1">
       <h2>"{side.label} " <b>"{side.low} + {side.high}"</b></h2>
       <span class="plates" aria-hidden="true"><i></i><i></i><i></i><i></i></span>
       <p class="charge">
@@ -22,6 +24,8 @@ pub view SheetSide(side: Side) {
       </p>
       if hand.held is some(held) and hand.ad?.booking.ink == :color {
         <Quote extra={press.extra_charge(desk.dummy, held.id, side)}/>
+      } else if @can_gather and hand.held is none {
+        <GatherButton side={side}/>
       }
     </div>
     <PageForm number={side.high}/>
@@ -33,4 +37,14 @@ view Quote(extra: Int) {
   <p class="quote" class.costs={extra > 0}>
     if extra > 0 { "Adds ${extra}" } else if extra < 0 { "Saves ${-extra}" } else { "No extra" }
   </p>
+}
+
+view GatherButton(side: Side) {
+  <button
+    class="gather"
+    data-tip="Move the color ads on pages {side.low} and {side.high} to sides that you're already paying for"
+    on.click={desk.gather(side)}
+  >
+    "Gather, save ${press.dollars_per_color_side}"
+  </button>
 }

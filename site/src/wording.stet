@@ -41,6 +41,16 @@ pub fn outcome(before: Dummy, id: AdId, target: Place) -> Text {
   text
 }
 
+pub fn gathered(before: Dummy, after: Dummy, side: Side) -> Text {
+  var moves = List<Text>()
+  for id, ad in after.ads {
+    if before.ads.get(id) != ad { moves.push("{ad.booking.advertiser} to {place(ad.place)}") }
+  }
+
+  summary = if moves.size <= 2 { moves.join(" and ") } else { "{moves.size} color ads" }
+  "Moved {summary}.{color_change(side, before, after)}"
+}
+
 fn color_change(side: Side, before: Dummy, after: Dummy) -> Text {
   pages = "Pages {side.low} and {side.high}"
   match (press.is_color(before, side), press.is_color(after, side)) {
