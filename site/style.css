@@ -22,6 +22,10 @@
   --label: bold 0.7rem/1.1 var(--narrow);
   --margin: 0.75rem;
   --radius: 3px;
+  --font-heading: var(--serif);
+  --ruling:
+    linear-gradient(to left, var(--rule) 1px, transparent 0) 1px 0 / 20% 100%,
+    linear-gradient(to top, var(--faint-rule) 1px, transparent 0) 0 0 / 100% calc(100% / 12);
 }
 
 html, body { background: var(--blotter); color: var(--ink); }
@@ -55,6 +59,9 @@ h1, h2, h3, p { margin: 0; }
 }
 
 body:has(.cutout:not(.flying)), body:has(.cutout:not(.flying)) * { cursor: grabbing; }
+
+dialog { background: var(--paper); }
+dialog h2 { padding-bottom: 0.4rem; border-bottom: 3px double; font: bold 1.4rem var(--serif); }
 
 /* Toasts go over the masthead, where they can't be in the way of a drop. */
 .toasts { --toasts-inset: 0.5rem auto auto 50%; translate: -50%; }

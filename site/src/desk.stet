@@ -2,6 +2,7 @@
 import storage
 import extra/undo
 
+import ./booking { Booking }
 import ./dummy { AdId, Dummy, Place }
 import ./gathering
 import ./hand
@@ -24,6 +25,19 @@ pub fn move(id: AdId, place: Place) {
   var changed = latest()
   changed.move(id, place)
   save(changed, wording.outcome(@dummy, id, place))
+}
+
+pub fn book(booking: Booking) -> AdId {
+  var changed = latest()
+  id = changed.book(booking)
+  save(changed, "{booking.advertiser} is booked, and on the slip.")
+  id
+}
+
+pub fn cancel(id: AdId) {
+  var changed = latest()
+  changed.cancel(id)
+  save(changed, "{wording.name(@dummy, id)} is canceled. Undo brings it back.")
 }
 
 pub fn gather(side: Side) {

@@ -17,9 +17,7 @@ h3 b { font: bold 1.2rem/1.7rem var(--serif); color: var(--ink); }
   position: relative;
   aspect-ratio: 10 / 12;
   outline: 1px solid var(--rule);
-  background:
-    linear-gradient(to left, var(--rule) 1px, transparent 0) 1px 0 / 20% 100%,
-    linear-gradient(to top, var(--faint-rule) 1px, transparent 0) 0 0 / 100% calc(100% / 12);
+  background: var(--ruling);
 }
 
 .area { position: absolute; }

@@ -28,7 +28,7 @@ header {
 
 h2 { font: bold 1.2rem var(--serif); }
 .waiting { font: bold 0.8rem var(--typewriter); color: var(--pen); }
-ul { margin: 0; padding: 0; overflow: auto; list-style: none; scrollbar-width: thin; }
+ul { margin: 0 0 0.75rem; padding: 0; overflow: auto; list-style: none; scrollbar-width: thin; }
 li { margin: 0; --ring-offset: -3px; }
 
 .line {
@@ -53,6 +53,9 @@ li { margin: 0; --ring-offset: -3px; }
 .entry b { grid-column: span 2; font-size: 0.875rem; color: var(--ink); overflow-wrap: anywhere; }
 .ink { padding: 0.1rem 0.3rem; font: var(--label); letter-spacing: 0.08em; text-transform: uppercase; }
 .ink.in-color { border-radius: 2px; background: var(--stamp); color: white; }
+
+.book { flex: none; margin: auto 0.9rem 0.9rem; border: 1px solid var(--ink); background: #fff8; }
+.book:hover { background: white; }
 
 .nothing { padding: 2.5rem 1.5rem; font: italic 1rem/1.3 var(--serif); text-align: center; }
 

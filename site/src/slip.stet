@@ -1,11 +1,15 @@
 // The booking slip, which lists the ads that aren't on a page yet.
+import icons { Icon }
+
 import ./ad_button { AdButton }
 import ./artwork { Thumbnail }
 import ./booking { Booking }
+import ./booking_form { BookingForm }
 import ./desk
 import ./hand
 
 pub view Slip() {
+  var is_booking = false
   live waiting = desk.dummy.ads.count((_, ad) => ad.place == :slip)
 
   <aside
@@ -34,7 +38,17 @@ pub view Slip() {
     } else if @waiting == 0 {
       <p class="nothing"><b>"All placed"</b>" The dummy is ready for the newsroom."</p>
     }
+    <button
+      class="book"
+      on.click={
+        hand.let_go()
+        @is_booking = true
+      }
+    >
+      <Icon name={icons.plus}/>"Book an ad"
+    </button>
   </aside>
+  if @is_booking { <BookingForm on.close={@is_booking = false}/> }
 }
 
 view Line(booking: Booking) {

@@ -9,7 +9,8 @@ import ./wording
 pub view Toolbar() {
   <div class="toolbar">
     <p id="note" role="status" class.refused={hand.is_refused}>{note()}</p>
-    if pick.picked is not none {
+    if pick.picked is some(held) {
+      <button class="small ghost danger" on.click={desk.cancel(held.id)}>"Cancel booking"</button>
       if hand.ad?.place != :slip {
         <button class="small" on.click={pick.return_to_slip()}>"Back to the slip"</button>
       }
