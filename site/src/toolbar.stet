@@ -4,6 +4,7 @@ import icons { Icon }
 import ./desk
 import ./hand
 import ./pick
+import ./run_sheet { RunSheet }
 import ./wording
 
 pub view Toolbar() {
@@ -22,6 +23,8 @@ pub view Toolbar() {
 }
 
 view DummyButtons() {
+  var shows_run_sheet = false
+
   <button
     class="ghost icon small"
     aria-label="Undo"
@@ -40,6 +43,8 @@ view DummyButtons() {
   >
     <Icon name={icons.redo_2}/>
   </button>
+  <button class="small" on.click={@shows_run_sheet = true}>"Run sheet"</button>
+  if @shows_run_sheet { <RunSheet on.close={@shows_run_sheet = false}/> }
 }
 
 fn note() -> Text {

@@ -1,0 +1,11 @@
+.run-sheet { width: 52rem; max-width: calc(100vw - 1.5rem); }
+.entries { background: var(--sheet); }
+.entries :global(td) { font-family: var(--typewriter); }
+
+@media screen {
+  .entries { max-height: calc(100dvh - 15rem); }
+}
+
+@media print {
+  footer { display: none; }
+}

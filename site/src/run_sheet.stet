@@ -1,0 +1,60 @@
+// The run sheet lists every booking and where it runs, for the composing room and the billing desk.
+import fields
+import extra/data_table
+import widgets/dialog
+
+import ./desk
+import ./dummy { Ad, AdId }
+import ./wording
+
+pub data Entry {
+  id: AdId,
+  advertiser: Text,
+  page: Int?,
+  position: Text,
+  size: Text,
+  area: Int,
+  ink: Text,
+}
+
+pub Entry is fields.Fields
+
+fn entry(id: AdId, ad: Ad) -> Entry {
+  Entry {
+    id,
+    advertiser: ad.booking.advertiser,
+    page: ad.block()?.spot.page,
+    position: ad.block().map(block => wording.position(block)) else "still on the slip",
+    size: ad.booking.size.label(),
+    area: ad.booking.size.area(),
+    ink: ad.booking.ink.label,
+  }
+}
+
+pub view RunSheet(on.close) {
+  live columns = [
+    data_table.column("advertiser", "Advertiser", cell_class: "wrap"),
+    data_table.column("page", "Page"),
+    data_table.column("position", "Position", sortable: false),
+    data_table.column("size", "Size", sortable: false),
+    data_table.column("area", "Col. in."),
+    data_table.column("ink", "Ink"),
+  ]
+  live entries = desk.dummy.ads.map((id, ad) => entry(id, ad))
+  live table =
+    data_table.table(@entries, row => "{row.id}", @columns, default_sort: "page", is_paged: false)
+
+  <dialog.Dialog aria-label="Run sheet" class="run-sheet" on.close={on.close()}>
+    <h2>"Run sheet"</h2>
+    <data_table.Table
+      table={@table}
+      label="Bookings"
+      empty="Nothing is booked yet."
+      class="entries"
+    />
+    <footer>
+      <button on.click={Window.print()}>"Print"</button>
+      <button class="primary" on.click={on.close()}>"Close"</button>
+    </footer>
+  </dialog.Dialog>
+}
