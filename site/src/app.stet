@@ -1,3 +1,4 @@
+import widgets/dialog
 import widgets/toasts
 import widgets/tooltips
 import ./drag { DraggedAd }
@@ -22,6 +23,7 @@ view Page() {
       <Sides/>
     </main>
     <DraggedAd/>
+    <dialog.ConfirmDialog/>
     <toasts.ToastList/>
     <tooltips.Tooltips/>
   </div>

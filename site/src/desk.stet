@@ -45,6 +45,16 @@ pub fn gather(side: Side) {
   save(gathered, wording.gathered(@dummy, gathered, side))
 }
 
+pub fn clear_pages() {
+  var changed = latest()
+  changed.clear_pages()
+  save(changed, "Every ad is back on the slip.")
+}
+
+pub fn start_over(week: Dummy, summary: Str) {
+  if week != latest() { save(week, summary) }
+}
+
 pub fn step_back() {
   var earlier = latest()
   if @history.undo(edit earlier) { show(earlier, "Undone.") }

@@ -86,6 +86,13 @@ pub fn Dummy.move(edit self, id: AdId, place: Place) fails Refusal {
   @ads[id] = Ad { ..ad, place }
 }
 
+pub fn Dummy.clear_pages(edit self) {
+  claim every _, ad in @ads { ad.place == :slip }
+  claim has_same_bookings(self, old self)
+
+  for _, edit ad in @ads { ad.place = :slip }
+}
+
 // The slip takes any booked ad, and a page takes one that's inside the margin and clear of the
 // rest.
 spec fn is_good_drop(dummy: Dummy, id: AdId, place: Place) -> Bool {

@@ -6,7 +6,7 @@ import ./hand
 import ./pick
 import ./desk
 
-type Action =
+pub type Action =
   | undo
   | redo
   | let_go
@@ -37,6 +37,10 @@ const page_keys: List<Command<Action>> = List.filled_by(grid.page_count, i => pa
 fn page_key(page: PageNumber) -> Command<Action> {
   Command { id: :to_page(page), label: "To page {page}", keys: "{page}" }
 }
+
+// The help lists each command once, and describes the page keys in its own words.
+pub const listed: List<Command<Action>> =
+  (while_picked + while_held + at_any_time).filter(command => command.keys != "backspace")
 
 var listener = shortcuts.Listener()
 

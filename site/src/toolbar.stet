@@ -1,10 +1,15 @@
 // The line between the masthead and the pages, which says what's happening and has the buttons.
 import icons { Icon }
+import widgets/dialog
+import widgets/menus
 
 import ./desk
+import ./dummy { Dummy }
 import ./hand
+import ./help { Help }
 import ./pick
 import ./run_sheet { RunSheet }
+import ./sample
 import ./wording
 
 pub view Toolbar() {
@@ -24,27 +29,61 @@ pub view Toolbar() {
 
 view DummyButtons() {
   var shows_run_sheet = false
+  var shows_help = false
 
-  <button
-    class="ghost icon small"
-    aria-label="Undo"
-    data-tip="Undo"
+  <IconButton
+    label="Undo"
+    icon={icons.undo_2}
     disabled={not desk.can_undo}
     on.click={desk.step_back()}
-  >
-    <Icon name={icons.undo_2}/>
-  </button>
-  <button
-    class="ghost icon small"
-    aria-label="Redo"
-    data-tip="Redo"
+  />
+  <IconButton
+    label="Redo"
+    icon={icons.redo_2}
     disabled={not desk.can_redo}
     on.click={desk.step_forward()}
-  >
-    <Icon name={icons.redo_2}/>
-  </button>
+  />
+  <IconButton label="Print the dummy" icon={icons.printer} on.click={Window.print()}/>
+  <IconButton label="How it works" icon={icons.circle_help} on.click={@shows_help = true}/>
   <button class="small" on.click={@shows_run_sheet = true}>"Run sheet"</button>
+  <StartOverMenu/>
   if @shows_run_sheet { <RunSheet on.close={@shows_run_sheet = false}/> }
+  if @shows_help { <Help on.close={@shows_help = false}/> }
+}
+
+view IconButton(label: Literal, icon: icons.Drawing, ...button) {
+  <button class="ghost icon small" aria-label={label} data-tip={label} ...>
+    <Icon name={icon}/>
+  </button>
+}
+
+view StartOverMenu() {
+  <menus.Menu class="small">
+    view label() { "Start over" }
+    <menus.MenuItem on.click={desk.clear_pages()}>"Put every ad back on the slip"</menus.MenuItem>
+    <menus.MenuItem
+      on.click={replace_week(Dummy(), "This is a new week. Book its first ad on the slip.")}
+    >
+      "Begin a week with no bookings"
+    </menus.MenuItem>
+    <menus.MenuItem on.click={replace_week(sample.week(), "This is the sample week.")}>
+      "Bring back the sample week"
+    </menus.MenuItem>
+  </menus.Menu>
+}
+
+action replace_week(week: Dummy, summary: Text) {
+  skip if running
+
+  is_agreed = desk.dummy.ads.is_empty()
+    or await dialog.confirm(
+      "Replace this week's bookings?",
+      detail: "Undo can bring them back, but only until you leave this page.",
+      accept: "Replace it",
+      decline: "Keep this week",
+      is_destructive: true,
+    )
+  if is_agreed { desk.start_over(week, summary) }
 }
 
 fn note() -> Text {

@@ -1,0 +1,26 @@
+import widgets/dialog
+import widgets/shortcuts
+
+import ./keys
+import ./press
+
+pub view Help(on.close) {
+  <dialog.Dialog aria-label="How it works" class="help" on.close={on.close()}>
+    <h2>"How it works"</h2>
+    <p>
+      "A page is five columns by twelve inches, or 60 column inches. What the ads don't take is "
+      "left for news, and the penciled figures give the open depth of each column."
+    </p>
+    <p>
+      "Each page is drawn above or below the one that shares its side of a sheet. A color ad on "
+      "either makes the side color, for ${press.dollars_per_color_side}, and more color there is "
+      "free. Gather moves a side's color ads to sides that you're already paying for."
+    </p>
+    <p>
+      "Drag an ad, or click it and then its new place. From the keyboard, Enter picks an ad up, "
+      "1 to 8 choose its page, and Enter puts it down."
+    </p>
+    <shortcuts.Sheet commands={keys.listed}/>
+    <footer><button class="primary" on.click={on.close()}>"Close"</button></footer>
+  </dialog.Dialog>
+}

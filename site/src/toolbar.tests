@@ -1,0 +1,36 @@
+import test_tabs { css, open_tab }
+import ./page_helpers { news_by_page, sample_news, totals }
+
+with test_tabs
+
+test "clearing the pages keeps every booking, on the slip" {
+  tab = open_tab("/")
+  tab.click("Start over")
+  tab.click("Put every ad back on the slip")
+  expect tab.is_visible("18 to place") and totals(tab) == "0 0% | 480 | None | $0 0 sides"
+  tab.click("Undo")
+  expect news_by_page(tab) == sample_news
+}
+
+test "a blank week has no bookings, and the sample can be brought back" {
+  tab = open_tab("/")
+  tab.click("Start over")
+  tab.click("Begin a week with no bookings")
+  tab.click("Keep this week")
+  expect news_by_page(tab) == sample_news
+  tab.click("Start over")
+  tab.click("Begin a week with no bookings")
+  tab.click("Replace it")
+  expect tab.count(css(".ad")) == 0 and tab.is_visible("Nothing is booked yet.")
+  tab.click("Start over")
+  tab.click("Bring back the sample week")
+  expect news_by_page(tab) == sample_news and tab.is_visible("10 to place")
+}
+
+test "the help lists the keys" {
+  tab = open_tab("/")
+  tab.click("How it works")
+  expect tab.has_text(css("dialog"), "A column left")
+  tab.click("Close")
+  expect tab.count(css("dialog")) == 0
+}
