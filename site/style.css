@@ -20,7 +20,7 @@
   --narrow: "Arial Narrow", "Liberation Sans Narrow", "Avenir Next Condensed", sans-serif-condensed, sans-serif;
   --typewriter: "Courier Prime", "Liberation Mono", Menlo, Consolas, monospace;
   --label: bold 0.7rem/1.1 var(--narrow);
-  --margin: 0.75rem;
+  --margin: clamp(0.4rem, 2.2vw - 1rem, 0.75rem);
   --radius: 3px;
   --font-heading: var(--serif);
   --ruling:
@@ -34,7 +34,7 @@ h1, h2, h3, p { margin: 0; }
 /* The width follows the window's height, so that all eight pages are in view at once. */
 .desk {
   display: grid;
-  grid-template: "slip form" / 16.5rem minmax(0, 1fr);
+  grid-template: "slip form" / clamp(13.5rem, 21vw, 16.5rem) minmax(0, 1fr);
   gap: 0.9rem;
   max-width: max(72rem, 166dvh - 5rem);
   margin: 0 auto;
@@ -65,6 +65,27 @@ dialog h2 { padding-bottom: 0.4rem; border-bottom: 3px double; font: bold 1.4rem
 
 /* Toasts go over the masthead, where they can't be in the way of a drop. */
 .toasts { --toasts-inset: 0.5rem auto auto 50%; translate: -50%; }
+
+/* In a narrow window, the slip is a tray along the bottom. */
+@media screen and (width < 62rem) {
+  :root { scroll-padding-block: 6rem 8rem; }
+  .desk { display: flex; flex-direction: column-reverse; gap: 0; min-height: 100dvh; padding: 0; }
+  .form { flex: 1; padding: 0.75rem 0.5rem; }
+  .sides { gap: 0.5rem; }
+}
+
+@media screen and (width < 46rem) {
+  .sides { grid-template-columns: repeat(auto-fit, minmax(max(10.5rem, 40%), 1fr)); row-gap: 1rem; }
+}
+
+@page { size: landscape; margin: 0.4in; }
+
+@media print {
+  html, body, dialog { background: white; print-color-adjust: exact; }
+  .desk { display: block; width: 9.5in; padding: 1px; }
+  .form { padding: 0; background: none; box-shadow: none; }
+  .sides { margin-top: 0.5rem; }
+}
 
 @media (prefers-reduced-motion: reduce) {
   * { animation-duration: 0s !important; transition-duration: 0s !important; }

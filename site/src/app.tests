@@ -41,7 +41,7 @@ test "the boxed totals are for the whole paper" {
 
 test "Gather saves what it says, and can be undone" {
   tab = open_tab("/")
-  expect tab.texts(css(".gather")) == ["Gather, save $240", "Gather, save $240"]
+  expect tab.texts(css(".gather")) == ["Gather −$240", "Gather −$240"]
   tab.click(css("#side-4 .gather"))
   expect status(tab) == "Moved Petal & Stem to page 8. Pages 4 and 5 turn black: −$240."
   expect totals(tab) == "78 16% | 402 | 1, 8 | $240 1 side" and tab.count(css(".gather")) == 0

@@ -45,7 +45,22 @@ fn follow() {
   hand.aim(place_under(x, y, ad.booking.size))
 }
 
+// The window can scroll under a pointer that's still, so the aim is also taken at each frame.
+task scroll_with_pointer {
+  run while @is_under_way
+
+  var last_frame = await Window.next_frame()
+  loop {
+    now = await Window.next_frame()
+    @gesture.scroll_near_edges(document.body, min(now - last_frame, 50.0))
+    last_frame = now
+    follow()
+  }
+}
+
 fn place_under(x: F64, y: F64, size: AdSize) -> Place? {
+  // Pages can scroll out of sight behind these two.
+  if measure.is_over("#toolbar", x, y) { return none }
   if measure.is_over("#slip", x, y) { return :slip }
   :page(aiming.dragged_to(try measure.point_on_page(x, y), size, @grip))
 }

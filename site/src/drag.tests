@@ -102,3 +102,18 @@ test "the stamps show what a drop would change" {
   expect tab.texts(css(".page:has(.penciled) h3 b")) == ["2", "7"]
   expect tab.texts(css(".page:has(.struck) h3 b")) == ["4", "5"]
 }
+
+test "on a phone, the page fits, and scrolls while an ad is held at the window's edge" {
+  tab = open_tab("/")
+  tab.resize(360, 740)
+  expect not tab.overflows_horizontally(css("html, .fold, .page dl"))
+  top = tab.bounding_box(css("#page-5")).y
+  tab.hover(ad("Millers"))
+  tab.pointer_down()
+  tab.point_at(css("#slip"), 100.0, 100.0)
+  wait(3s)
+  expect top > 740.0 and tab.bounding_box(css("#page-5")).y < 500.0
+  point_on(tab, 5, 2.5, 1.0)
+  tab.pointer_up()
+  expect drawn_on(tab, 5, ad("Millers")) == "0 0 5 2"
+}

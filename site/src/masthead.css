@@ -22,3 +22,7 @@ dd small { margin-left: -0.3rem; font-size: 0.75rem; font-weight: normal; line-h
 .color-pages { min-width: 9.9rem; }
 .color-pages dd { word-spacing: -0.5rem; }
 .color-charge { min-width: 7.7rem; }
+
+@media screen and (width < 33rem) {
+  .totals { display: grid; grid-template-columns: 1fr 1fr; width: 100%; }
+}

@@ -54,7 +54,7 @@ h3 b { font: bold 1.2rem/1.7rem var(--serif); color: var(--ink); }
 dl { display: grid; grid-template-columns: auto 1fr; gap: 0; margin: 0.4rem -1px 0; border: 1px solid var(--ink); }
 dl div { display: flex; align-items: center; justify-content: space-between; gap: 0.25rem; padding: 0 0.3rem; }
 dl div + div { border-left: 1px solid var(--ink); background: var(--highlight); }
-dt { font: var(--label); text-transform: uppercase; white-space: nowrap; color: var(--pencil); }
+dt { font: var(--label); line-height: 0.95; text-transform: uppercase; color: var(--pencil); }
 dd { min-width: 2ch; margin: 0; font: 0.9rem/1.4rem var(--typewriter); text-align: right; color: var(--pen); }
 .news-inches { font-size: 1.05rem; font-weight: bold; }
 

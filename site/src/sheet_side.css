@@ -67,3 +67,11 @@ h2 b { margin-left: 0.25rem; color: var(--ink); }
 .in-color .plates i:nth-child(1) { background: #00a6de; }
 .in-color .plates i:nth-child(2) { background: #e5097f; }
 .in-color .plates i:nth-child(3) { background: #ffd900; }
+
+@media screen and (width < 78rem), screen and (height < 49rem) {
+  .charge { font-size: 0.75rem; }
+}
+
+@media print {
+  .gather { display: none; }
+}

@@ -45,6 +45,6 @@ view GatherButton(side: Side) {
     data-tip="Move the color ads on pages {side.low} and {side.high} to sides that you're already paying for"
     on.click={desk.gather(side)}
   >
-    "Gather, save ${press.dollars_per_color_side}"
+    "Gather −${press.dollars_per_color_side}"
   </button>
 }

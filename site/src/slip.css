@@ -71,3 +71,29 @@ li { margin: 0; --ring-offset: -3px; }
   color: #25683a;
   rotate: -6deg;
 }
+
+@media screen and (width < 62rem) {
+  .slip {
+    top: auto;
+    bottom: 0;
+    display: grid;
+    grid-template: 2.5rem 4rem / 1fr auto;
+    padding: 0;
+    border-top: 1px solid var(--ink);
+    background: var(--canary);
+  }
+
+  header { align-self: center; justify-content: start; gap: 0.6rem; margin-right: 0; padding: 0; border: 0; white-space: nowrap; }
+  h2 { font-size: 1rem; }
+  ul, .nothing { grid-area: 2 / 1 / 3 / 3; display: flex; margin: 0; border-top: 1px solid #d8c879; }
+  li { flex: none; border-right: 1px solid #d8c879; }
+  .line { border: 0; }
+  .entry { column-gap: 0.5rem; }
+  .book { grid-area: 1 / 2; height: 1.9rem; min-height: 0; margin: auto 0.5rem; padding: 0 0.5rem; }
+  .nothing { align-items: center; gap: 1rem; padding: 0 0.9rem; text-align: left; }
+  .nothing b { flex: none; margin: 0; font-size: 0.9rem; }
+}
+
+@media print {
+  .slip { display: none; }
+}

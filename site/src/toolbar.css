@@ -1,5 +1,26 @@
 /* Its height is fixed, so that the pages don't move under a dragged ad as the note changes. */
-.toolbar { display: flex; align-items: center; gap: 0.25rem; height: 3.25rem; }
+.toolbar {
+  position: sticky;
+  z-index: 10;
+  top: 0;
+  display: flex;
+  align-items: center;
+  gap: 0.25rem;
+  height: 3.125rem;
+  margin: 0 -0.5rem 0.125rem;
+  padding: 0 0.5rem;
+  background: var(--paper);
+}
 
 #note { flex: 1; margin-right: 0.5rem; font: italic 0.98rem/1.15 var(--serif); color: var(--pen); }
 #note.refused { font-weight: bold; color: var(--refused); }
+
+@media screen and (width < 46rem) {
+  .toolbar { flex-wrap: wrap; justify-content: end; align-content: center; height: 6rem; }
+  #note { flex: 0 0 100%; height: 3.45em; margin: 0; overflow: auto; font-size: 0.875rem; }
+}
+
+@media print {
+  .toolbar { display: contents; }
+  #note, .toolbar > :global(button) { display: none; }
+}

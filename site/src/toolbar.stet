@@ -13,7 +13,7 @@ import ./sample
 import ./wording
 
 pub view Toolbar() {
-  <div class="toolbar">
+  <div class="toolbar" id="toolbar">
     <p id="note" role="status" class.refused={hand.is_refused}>{note()}</p>
     if pick.picked is some(held) {
       <button class="small ghost danger" on.click={desk.cancel(held.id)}>"Cancel booking"</button>
