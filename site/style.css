@@ -60,11 +60,16 @@ h1, h2, h3, p { margin: 0; }
 
 body:has(.cutout:not(.flying)), body:has(.cutout:not(.flying)) * { cursor: grabbing; }
 
+button.small:not(.ghost), footer button:not(.primary) { border: 1px solid #0005; background: var(--sheet); }
+button.small:not(.ghost):hover, footer button:not(.primary):hover { background: var(--highlight); }
 dialog { background: var(--paper); }
 dialog h2 { padding-bottom: 0.4rem; border-bottom: 3px double; font: bold 1.4rem var(--serif); }
 
-/* Toasts go over the masthead, where they can't be in the way of a drop. */
-.toasts { --toasts-inset: 0.5rem auto auto 50%; translate: -50%; }
+/* Toasts go at the foot of the slip, and a press reaches any ad that's under one. */
+.toasts { --toasts-inset: auto auto 3.5rem 1.25rem; width: 15rem; }
+.toasts, .toast { pointer-events: none; }
+.toast { border-left: 4px solid var(--refused); font-family: var(--serif); font-size: 0.95rem; }
+.toast button { pointer-events: auto; }
 
 /* In a narrow window, the slip is a tray along the bottom. */
 @media screen and (width < 62rem) {
@@ -72,6 +77,7 @@ dialog h2 { padding-bottom: 0.4rem; border-bottom: 3px double; font: bold 1.4rem
   .desk { display: flex; flex-direction: column-reverse; gap: 0; min-height: 100dvh; padding: 0; }
   .form { flex: 1; padding: 0.75rem 0.5rem; }
   .sides { gap: 0.5rem; }
+  .toasts { --toasts-inset: auto auto 6.75rem 0.25rem; width: 21rem; }
 }
 
 @media screen and (width < 46rem) {

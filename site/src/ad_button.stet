@@ -30,6 +30,8 @@ pub view AdButton(id: AdId, ad: Ad, children: view()) {
     class="plain ad"
     class.lifted={drag.is_under_way and hand.held?.id == id}
     aria-label={description(ad)}
+    data-tip={if ad.place != :slip and hand.held is none { description(ad) } else { none }}
+    data-tip-side="top"
     aria-pressed={@is_picked}
     on.click={click(event)}
     on.pointerdown={drag.begin(id, grip(ad, event), event.handle)}

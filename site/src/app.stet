@@ -25,7 +25,7 @@ view Page() {
     <DraggedAd/>
     <dialog.ConfirmDialog/>
     <toasts.ToastList/>
-    <tooltips.Tooltips/>
+    <tooltips.Tooltips delay={700ms}/>
   </div>
 }
 

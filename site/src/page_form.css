@@ -52,7 +52,7 @@ h3 b { font: bold 1.2rem/1.7rem var(--serif); color: var(--ink); }
 }
 
 dl { display: grid; grid-template-columns: auto 1fr; gap: 0; margin: 0.4rem -1px 0; border: 1px solid var(--ink); }
-dl div { display: flex; align-items: center; justify-content: space-between; gap: 0.25rem; padding: 0 0.3rem; }
+dl div { display: flex; align-items: center; justify-content: space-between; gap: 0.15rem; padding: 0 0.25rem; }
 dl div + div { border-left: 1px solid var(--ink); background: var(--highlight); }
 dt { font: var(--label); line-height: 0.95; text-transform: uppercase; color: var(--pencil); }
 dd { min-width: 2ch; margin: 0; font: 0.9rem/1.4rem var(--typewriter); text-align: right; color: var(--pen); }
@@ -61,15 +61,18 @@ dd { min-width: 2ch; margin: 0; font: 0.9rem/1.4rem var(--typewriter); text-alig
 .stamp, .penciled {
   position: absolute;
   z-index: 4;
-  top: 0.2rem;
-  right: 0.35rem;
-  padding: 0.15rem 0.4rem;
+  top: 0.1rem;
+  right: 0.3rem;
+  display: flex;
+  align-items: center;
+  gap: 0.15rem;
+  height: 1.7rem;
+  padding: 0 0.3rem;
   border: 3px double;
   border-radius: 4px;
   background: #fffdf8d9;
   font: bold 0.95rem/1 var(--typewriter);
-  letter-spacing: 0.12em;
-  text-align: center;
+  letter-spacing: 0.06em;
   text-transform: uppercase;
   color: var(--stamp);
   rotate: -5deg;
@@ -77,12 +80,12 @@ dd { min-width: 2ch; margin: 0; font: 0.9rem/1.4rem var(--typewriter); text-alig
   animation: stamp 0.18s ease-in;
 }
 
-.stamp:has(small) { rotate: 4deg; }
-.stamp small { display: block; font: var(--label); letter-spacing: 0.03em; color: inherit; }
+.stamp:has(small) { rotate: 2deg; }
+.stamp small { font: bold 0.56rem/0.95 var(--narrow); letter-spacing: 0; color: inherit; }
 
 .penciled { border: 2px dashed; animation: none; }
 .struck { text-decoration: line-through; color: var(--pencil); }
 
 @keyframes stamp {
-  from { scale: 2.4; opacity: 0.2; }
+  from { scale: 2.2; translate: -60%; opacity: 0.2; }
 }

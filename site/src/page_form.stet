@@ -47,7 +47,7 @@ view Stamp(number: PageNumber) {
   if printing != :black {
     <p class="stamp" class.struck={after_drop == :black}>
       "Color"
-      if printing == :partners_color { <small>" with page {press.partner(number)}"</small> }
+      if printing == :partners_color { <small>" with "<br/>"page {press.partner(number)}"</small> }
     </p>
   } else if after_drop != :black {
     <p class="penciled">"Color?"</p>

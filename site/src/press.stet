@@ -5,11 +5,11 @@ import ./grid { PageNumber }
 
 pub const dollars_per_color_side = 240
 
-pub table Side | low: PageNumber | high: PageNumber | label: Str {
-  outer_front  | 1               | 8                | "Sheet 1 front"
-  outer_back   | 2               | 7                | "Sheet 1 back"
-  inner_front  | 3               | 6                | "Sheet 2 front"
-  inner_back   | 4               | 5                | "Sheet 2 back"
+pub table Side | low: PageNumber | high: PageNumber {
+  outer_front  | 1               | 8
+  outer_back   | 2               | 7
+  inner_front  | 3               | 6
+  inner_back   | 4               | 5
 }
 
 claim every page: PageNumber { Side.all.count(side => side.has(page)) == 1 }

@@ -1,4 +1,4 @@
-.run-sheet { width: 52rem; max-width: calc(100vw - 1.5rem); }
+.run-sheet { width: 57rem; max-width: calc(100vw - 1.5rem); }
 .entries { background: var(--sheet); }
 .entries :global(td) { font-family: var(--typewriter); }
 

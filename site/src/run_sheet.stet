@@ -33,12 +33,12 @@ fn entry(id: AdId, ad: Ad) -> Entry {
 
 pub view RunSheet(on.close) {
   live columns = [
-    data_table.column("advertiser", "Advertiser", cell_class: "wrap"),
-    data_table.column("page", "Page"),
-    data_table.column("position", "Position", sortable: false),
-    data_table.column("size", "Size", sortable: false),
-    data_table.column("area", "Col. in."),
-    data_table.column("ink", "Ink"),
+    data_table.column("advertiser", "Advertiser", width: 200, cell_class: "wrap"),
+    data_table.column("page", "Page", width: 80),
+    data_table.column("position", "Position", sortable: false, width: 230),
+    data_table.column("size", "Size", sortable: false, width: 140),
+    data_table.column("area", "Col. in.", width: 90),
+    data_table.column("ink", "Ink", width: 110),
   ]
   live entries = desk.dummy.ads.map((id, ad) => entry(id, ad))
   live table =

@@ -16,7 +16,7 @@ const ads: List<Ad> = [
   ad("Ridgeway Motors", 3, 6, :color, :motors, "Every pickup must go", :slip),
   ad("Pruitt Estate Sale", 3, 5, :black, :notice, "Saturday, rain or shine", :slip),
   ad("Northwoods Realty", 5, 3, :color, :property, "Three new lake cabins", :slip),
-  ad("Four Paws Vet", 2, 3, :black, :animals, "We make farm calls", :slip),
+  ad("Four Paws Vet", 2, 3, :black, :animals, "Farm calls too", :slip),
   ad("Rialto Theater", 2, 5, :color, :theater, "Two shows nightly", :slip),
   ad("Attic Books", 1, 4, :black, :books, "Used and rare", :slip),
   ad("Crumb & Crust", 2, 2, :color, :bakery, "Warm at six", :slip),

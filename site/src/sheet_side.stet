@@ -17,7 +17,7 @@ pub view SheetSide(side: Side) {
   >
     <PageForm number={side.low}/>
     <div class="fold" id="side-{side.low}" tabindex="-1">
-      <h2>"{side.label} " <b>"{side.low} + {side.high}"</b></h2>
+      <h2>"Sheet side " <b>"{side.low} + {side.high}"</b></h2>
       <span class="plates" aria-hidden="true"><i></i><i></i><i></i><i></i></span>
       <p class="charge">
         if @is_color { "Color ${press.dollars_per_color_side}" } else { "Black only" }

@@ -26,7 +26,7 @@ header {
   border-bottom: 3px double var(--ink);
 }
 
-h2 { font: bold 1.2rem var(--serif); }
+h2 { font: bold 1.1rem var(--serif); }
 .waiting { font: bold 0.8rem var(--typewriter); color: var(--pen); }
 ul { margin: 0 0 0.75rem; padding: 0; overflow: auto; list-style: none; scrollbar-width: thin; }
 li { margin: 0; --ring-offset: -3px; }

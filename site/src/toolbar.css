@@ -12,7 +12,7 @@
   background: var(--paper);
 }
 
-#note { flex: 1; margin-right: 0.5rem; font: italic 0.98rem/1.15 var(--serif); color: var(--pen); }
+#note { flex: 1; margin-right: 0.5rem; font: italic 0.98rem/1.15 var(--serif); color: var(--pen); text-wrap: balance; }
 #note.refused { font-weight: bold; color: var(--refused); }
 
 @media screen and (width < 46rem) {
