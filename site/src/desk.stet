@@ -3,7 +3,7 @@ import storage
 import extra/undo
 
 import ./booking { Booking }
-import ./dummy { AdId, Dummy, Place }
+import ./dummy { AdId, Dummy, Place, Refusal }
 import ./gathering
 import ./hand
 import ./press { Side }
@@ -22,7 +22,7 @@ pub live can_redo = @history.can_redo()
 pub var report = ""
 
 pub fn move(id: AdId, place: Place) {
-  var changed = latest()
+  var changed = latest_with(id) else fail Refusal.not_booked
   changed.move(id, place)
   save(changed, wording.outcome(@dummy, id, place))
 }
@@ -35,7 +35,7 @@ pub fn book(booking: Booking) -> AdId {
 }
 
 pub fn cancel(id: AdId) {
-  var changed = latest()
+  var changed = latest_with(id) else return
   changed.cancel(id)
   save(changed, "{wording.name(@dummy, id)} is canceled. Undo brings it back.")
 }
@@ -69,6 +69,13 @@ pub fn step_forward() {
 fn latest() -> Dummy {
   @saved.read_again()
   @dummy
+}
+
+// Returns none if another tab has canceled the ad, or begun a week in which its id is another ad's.
+fn latest_with(id: AdId) -> Dummy? {
+  seen = copy @dummy
+  now = latest()
+  if now.ads.get(id)?.booking == seen.ads.get(id)?.booking { now } else { none }
 }
 
 fn save(changed: Dummy, summary: Str) {

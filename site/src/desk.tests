@@ -41,7 +41,8 @@ test "two tabs that aim at the same spot can't both have it" {
   expect news_by_page(first) == "50 52 52 54 42 56 46 30"
 }
 
-test "a tab that missed another's change doesn't erase it" (uses_undo: Bool) {
+test "a tab that missed another's change doesn't erase it" {
+  uses_undo = each(true, false)
   elsewhere = open_tab("/", browser: "elsewhere")
   place(elsewhere, "Ridgeway", 5)
   tab = open_tab("/")
@@ -64,4 +65,19 @@ test "a damaged save gives the sample week, and says so" {
   tab.store(:local, "dummy", "[1, 2")
   tab.visit("/")
   expect news_by_page(tab) == sample_news and status(tab).contains("couldn't be read")
+}
+
+test "a tab that missed the start of a new week doesn't move the wrong ad" {
+  elsewhere = open_tab("/", browser: "elsewhere")
+  for control in ["Start over", "Begin a week with no bookings", "Replace it", "Book an ad"] {
+    elsewhere.click(control)
+  }
+
+  elsewhere.type("Advertiser", "County Fair")
+  elsewhere.click("Add to the slip")
+  tab = open_tab("/")
+  tab.store(:local, "dummy", elsewhere.stored(:local, "dummy"), is_heard: false)
+  place(tab, "Millers", 5)
+  expect tab.is_visible("1 to place") and tab.count(css(".placed, .toast")) == 0
+  expect status(tab) == "The dummy was changed in another tab."
 }

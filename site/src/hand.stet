@@ -43,7 +43,11 @@ pub fn drop() -> ignorable Bool {
   }
 
   desk.move(dropped.id, target) catch refusal {
-    say_returned(dropped.id, wording.problem(desk.dummy, refusal), home)
+    // The desk has already said so if another tab took the ad away.
+    if refusal != :not_booked {
+      say_returned(dropped.id, wording.problem(desk.dummy, refusal), home)
+    }
+
     return false
   }
 
