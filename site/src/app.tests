@@ -56,3 +56,18 @@ test "color on each side makes every page a color page" {
   place(tab, "Crumb", 3)
   expect totals(tab) == "90 19% | 390 | All | $960 4 sides" and tab.count(css(".stamp")) == 8
 }
+
+test "the whole slip can be placed without paying for another side" {
+  tab = open_tab("/")
+  for name in ["Northwoods", "Ridgeway", "Bluebird", "Crumb"] { place(tab, name, 5) }
+  for name in ["Pruitt", "Four", "Attic", "Maple", "Ives"] { place(tab, name, 2) }
+  expect not tab.is_visible("All placed")
+  place(tab, "Rialto", 8)
+  expect tab.is_visible("All placed") and news_by_page(tab) == "50 19 54 54 15 56 46 20"
+  expect totals(tab) == "166 35% | 314 | 1, 4, 5, 8 | $480 2 sides"
+}
+
+test "random use doesn't break the page" {
+  set_time_limit(120s)
+  open_tab("/").run_random_steps(80)
+}

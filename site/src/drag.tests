@@ -117,3 +117,19 @@ test "on a phone, the page fits, and scrolls while an ad is held at the window's
   tab.pointer_up()
   expect drawn_on(tab, 5, ad("Millers")) == "0 0 5 2"
 }
+
+test "letting go over the ad itself after Escape doesn't pick it up" {
+  tab = open_tab("/")
+  hold_over(tab, "Hovland", 8, 2.5, 7.0)
+  tab.press("escape")
+  tab.pointer_up()
+  expect drawn_on(tab, 8, ad("Hovland")) == "0 6 5 6"
+  expect tab.attribute(ad("Hovland"), "aria-pressed") == "false"
+}
+
+test "dragging one ad while another is picked up moves only the dragged one" {
+  tab = open_tab("/")
+  tab.click(ad("Ridgeway"))
+  drag_to(tab, "Okafor", 5, 2.0, 4.5)
+  expect news_by_page(tab) == "50 52 60 54 54 56 46 30" and tab.is_visible("10 to place")
+}
