@@ -30,6 +30,9 @@ pub fn Block.covers(self, cell: Spot) -> Bool {
 }
 
 pub fn Block.is_inside_margin(self) -> Bool {
+  claim result
+    == (is_on_grid(@spot) and @spot.left + @size.columns <= 5 and @spot.top + @size.inches <= 12)
+
   0 <= @spot.left <= page_columns - @size.columns and 0 <= @spot.top <= page_inches - @size.inches
 }
 
