@@ -42,9 +42,7 @@ fn move_all(dummy: Dummy, ids: [AdId], sides: [Side]) -> Dummy? {
   claim if result is some(after) { has_moved(ids, sides, dummy, after) }
 
   var moved = copy dummy
-  for done, id in ids {
-    invariant has_moved(ids[..done], sides, dummy, moved)
-
+  for id in ids {
     spot = try find_room(moved, id, sides)
     moved.move(id, :page(spot)) catch _ { panic("the spot was free") }
   }
