@@ -71,3 +71,10 @@ test "random use doesn't break the page" {
   set_time_limit(120s)
   open_tab("/").run_random_steps(80)
 }
+
+test "only color ads are drawn in color, and a thumbnail has its ad's shape" {
+  tab = open_tab("/")
+  expect tab.texts(css(".artwork.in-color b")) == ["Hovland Market", "Petal & Stem"]
+  shape = css("[aria-label^=Pruitt] rect")
+  expect tab.attribute(shape, "width") == "6" and tab.attribute(shape, "height") == "5"
+}

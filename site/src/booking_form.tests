@@ -10,6 +10,8 @@ test "a new booking goes on the slip, and is placed at its size and in its ink" 
   tab.type("Columns wide", "3")
   tab.type("Inches deep", "7")
   tab.type("Ink", "Color")
+  tab.type("Slogan (optional)", "Live minnows")
+  expect tab.texts(css("dialog .artwork")) == ["Loon Lake Bait Live minnows"]
   expect tab.is_visible("21 of a page's 60 col. in.")
   tab.double_click("Add to the slip")
   expect tab.texts(css("#slip li")).last() == "Loon Lake Bait 3 col × 7 in Color"

@@ -58,3 +58,10 @@ test "Escape leaves an ad where it was, and the keys then do nothing" {
   for key in ["5", "escape", "6", "delete"] { tab.press(key) }
   expect news_by_page(tab) == sample_news and tab.count(css(".landing")) == 0
 }
+
+test "Leave it leaves an ad on its page" {
+  tab = open_tab("/")
+  tab.click(ad("Okafor"))
+  tab.click("Leave it")
+  expect news_by_page(tab) == sample_news and tab.attribute(ad("Okafor"), "aria-pressed") == "false"
+}

@@ -1,3 +1,4 @@
+import ./gathering
 import ./helpers { add, at }
 
 test "a move's outcome gives the room left, and each side whose color changes" {
@@ -17,4 +18,15 @@ test "a bad move's outcome says what's wrong" {
   id = add(edit dummy, 1, 2, :slip)
   expect outcome(dummy, id, at(4, 1, 8)) == "Someone would overlap Someone."
   expect outcome(dummy, id, at(4, 4, 11)) == "Someone would cross the margin."
+}
+
+test "a gathering of more than two ads gives their number" {
+  var dummy = Dummy()
+  for spot in [at(8, 0, 0), at(2, 0, 0), at(2, 2, 0), at(7, 0, 0)] {
+    _ = add(edit dummy, 2, 2, spot, ink: :color)
+  }
+
+  after = gathering.gather(dummy, :outer_back) else panic("there's room")
+  expect gathered(dummy, after, :outer_back)
+    == "Moved 3 color ads. Pages 2 and 7 turn black: −$240."
 }
