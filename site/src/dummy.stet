@@ -108,7 +108,7 @@ pub spec fn has_same_bookings(a: Dummy, b: Dummy) -> Bool {
   every id: AdId { a.ads.get(id)?.booking == b.ads.get(id)?.booking }
 }
 
-spec fn is_same_apart_from(id: AdId, a: Dummy, b: Dummy) -> Bool {
+pub spec fn is_same_apart_from(id: AdId, a: Dummy, b: Dummy) -> Bool {
   every other: AdId { other == id or a.ads.get(other) == b.ads.get(other) }
 }
 
