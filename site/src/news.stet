@@ -1,9 +1,14 @@
 // The room that the ads leave for news, in column inches.
 import ./dummy { Ad, Dummy }
 import ./grid { AdSize, Block, PageNumber, Spot }
-import ./news_proof { areas_add_up, free_cells }
+import ./news_proof { areas_add_up, free_cells, pages_add_up, placed_area }
 
 pub fn ad_inches(dummy: Dummy, page: PageNumber) -> Int {
+  // The figure is the number of cells that are under an ad, so none is missed or counted twice.
+  claim result == 60 - free_cells(dummy.ads.values(), page, 60)
+  claim 0 <= result <= 60
+
+  proof areas_add_up(dummy.ads.values(), page)
   dummy.ads.values().sum(ad => area_on(ad, page))
 }
 
@@ -12,7 +17,6 @@ pub fn news_inches(dummy: Dummy, page: PageNumber) -> Int {
   claim result == free_cells(dummy.ads.values(), page, 60)
   claim 0 <= result <= 60
 
-  proof areas_add_up(dummy.ads.values(), page)
   grid.page_area - ad_inches(dummy, page)
 }
 
@@ -24,6 +28,17 @@ pub fn area_on(ad: Ad, page: PageNumber) -> Int {
 pub data Totals { ad_inches: Int, news_inches: Int, ad_percent: Int }
 
 pub fn totals(dummy: Dummy) -> Totals {
+  spec ads = dummy.ads.values()
+
+  // Each ad that's on a page counts once, at its booked size, and none on the slip does.
+  claim result.ad_inches == ads.sum(placed_area)
+  claim result.news_inches == range_list(1, 9).sum(page => free_cells(ads, page, 60))
+  claim result.ad_inches + result.news_inches == 480
+
+  // The percentage is within half a point of the true share, and a tie is rounded up.
+  claim -240 < result.ad_percent * 480 - result.ad_inches * 100 <= 240
+
+  proof pages_add_up(ads)
   whole = grid.page_count * grid.page_area
   var sold = 0
   for page in 1..=grid.page_count { sold += ad_inches(dummy, page) }

@@ -68,3 +68,14 @@ spec fn area_before(ad: Ad, page: PageNumber, cell: Size) -> Int {
   if columns >= size.columns { return size.columns * size.inches }
   columns * size.inches + max(0, min(cell % 12 - spot.top, size.inches))
 }
+
+pub spec fn placed_area(ad: Ad) -> Int {
+  if ad.place == :slip { 0 } else { ad.booking.size.columns * ad.booking.size.inches }
+}
+
+// Adding up a page at a time gives the same as adding up an ad at a time.
+pub proof fn pages_add_up(ads: [Ad]) {
+  claim range_list(1, 9).sum(page => ads.sum(ad => area_on(ad, page))) == ads.sum(placed_area)
+
+  if ads.size > 0 { pages_add_up(ads[..ads.size - 1]) }
+}
