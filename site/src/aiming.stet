@@ -1,5 +1,5 @@
 // Where the editor means an ad to go. These functions only propose a spot, and the dummy decides.
-import ./dummy { AdId, Dummy }
+import ./dummy { AdId, Dummy, is_good_drop }
 import ./grid { AdSize, Block, PageNumber, Spot, page_columns, page_inches }
 
 // A point on a page, in columns and inches from the top left corner of its margin.
@@ -50,11 +50,16 @@ pub fn pulled_in(spot: Spot, size: AdSize) -> Spot {
 // Every spot on a page that would take the ad. By custom, ads are stacked up from the bottom
 // outside corner, so that comes first.
 pub fn free_spots(dummy: Dummy, id: AdId, page: PageNumber) -> List<Spot> {
-  claim every spot in result { spot.page == page }
+  claim every spot: Spot { result.has(spot) == is_free_on(page, dummy, id, spot) }
 
   var spots = List<Spot>()
   for top in reverse 0..page_inches {
     for from_outside in 0..page_columns {
+      invariant every each: Spot {
+        spots.has(each)
+          == (is_free_on(page, dummy, id, each) and is_tried_before(each, top, from_outside))
+      }
+
       left = if page % 2 == 0 { from_outside } else { page_columns - 1 - from_outside }
       spot = Spot { page, left, top }
       if dummy.refusal(id, :page(spot)) is none { spots.push(spot) }
@@ -62,4 +67,13 @@ pub fn free_spots(dummy: Dummy, id: AdId, page: PageNumber) -> List<Spot> {
   }
 
   spots
+}
+
+spec fn is_free_on(page: PageNumber, dummy: Dummy, id: AdId, spot: Spot) -> Bool {
+  spot.page == page and is_good_drop(dummy, id, :page(spot))
+}
+
+spec fn is_tried_before(spot: Spot, top: Int, from_outside: Int) -> Bool {
+  inset = if spot.page % 2 == 0 { spot.left } else { 4 - spot.left }
+  spot.top > top or (spot.top == top and inset < from_outside)
 }

@@ -95,7 +95,7 @@ pub fn Dummy.clear_pages(edit self) {
 
 // The slip takes any booked ad, and a page takes one that's inside the margin and clear of the
 // rest.
-spec fn is_good_drop(dummy: Dummy, id: AdId, place: Place) -> Bool {
+pub spec fn is_good_drop(dummy: Dummy, id: AdId, place: Place) -> Bool {
   ad = dummy.ads.get(id) else return false
   :page(spot) = place else return true
   block = Block { spot, size: ad.booking.size }

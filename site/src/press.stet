@@ -133,7 +133,7 @@ proof fn one_ad_adds_its_side(id: AdId, whole: Dummy, others: Dummy) {
   }
 }
 
-spec fn puts_color_on(dummy: Dummy, id: AdId, side: Side) -> Bool {
+pub spec fn puts_color_on(dummy: Dummy, id: AdId, side: Side) -> Bool {
   dummy.ads.get(id) is some(ad)
     and ad.booking.ink == :color
     and ad.place is :page(spot)
