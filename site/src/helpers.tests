@@ -1,5 +1,5 @@
 import ./booking { Booking, Ink }
-import ./dummy { AdId, Dummy, Place }
+import ./dummy { Ad, AdId, Dummy, Place }
 import ./grid { AdSize, Columns, Inches, PageNumber, Spot }
 
 pub fn at(page: PageNumber, left: Int, top: Int) -> Place { :page(Spot { page, left, top }) }
@@ -33,4 +33,22 @@ pub fn dummy_after(drops: [Drop]) -> Dummy {
   }
 
   dummy
+}
+
+// Most generated drops cross the margin. With these, the pages fill up.
+pub fn inside_margin(drop: Drop) -> Drop {
+  Drop {
+    ..drop,
+    left: drop.left.clamp(0, 5 - drop.size.columns),
+    top: drop.top.clamp(0, 12 - drop.size.inches),
+  }
+}
+
+pub fn page_of(ad: Ad) -> Int? { if ad.place is :page(spot) { spot.page } else { none } }
+
+// The column inches that are under an ad.
+pub fn cells(ad: Ad) -> List<Spot> {
+  :page(spot) = ad.place else return []
+  columns = ad.booking.size.columns
+  List.filled_by(columns * ad.booking.size.inches, i => Spot { ..spot, left: spot.left + i % columns, top: spot.top + i / columns })
 }
