@@ -80,6 +80,7 @@ pub fn Dummy.move(edit self, id: AdId, place: Place) fails Refusal {
   claim if fails { identical(self, old self) } else { @ads.get(id)?.place == place }
   claim has_same_bookings(self, old self)
   claim is_same_apart_from(id, self, old self)
+  claim never panics
 
   if @refusal(id, place) is some(reason) { fail reason }
   ad = @ads.get(id) else fail Refusal.not_booked

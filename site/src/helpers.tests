@@ -44,11 +44,17 @@ pub fn inside_margin(drop: Drop) -> Drop {
   }
 }
 
-pub fn page_of(ad: Ad) -> Int? { if ad.place is :page(spot) { spot.page } else { none } }
+pub fn page_of(ad: Ad) -> Int? {
+  if ad.place is :page(spot) { spot.page } else { none }
+}
 
 // The column inches that are under an ad.
 pub fn cells(ad: Ad) -> List<Spot> {
   :page(spot) = ad.place else return []
   columns = ad.booking.size.columns
-  List.filled_by(columns * ad.booking.size.inches, i => Spot { ..spot, left: spot.left + i % columns, top: spot.top + i / columns })
+  List.filled_by(columns * ad.booking.size.inches, i => Spot {
+    ..spot,
+    left: spot.left + i % columns,
+    top: spot.top + i / columns,
+  })
 }

@@ -16,6 +16,7 @@ pub fn news_inches(dummy: Dummy, page: PageNumber) -> Int {
   // The figure is the number of cells that no ad covers, so no story is promised room that's sold.
   claim result == free_cells(dummy.ads.values(), page, 60)
   claim 0 <= result <= 60
+  claim never panics
 
   grid.page_area - ad_inches(dummy, page)
 }
@@ -37,6 +38,7 @@ pub fn totals(dummy: Dummy) -> Totals {
 
   // The percentage is within half a point of the true share, and a tie is rounded up.
   claim -240 < result.ad_percent * 480 - result.ad_inches * 100 <= 240
+  claim never panics
 
   proof pages_add_up(ads)
   whole = grid.page_count * grid.page_area
@@ -51,6 +53,8 @@ pub fn totals(dummy: Dummy) -> Totals {
 
 // Each unbroken stretch of a column that's left for news, from left to right and top to bottom.
 pub fn open_runs(dummy: Dummy, page: PageNumber) -> List<Block> {
+  claim never panics
+
   blocks = dummy.ads.values().filter_map(ad => ad.block()).filter(block => block.spot.page == page)
   var runs = List<Block>()
   for left in 0..grid.page_columns {

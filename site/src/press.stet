@@ -36,6 +36,8 @@ pub fn printing(dummy: Dummy, page: PageNumber) -> Printing {
     if side.has(page) { (result != :black) == is_color(dummy, side) }
   }
 
+  claim never panics
+
   if dummy.ads.any((_, ad) => is_color_ad_on(ad, page)) { return :own_color }
   if dummy.ads.any((_, ad) => is_color_ad_on(ad, partner(page))) { return :partners_color }
   :black
@@ -67,6 +69,7 @@ pub fn color_pages(dummy: Dummy) -> List<PageNumber> {
   }
 
   claim color_charge(dummy) == 120 * result.size
+  claim never panics
 
   color_sides(dummy).flat_map(side => [side.low, side.high]).sorted()
 }
@@ -91,6 +94,7 @@ pub fn extra_charge(dummy: Dummy, id: AdId, side: Side) -> Int {
   }
 
   claim result == -240 or result == 0 or result == 240
+  claim never panics
 
   var others = copy dummy
   others.cancel(id)
