@@ -65,23 +65,8 @@ pub proof fn being_stuck_is_a_dead_end(ids: [AdId], side: Side, start: Dummy) {
     }
   }
 
-  prove every stuck: Dummy {
-    every done in 0..ids.size {
-      if is_stuck_at(done, ids, paid, start, stuck) { is_dead_end(side, start, stuck) }
-    }
-  } by {
-    if is_stuck_at(done, ids, paid, start, stuck) { next_ad_is_left(done, ids, side, start, stuck) }
-  }
-}
-
-// No ad is listed twice, so the one that doesn't fit is still on its own side.
-proof fn next_ad_is_left(done: Size, ids: [AdId], side: Side, start: Dummy, stuck: Dummy) {
-  require lists_each_once(ids, side, start)
-  require is_stuck_at(done, ids, paid_sides(start, side), start, stuck)
-  claim is_dead_end(side, start, stuck)
-
-  prove not ids[..done].has(ids[done])
-  prove puts_color_on(stuck, ids[done], side)
+  // No ad is listed twice, so the one that doesn't fit is still on its own side.
+  prove every done in 0..ids.size { not ids[..done].has(ids[done]) and ids.has(ids[done]) }
 }
 
 pub proof fn a_lone_ad_is_the_whole_list(ids: [AdId], side: Side, dummy: Dummy) {
