@@ -1,5 +1,10 @@
+import json
 import test_tabs { css, open_tab }
+import ./dummy { Dummy }
+import ./helpers { add, at }
 import ./page_helpers { news_by_page, place, sample_news, status, totals }
+import ./proofreading { expect_form, open_with, saved_ads }
+import ./sample
 
 with test_tabs
 
@@ -67,9 +72,33 @@ test "the whole slip can be placed without paying for another side" {
   expect totals(tab) == "166 35% | 314 | 1, 4, 5, 8 | $480 2 sides"
 }
 
-test "random use doesn't break the page" {
-  set_time_limit(120s)
-  open_tab("/").run_random_steps(80)
+test "random use breaks neither the page nor a rule" {
+  set_time_limit(240s)
+  tab = open_tab("/")
+  for _ in 0..20 {
+    tab.run_random_steps(5)
+    ads = saved_ads(tab)
+    expect_form(tab, ads)
+
+    // Random steps soon start over, and empty pages have no rules to break.
+    if ads.all(ad => ad.place == :slip) { tab.store(:local, "dummy", json.encode(sample.week())) }
+  }
+}
+
+test "an ad of any size is drawn at that size" {
+  columns = each(1..=5)
+  var dummy = Dummy()
+  for inches in 1..=12 {
+    spot = if inches <= 6 {
+      at(inches, 0, 0)
+    } else {
+      at(if inches < 12 { 12 - inches } else { 8 }, 5 - columns, 12 - inches)
+    }
+
+    _ = add(edit dummy, columns, inches, spot, ink: if inches == columns { :color } else { :black })
+  }
+
+  expect_form(open_with(dummy), dummy.ads.values())
 }
 
 test "only color ads are drawn in color, and a thumbnail has its ad's shape" {
