@@ -1,0 +1,34 @@
+// Placing ads as an editor would on squared paper, with none of the program's own rules.
+import ./dummy { Ad, Place }
+import ./helpers { at, cells, page_of }
+
+pub fn fits(ads: [Ad], index: Int, place: Place) -> Bool {
+  wanted = cells(Ad { ..ads[index], place })
+  for other, ad in ads {
+    if other != index and cells(ad).any(cell => wanted.has(cell)) { return false }
+  }
+
+  wanted.all(cell => 0 <= cell.left < 5 and 0 <= cell.top < 12)
+}
+
+// A page's cells, from its bottom outside corner.
+pub fn corners(page: Int) -> List<Place> {
+  List.filled_by(60, i => at(page, if page % 2 == 0 { i % 5 } else { 4 - i % 5 }, 11 - i / 5))
+}
+
+pub fn gather(take ads: List<Ad>, low_page: Int) -> List<Ad>? {
+  in_color = ads.filter(ad => ad.booking.ink == :color).filter_map(page_of)
+  own = [low_page, 9 - low_page]
+  paid = [8, 7, 6, 5, 4, 3, 2, 1].filter(
+    page => not own.has(page) and (in_color.has(page) or in_color.has(9 - page))
+  )
+  movers = List
+    .filled_by(ads.size, i => i)
+    .filter(i => ads[i].booking.ink == :color and own.has(page_of(ads[i]) else 0))
+  if movers.is_empty() { return none }
+  for i in movers.sorted_by(i => -cells(ads[i]).size) {
+    ads[i].place = try paid.flat_map(corners).first_where(place => fits(ads, i, place))
+  }
+
+  ads
+}
