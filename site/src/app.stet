@@ -10,6 +10,14 @@ import ./sheet_side { SheetSide }
 import ./slip { Slip }
 import ./toolbar { Toolbar }
 
+// On paper, a held ad would seem to run in two places, and its stamps would be struck out.
+task leave_ad_before_printing {
+  loop {
+    await Window.wait_for(["beforeprint"])
+    keys.run(:let_go)
+  }
+}
+
 view Page() {
   <div
     class="desk light"

@@ -9,3 +9,7 @@
 
 .refused { opacity: 0.55; }
 .flying { opacity: 0.2; rotate: 0deg; transition: all 250ms ease-in-out; }
+
+@media print {
+  .cutout { display: none; }
+}

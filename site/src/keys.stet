@@ -51,7 +51,7 @@ pub fn press(event: KeyEvent) {
   if @listener.press(event, commands) is some(chosen) { run(chosen) }
 }
 
-fn run(chosen: Action) {
+pub fn run(chosen: Action) {
   match chosen {
     :undo => desk.step_back()
     :redo => desk.step_forward()
