@@ -88,7 +88,7 @@ dialog h2 { padding-bottom: 0.4rem; border-bottom: 3px double; font: bold 1.4rem
 
 @media print {
   html, body, dialog { background: white; print-color-adjust: exact; }
-  .desk { display: block; width: 9.5in; padding: 1px; }
+  .desk { display: block; width: 9.2in; padding: 1px; }
   .form { padding: 0; background: none; box-shadow: none; }
   .sides { margin-top: 0.5rem; }
 }

@@ -4,13 +4,15 @@ import ./proofreading { expect_form, expect_pages, saved_ads }
 
 with test_tabs
 
-// A letter sheet on its side, less margins of 0.4 inches, at 96 pixels to the inch.
-const paper_width = 979
-const paper_height = 739
+// A sheet on its side, less margins of 0.4 inches, at 96 pixels to the inch.
+table Paper | width: Int | height: Int {
+  letter    | 979        | 739
+  a4        | 1045       | 716
+}
 
-fn print(tab: BrowserTab) {
+fn print(tab: BrowserTab, paper: Paper = :letter) {
   tab.set_printing(true)
-  tab.resize(paper_width, paper_height)
+  tab.resize(paper.width, paper.height)
 }
 
 fn words(tab: BrowserTab, selector: Str) -> Text { tab.texts(css(selector)).join(" ") }
@@ -24,13 +26,14 @@ fn expect_just_the_dummy(tab: BrowserTab) {
 }
 
 test "the printed dummy has the ads, stamps and totals on one sheet, and no controls" {
+  paper = each(Paper.letter, Paper.a4)
   tab = open_tab("/")
   place(tab, "Bluebird", 2)
-  print(tab)
+  print(tab, paper: paper)
   expect totals(tab) == "86 18% | 394 | 1, 2, 4, 5, 7, 8 | $720 3 sides"
   expect_just_the_dummy(tab)
   expect not tab.overflows_horizontally(css("html, .totals div, .fold, .page dl"))
-  expect tab.bounding_box(css(".desk")).height <= F64(paper_height)
+  expect tab.bounding_box(css(".desk")).height <= F64(paper.height)
   tab.set_printing(false)
   expect_form(tab, saved_ads(tab))
 }
