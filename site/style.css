@@ -91,6 +91,9 @@ dialog h2 { padding-bottom: 0.4rem; border-bottom: 3px double; font: bold 1.4rem
   .desk { display: block; width: 9.2in; padding: 1px; }
   .form { padding: 0; background: none; box-shadow: none; }
   .sides { margin-top: 0.5rem; }
+
+  /* The look only covers the dummy with an open dialog, which leaves it in the printout. */
+  .masthead:has(+ .toolbar dialog), .toolbar:has(dialog) + .sides { display: none; }
 }
 
 @media (prefers-reduced-motion: reduce) {

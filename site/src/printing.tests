@@ -1,6 +1,10 @@
 import test_tabs { BrowserTab, css, open_tab }
+import ./booking { Booking }
+import ./dummy { Dummy }
+import ./grid { AdSize }
+import ./helpers { at }
 import ./page_helpers { ad, drag_to, hold_over, place, totals }
-import ./proofreading { expect_form, expect_pages, saved_ads }
+import ./proofreading { expect_form, expect_pages, open_with, saved_ads }
 
 with test_tabs
 
@@ -61,4 +65,57 @@ test "a toast or an open menu isn't printed" {
   expect tab.is_visible(css(".toast")) and tab.is_visible("Bring back the sample week")
   print(tab)
   expect_just_the_dummy(tab)
+}
+
+fn rows(tab: BrowserTab) -> List<Text> { tab.texts(css("tbody tr:has(td + td)")) }
+
+test "the printed run sheet has every booking, and neither the dummy nor its buttons" {
+  tab = open_tab("/")
+  drag_to(tab, "Ridgeway", 5, 1.5, 3.0)
+  tab.click("Run sheet")
+  print(tab)
+  expect rows(tab) == [
+    "Millers Savings Bank 1 col 1–5, 10 in down 5 col × 2 in 10 Black",
+    "Lindqvist Hardware 2 col 1–2, 8 in down 2 col × 4 in 8 Black",
+    "Okafor Dental 3 col 4–5, 9 in down 2 col × 3 in 6 Black",
+    "Petal & Stem 4 col 1–2, 9 in down 2 col × 3 in 6 Color",
+    "Ridgeway Motors 5 col 1–3, at the top 3 col × 6 in 18 Color",
+    "Town Clerk 6 col 1–2, 10 in down 2 col × 2 in 4 Black",
+    "Dunn Feed & Seed 7 col 3–5, 8 in down 3 col × 4 in 12 Black",
+    "Sal the Barber 7 col 2, 10 in down 1 col × 2 in 2 Black",
+    "Hovland Market 8 col 1–5, 6 in down 5 col × 6 in 30 Color",
+    "Bluebird Diner still on the slip 2 col × 4 in 8 Color",
+    "Pruitt Estate Sale still on the slip 3 col × 5 in 15 Black",
+    "Northwoods Realty still on the slip 5 col × 3 in 15 Color",
+    "Four Paws Vet still on the slip 2 col × 3 in 6 Black",
+    "Rialto Theater still on the slip 2 col × 5 in 10 Color",
+    "Attic Books still on the slip 1 col × 4 in 4 Black",
+    "Crumb & Crust still on the slip 2 col × 2 in 4 Color",
+    "Maple Street Shoes still on the slip 3 col × 2 in 6 Black",
+    "Ives Piano still on the slip 1 col × 2 in 2 Black",
+  ]
+  expect words(tab, "body")
+    == "Run sheet Advertiser Page Position Size Col. in. Ink {rows(tab).join(" ")}"
+}
+
+// On a screen, the table scrolls, and only draws the rows that are in view.
+test "a long run sheet prints in full, and so do the longest names" {
+  var dummy = Dummy(), expected = List<Text>()
+  for i in 0..96 {
+    (advertiser, page, top) = ("{i}".pad_start(40, fill: 'W'), i / 12 + 1, i % 12)
+    id = dummy.book(Booking { advertiser, size: AdSize { columns: 5, inches: 1 }, ink: :black })
+    dummy.move(id, at(page, 0, top))
+    depth = if top == 0 { "at the top" } else { "{top} in down" }
+    expected.push("{advertiser} {page} col 1–5, {depth} 5 col × 1 in 5 Black")
+  }
+
+  tab = open_with(dummy)
+  tab.click("Run sheet")
+  print(tab)
+  expect rows(tab) == expected
+  expect not tab.overflows_horizontally(css("html, dialog, .entries, td"))
+  table = tab.bounding_box(css("table"))
+  for frame in tab.bounding_boxes(css("dialog, .entries")) {
+    expect table.y + table.height <= frame.y + frame.height
+  }
 }
