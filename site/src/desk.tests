@@ -1,4 +1,5 @@
-import test_tabs { css, open_blank_tab, open_tab, wait }
+import json
+import test_tabs { BrowserTab, css, open_blank_tab, open_tab, role, wait }
 import ./page_helpers { ad, hold_over, news_by_page, place, sample_news, status }
 
 with test_tabs
@@ -52,19 +53,93 @@ test "a tab that missed another's change doesn't erase it" {
   expect tab.texts(css("#page-5 .news-inches")) == ["42"]
 }
 
-test "work goes on when the browser's storage is full" {
+const not_saved = "Your changes couldn't be saved on this device. Dismiss"
+
+fn alerts(tab: BrowserTab) -> Text { tab.texts(role(:alert)).join(" ") }
+
+fn open_with_save(text: Str) -> BrowserTab {
+  tab = open_blank_tab()
+  tab.store(:local, "dummy", text)
+  tab.visit("/")
+  tab
+}
+
+test "work goes on when the browser's storage is full, and she's told until it's saved" {
   tab = open_tab("/")
   tab.set_storage_full(true)
   place(tab, "Ives", 3)
+  expect alerts(tab) == not_saved
   place(tab, "Ridgeway", 5)
   expect news_by_page(tab) == "50 52 52 54 42 56 46 30"
+  wait(5m)
+  expect alerts(tab) == not_saved and tab.stored(:local, "dummy") is none
+
+  tab.set_storage_full(false)
+  place(tab, "Bluebird", 2)
+  expect alerts(tab) == "" and status(tab).starts_with("Bluebird Diner to page 2")
+  tab.reload()
+  expect news_by_page(tab) == "50 44 52 54 42 56 46 30"
+}
+
+test "after the warning is dismissed, each move still says that it isn't saved" {
+  tab = open_tab("/")
+  place(tab, "Ives", 3)
+  tab.set_storage_full(true)
+  place(tab, "Ridgeway", 5)
+  tab.click("Dismiss")
+  expect alerts(tab) == ""
+  place(tab, "Bluebird", 2)
+  expect status(tab).starts_with("Not saved. Bluebird Diner to page 2")
+  tab.reload()
+  expect news_by_page(tab) == "50 52 52 54 60 56 46 30"
 }
 
 test "a damaged save gives the sample week, and says so" {
-  tab = open_blank_tab()
-  tab.store(:local, "dummy", "[1, 2")
-  tab.visit("/")
+  tab = open_with_save("[1, 2")
   expect news_by_page(tab) == sample_news and status(tab).contains("couldn't be read")
+}
+
+test "an unreadable save is left alone until the next move, and is then set aside" {
+  good = json.encode(sample.week())
+  damaged = each(
+    "[1, 2",
+    good.replace(`"page":7,"left":1`, `"page":7,"left":2`),  // Two ads overlap.
+    good.replace(`"page":3,"left":3`, `"page":3,"left":4`),  // One crosses the margin.
+    good.replace(`"page":3`, `"page":9`),
+  )
+  tab = open_with_save(damaged)
+  tab.reload()
+  expect status(tab) == "The saved dummy couldn't be read, so this is the sample week."
+  expect tab.stored(:local, "dummy") == damaged
+
+  place(tab, "Ives", 3)
+  expect tab.stored(:local, "dummy.unread") == damaged and alerts(tab) == ""
+  place(tab, "Ridgeway", 5)
+  tab.reload()
+  expect news_by_page(tab) == "50 52 52 54 42 56 46 30" and status(tab).starts_with("Drag ads")
+  expect tab.stored(:local, "dummy.unread") == damaged
+}
+
+test "an unreadable save isn't lost when there's no room to set it aside" {
+  tab = open_with_save("[1, 2")
+  tab.set_storage_full(true)
+  place(tab, "Ives", 3)
+  expect tab.stored(:local, "dummy") == "[1, 2" and alerts(tab) == not_saved
+  tab.set_storage_full(false)
+  place(tab, "Ridgeway", 5)
+  tab.reload()
+  expect tab.stored(:local, "dummy.unread") == "[1, 2"
+  expect news_by_page(tab) == "50 52 52 54 42 56 46 30"
+}
+
+test "a save that's damaged while the page is open doesn't cost her the week" {
+  tab = open_tab("/")
+  place(tab, "Ives", 3)
+  tab.store(:local, "dummy", "[1, 2", is_heard: each(true, false))
+  place(tab, "Ridgeway", 5)
+  tab.reload()
+  expect news_by_page(tab) == "50 52 52 54 42 56 46 30"
+  expect tab.stored(:local, "dummy.unread") == "[1, 2"
 }
 
 test "a tab that missed the start of a new week doesn't move the wrong ad" {

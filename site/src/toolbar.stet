@@ -96,6 +96,8 @@ fn note() -> Text {
     }
   }
 
+  // Once the storage's own warning has been dismissed, it doesn't come back.
+  if desk.is_unsaved { return "Not saved. {desk.report}" }
   if not desk.report.is_empty() { return desk.report }
   if desk.is_unreadable {
     return "The saved dummy couldn't be read, so this is the sample week."
