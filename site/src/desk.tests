@@ -142,7 +142,8 @@ test "a save that's damaged while the page is open doesn't cost her the week" {
   expect tab.stored(:local, "dummy.unread") == "[1, 2"
 }
 
-test "a tab that missed the start of a new week doesn't move the wrong ad" {
+test "a tab that missed the start of a new week doesn't move or cancel the wrong ad" {
+  cancels = each(true, false)
   elsewhere = open_tab("/", browser: "elsewhere")
   for control in ["Start over", "Begin a week with no bookings", "Replace it", "Book an ad"] {
     elsewhere.click(control)
@@ -152,7 +153,37 @@ test "a tab that missed the start of a new week doesn't move the wrong ad" {
   elsewhere.click("Add to the slip")
   tab = open_tab("/")
   tab.store(:local, "dummy", elsewhere.stored(:local, "dummy"), is_heard: false)
-  place(tab, "Millers", 5)
+  if cancels {
+    tab.press_in(ad("Millers"), "enter")
+    tab.click("Cancel booking")
+  } else {
+    place(tab, "Millers", 5)
+  }
+
   expect tab.is_visible("1 to place") and tab.count(css(".placed, .toast")) == 0
   expect status(tab) == "The dummy was changed in another tab."
+}
+
+test "a tab that missed another's Gather doesn't gather the last color side" {
+  elsewhere = open_tab("/", browser: "elsewhere")
+  elsewhere.click(css("#side-4 .gather"))
+  tab = open_tab("/")
+  tab.store(:local, "dummy", elsewhere.stored(:local, "dummy"), is_heard: false)
+  tab.click(css("#side-1 .gather"))
+  expect news_by_page(tab) == "50 52 54 60 60 56 46 24"
+  expect status(tab) == "The dummy was changed in another tab."
+}
+
+test "unsaved work outlasts another tab's save, and replaces it once there's room" {
+  elsewhere = open_tab("/", browser: "elsewhere")
+  place(elsewhere, "Ridgeway", 5)
+  tab = open_tab("/")
+  tab.set_storage_full(true)
+  place(tab, "Ives", 3)
+  tab.set_storage_full(false)
+  tab.store(:local, "dummy", elsewhere.stored(:local, "dummy"))
+  expect news_by_page(tab) == "50 52 52 54 60 56 46 30" and status(tab).starts_with("Not saved.")
+  place(tab, "Bluebird", 2)
+  tab.reload()
+  expect news_by_page(tab) == "50 44 52 54 60 56 46 30"
 }

@@ -133,3 +133,15 @@ test "dragging one ad while another is picked up moves only the dragged one" {
   drag_to(tab, "Okafor", 5, 2.0, 4.5)
   expect news_by_page(tab) == "50 52 60 54 54 56 46 30" and tab.is_visible("10 to place")
 }
+
+test "a drop on the toolbar doesn't reach a page that has scrolled behind it" {
+  tab = open_tab("/")
+  tab.resize(360, 740)
+  tab.scroll_by(css("#grid-8"), 0.0, tab.bounding_box(css("#grid-1")).y)
+  wait(1s)
+  expect tab.bounding_box(css("#grid-1")).y.abs() < 1.0
+  hold_over(tab, "Sal", 1, 2.5, 3.0)
+  tab.pointer_up()
+  expect has_toast(tab, "Sal the Barber missed the pages, so it's back on page 7.")
+  expect news_by_page(tab) == sample_news
+}
