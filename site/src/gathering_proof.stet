@@ -74,7 +74,4 @@ pub proof fn a_lone_ad_is_the_whole_list(ids: [AdId], side: Side, dummy: Dummy) 
   claim every id: AdId {
     if is_only_one_to_move(id, side, dummy) { ids == [id] }
   }
-
-  if ids.size > 0 { prove ids.has(ids[0]) }
-  if ids.size > 1 { prove ids.has(ids[1]) }
 }
