@@ -17,9 +17,12 @@ A page is 5 columns by 12 inches. Pages 1 to 4 run along the top and 5 to 8 back
 - **While you hold a color ad,** each side says what it would add to the charge, or save.
 - **Gather** moves a side's color ads to sides that are already paid for, using the front page last. It's offered when it finds room for them all. It never shifts other ads, so you may find a saving that it doesn't.
 - **Book an ad** on the slip. To cancel a booking, click the ad and then Cancel booking.
-- **The run sheet** lists every booking and its position. It can be printed, and so can the dummy.
+- **The run sheet** lists every booking and its position. It can be printed, and so can the dummy, which takes one sheet of letter or A4. Printing leaves a held ad where it was.
 
 The dummy is saved in this browser. Undo lasts until the page is reloaded, or another tab changes the dummy.
+
+- **If the browser's storage is full,** you can go on working. A warning appears, and the note above the pages begins "Not saved" until a change is saved. That save replaces anything that another tab has saved meanwhile.
+- **If the save can't be read,** or breaks a rule, the page says so and opens the sample week. Your next change copies the old text to the storage key `dummy.unread`, from which it can only be recovered by hand.
 
 ## The rules
 
@@ -31,20 +34,29 @@ These are proved, for every dummy:
 | A move to a page succeeds exactly when the ad fits there. A refused move changes nothing, and a good one moves only that ad. | dummy |
 | Moving ads, clearing the pages and gathering never lose or add a booking, or change its size or ink. Booking or canceling an ad leaves the others alone. | dummy, gathering |
 | A side counts as color exactly when either of its pages holds a color ad. Both of its pages then print in color, and it's charged for once. | press |
-| A page's room for news is the number of column inches that no ad covers. | news, news_proof |
+| The list of color pages has just the pages that hold a color ad and their partners, once each and in order. The charge is for just those pages. | press |
+| A side's quote for a color ad is what the charge changes by, wherever on that side the ad lands. It doesn't say that there's room. | press |
+| A page's room for news is the number of column inches that no ad covers, and its ad inches are the rest. | news, news_proof |
+| The paper's ad inches are the booked sizes of the ads on its pages, and its news inches are the rest of its 480. The ads' share is rounded to the nearest percent. | news, news_proof |
+| The search for an ad's free spots on a page finds all of them, and no others. | aiming |
 | When Gather finds a way, just that side turns black and the charge falls by $240. Only that side's color ads move, and none goes to the slip. | gathering |
+| Gather frees a side that has one color ad exactly when another color side has room for it. With several, it gives up only if moving some of them, or none, can leave another with no room. | gathering, gathering_proof |
+| Moving an ad on the dummy, Gather, and working out the stamps, the quotes and the figures never panic. | dummy, gathering, press, news |
 
 Every booking is on one page or on the slip, because its type has room for just one place.
 
-A proof says nothing about a call that panics, or about what's drawn. These are only tested:
+The proofs stop at those files' answers, and say nothing about the handlers that call them or about what's drawn. Apart from the last row, they don't cover a call that panics.
 
-- Finding the spot that a drag, a click or a key means, and calling a gesture off.
-- Drawing the ads, the stamps and the figures, and the words of the notes and the run sheet.
-- The whole paper's inches and its list of color pages, the penciled depths, and the quotes for a held ad.
-- Whether Gather finds room.
-- Saving, Undo, two tabs at once, and refusing a save that breaks a rule.
+A save is checked at run time, as it's read, for ads that overlap, cross the margin or have an impossible size or page.
 
-The print layout has been looked at on a screen, and has no test.
+These are only tested:
+
+- **What's drawn.** proofreading.tests measures the ads on the screen. It checks that each booking shows once, at its size and in its ink, and that the stamps, the penciled depths and the totals agree with those ads. That's done during random use, for every size of ad, and on paper.
+- **What a gesture does.** gestures.tests makes four fixed runs of random drags, clicks, keys and buttons, and proofreads the page against a plain list after each one. Touch is only tested by examples.
+- **Which way Gather chooses,** and so whether it fits several ads in. It's compared with a plain version.
+- **Printing** the dummy and the run sheet. The tests turn on the print styles, so they cover neither the Print buttons nor where the run sheet breaks between sheets.
+- **Saving,** full storage, unreadable saves, Undo, and two tabs at once.
+- **The words** of the notes and the run sheet.
 
 ## The code
 
