@@ -1,6 +1,6 @@
 import json
 import test_tabs { BrowserTab, css, open_blank_tab, open_tab, role, wait }
-import ./page_helpers { ad, hold_over, news_by_page, place, sample_news, status }
+import ./page_helpers { ad, book_ad, hold_over, news_by_page, place, sample_news, status }
 
 with test_tabs
 
@@ -174,16 +174,15 @@ test "a tab that missed another's Gather doesn't gather the last color side" {
   expect status(tab) == "The dummy was changed in another tab."
 }
 
-test "unsaved work outlasts another tab's save, and replaces it once there's room" {
-  elsewhere = open_tab("/", browser: "elsewhere")
-  place(elsewhere, "Ridgeway", 5)
-  tab = open_tab("/")
+test "unsaved work outlasts another tab's save, and doesn't erase it" {
+  (tab, other) = (open_tab("/"), open_tab("/"))
   tab.set_storage_full(true)
   place(tab, "Ives", 3)
   tab.set_storage_full(false)
-  tab.store(:local, "dummy", elsewhere.stored(:local, "dummy"))
-  expect news_by_page(tab) == "50 52 52 54 60 56 46 30" and status(tab).starts_with("Not saved.")
+  book_ad(other, "County Fair")
+  expect news_by_page(tab) == "50 52 52 54 60 56 46 30" and status(tab).starts_with("Not saved")
   place(tab, "Bluebird", 2)
-  tab.reload()
   expect news_by_page(tab) == "50 44 52 54 60 56 46 30"
+  other.reload()
+  expect other.count(ad("County Fair")) == 1 and status(tab).starts_with("Not saved")
 }

@@ -52,3 +52,10 @@ pub fn place(tab: BrowserTab, name: Str, page: Int) {
   tab.press("{page}")
   tab.press("enter")
 }
+
+// Books a black ad of 2 columns by 4 inches, by the keys.
+pub fn book_ad(tab: BrowserTab, name: Str) {
+  tab.press_in("Book an ad", "enter")
+  tab.type("Advertiser", name)
+  tab.press("enter")
+}
