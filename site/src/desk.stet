@@ -10,8 +10,13 @@ import ./press { Side }
 import ./sample
 import ./wording
 
-live saved = storage.slot("dummy", sample.week(), on.outside_change: follow_other_tab())
+const storage_key = "dummy"
+
+live saved = storage.slot(storage_key, sample.week(), on.outside_change: follow_other_tab())
 var history = undo.History<Dummy>.new()
+
+// What was stored before the first of the changes that couldn't be saved.
+var last_followed: Text? = none
 
 pub live dummy = @saved.value
 pub live is_unreadable = @saved.is_unreadable
@@ -86,8 +91,17 @@ fn save(changed: Dummy, summary: Str) {
 }
 
 fn show(changed: Dummy, summary: Str) {
-  @saved.set(changed)
-  @report = summary
+  stored = Storage.get(:local, storage_key)
+  if not @saved.has_failed { @last_followed = stored }
+
+  // After a failed save, the slot stops following other tabs, and `set` would erase their work.
+  @saved.change(it => it = copy changed)
+  @report = if @saved.has_failed and stored != @last_followed {
+    "Another tab has changed the dummy. Note your changes here, and then reload."
+  } else {
+    summary
+  }
+
   hand.let_go()
 }
 

@@ -184,5 +184,10 @@ test "unsaved work outlasts another tab's save, and doesn't erase it" {
   place(tab, "Bluebird", 2)
   expect news_by_page(tab) == "50 44 52 54 60 56 46 30"
   other.reload()
-  expect other.count(ad("County Fair")) == 1 and status(tab).starts_with("Not saved")
+  expect other.count(ad("County Fair")) == 1
+  expect status(tab)
+    == "Not saved. Another tab has changed the dummy. Note your changes here, and then reload."
+  tab.reload()
+  place(tab, "County Fair", 5)
+  expect news_by_page(other) == "50 52 54 54 52 56 46 30"
 }
