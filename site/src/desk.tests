@@ -142,6 +142,14 @@ test "a save that's damaged while the page is open doesn't cost her the week" {
   expect tab.stored(:local, "dummy.unread") == "[1, 2"
 }
 
+test "a week whose save has been damaged is called unsaved, and not the sample" {
+  tab = open_tab("/")
+  book_ad(tab, "County Fair")
+  tab.reload()
+  tab.store(:local, "dummy", "[1, 2")
+  expect tab.count(ad("County Fair")) == 1 and status(tab) == "Not saved."
+}
+
 test "a tab that missed the start of a new week doesn't move or cancel the wrong ad" {
   cancels = each(true, false)
   elsewhere = open_tab("/", browser: "elsewhere")
