@@ -20,9 +20,12 @@ var last_followed: Text? = none
 
 pub live dummy = @saved.value
 pub live is_unreadable = @saved.is_unreadable
-pub live is_unsaved = @saved.has_failed
 pub live can_undo = @history.can_undo()
 pub live can_redo = @history.can_redo()
+
+// When a save is damaged, an open tab keeps the week that it last read, which is then the only
+// copy.
+pub live is_unsaved = @saved.has_failed or (@is_unreadable and @saved.found is not none)
 
 // What the latest change did, in words.
 pub var report = ""
