@@ -54,3 +54,14 @@ test "canceling a booking gives back its room and its color, until that's undone
   tab.press("ctrl+z")
   expect news_by_page(tab) == sample_news
 }
+
+test "she's asked before she leaves the page, if there's typing in the form" {
+  tab = open_tab("/")
+  tab.click("Book an ad")
+  tab.reload()
+  expect tab.browser_messages().is_empty()
+  tab.click("Book an ad")
+  tab.type(each("Advertiser", "Slogan (optional)"), "Loon Lake Bait")
+  tab.reload()
+  expect tab.browser_messages() == ["Leave site?"]
+}

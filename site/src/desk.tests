@@ -94,6 +94,14 @@ test "after the warning is dismissed, each move still says that it isn't saved" 
   expect news_by_page(tab) == "50 52 52 54 60 56 46 30"
 }
 
+test "she's asked before she leaves a booking that isn't saved" {
+  tab = open_tab("/")
+  tab.set_storage_full(true)
+  book_ad(tab, "County Fair")
+  tab.reload()
+  expect tab.browser_messages() == ["Leave site?"]
+}
+
 test "a damaged save gives the sample week, and says so" {
   tab = open_with_save("[1, 2")
   expect news_by_page(tab) == sample_news and status(tab).contains("couldn't be read")
