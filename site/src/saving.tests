@@ -38,7 +38,12 @@ test "no booking is lost without her say" (steps: [Step; 8]) {
       :book => book_ad(tab, "{step.which.name} {number}")
       :move => place(tab, "Millers", number + 1)
       :undo => tab.press("ctrl+z")
-      :reload => tab.reload()
+      :reload => {
+        // She's asked first just when the tab has something to lose.
+        questions = tab.browser_messages().size
+        tab.reload()
+        expect (tab.browser_messages().size > questions) == was_warned
+      }
       :damage => {
         tab.set_storage_full(false)
         tab.store(:local, "dummy", "[{number}")
