@@ -19,7 +19,7 @@ A page is 5 columns by 12 inches. Pages 1 to 4 run along the top and 5 to 8 back
 - **Book an ad** on the slip. To cancel a booking, click the ad and then Cancel booking.
 - **The run sheet** lists every booking and its position. It can be printed, and so can the dummy, which takes one sheet of letter or A4. Printing leaves a held ad where it was.
 
-The dummy is saved in this browser. Undo lasts until the page is reloaded, or another tab changes the dummy.
+The dummy is saved in this browser. Undo lasts until the page is reloaded, or another tab changes the dummy. The browser asks before you leave work that isn't saved, or a booking that you're typing.
 
 - **If the browser's storage is full,** you can go on working. A warning appears, and the note above the pages begins "Not saved" until a change is saved. If another tab saves meanwhile, its dummy is the one that's kept. This tab then can't save until it's reloaded, and says so.
 - **If the save can't be read,** or breaks a rule, the page says so and opens the sample week. Your next change copies the old text to the storage key `dummy.unread`, from which it can only be recovered by hand. If it's damaged while the page is open, your week stays, and is marked "Not saved" until your next change.

@@ -1,4 +1,5 @@
 // The form for a new booking, with a sketch of the ad beside it.
+import router
 import widgets/dialog
 
 import ./artwork { Artwork }
@@ -20,6 +21,12 @@ pub view BookingForm(on.close) {
     trade: @trade,
     size: AdSize { columns: @columns, inches: @inches },
     ink: @ink,
+  }
+
+  task guard_typing {
+    run while not @advertiser.is_blank() or not @slogan.is_blank()
+
+    await router.ask_before_leaving("Leave without booking this ad?")
   }
 
   fn submit() {

@@ -1,4 +1,5 @@
 // The dummy that's being worked on. It's saved in the browser, and each change can be undone.
+import router
 import storage
 import extra/undo
 
@@ -23,12 +24,17 @@ pub live is_unreadable = @saved.is_unreadable
 pub live can_undo = @history.can_undo()
 pub live can_redo = @history.can_redo()
 
-// When a save is damaged, an open tab keeps the week that it last read, which is then the only
-// copy.
+// If the save is damaged, the week that an open tab last read is the only copy.
 pub live is_unsaved = @saved.has_failed or (@is_unreadable and @saved.found is not none)
 
 // What the latest change did, in words.
 pub var report = ""
+
+task guard_unsaved_work {
+  run while @is_unsaved
+
+  await router.ask_before_leaving("Leave, and lose the changes that aren't saved?")
+}
 
 pub fn move(id: AdId, place: Place) {
   var changed = latest_with(id) else fail Refusal.not_booked
