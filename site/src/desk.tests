@@ -190,6 +190,17 @@ test "a tab that missed another's Gather doesn't gather the last color side" {
   expect status(tab) == "The dummy was changed in another tab."
 }
 
+test "a tab that missed the week's first booking still asks before it starts over" {
+  elsewhere = open_tab("/", browser: "elsewhere")
+  book_ad(elsewhere, "County Fair")
+  tab = open_with_save(json.encode(Dummy()))
+  tab.store(:local, "dummy", elsewhere.stored(:local, "dummy"), is_heard: false)
+  for control in ["Start over", "Bring back the sample week"] { tab.click(control) }
+  expect tab.stored(:local, "dummy") == elsewhere.stored(:local, "dummy")
+  tab.click("Keep this week")
+  expect tab.count(ad("County Fair")) == 1
+}
+
 test "unsaved work outlasts another tab's save, and doesn't erase it" {
   (tab, other) = (open_tab("/"), open_tab("/"))
   tab.set_storage_full(true)
