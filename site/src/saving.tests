@@ -2,8 +2,9 @@
 import json
 import test_tabs { BrowserTab, css, open_tab, wait }
 import ./dummy { Dummy }
+import ./helpers { add }
 import ./sample
-import ./page_helpers { book_ad, place, status }
+import ./page_helpers { ad, book_ad, place, status }
 import ./proofreading { open_with }
 
 with test_tabs
@@ -68,4 +69,34 @@ test "no booking is lost without her say" (steps: [Step; 8]) {
 
     expect step.is_full or step.deed == :damage or was_warned or not is_warned(tab)
   }
+}
+
+// The buttons that change the dummy, each after those that lead to it.
+const errands: List<List<Text>> = [
+  ["Undo"],
+  ["Redo"],
+  [css("#side-4 .gather")],
+  [ad("Millers"), "Back to the slip"],
+  [ad("Millers"), "Cancel booking"],
+  ["Start over", "Put every ad back on the slip"],
+  ["Start over", "Begin a week with no bookings"],
+  ["Start over", "Bring back the sample week"],
+]
+
+test "whatever a sleeping tab last saw, none of its controls loses a later booking unasked" {
+  tab = open_with(each(Dummy(), sample.week()))
+  book_ad(tab, "Stall")
+  if each(true, false) { tab.press("ctrl+z") }
+
+  var later = sample.week()
+  _ = add(edit later, 1, 1, :slip)
+  tab.store(:local, "dummy", json.encode(later), is_heard: false)
+  for control in errands[each(0..errands.size)] {
+    if tab.count(control) == 0 or tab.is_disabled(control) { break }
+    tab.press_in(control, "enter")
+  }
+
+  is_canceled = status(tab).starts_with("Millers Savings Bank is canceled")
+  expect saved(tab)
+    == names(later).filter(name => not (is_canceled and name.starts_with("Millers")))
 }
