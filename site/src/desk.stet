@@ -81,7 +81,7 @@ pub fn step_forward() {
 }
 
 // A tab that has been asleep may not have heard of another tab's changes.
-fn latest() -> Dummy {
+pub fn latest() -> Dummy {
   @saved.read_again()
   @dummy
 }

@@ -75,7 +75,7 @@ view StartOverMenu() {
 action replace_week(week: Dummy, summary: Text) {
   skip if running
 
-  is_agreed = desk.dummy.ads.is_empty()
+  is_agreed = desk.latest().ads.is_empty()
     or await dialog.confirm(
       "Replace this week's bookings?",
       detail: "Undo can bring them back, but only until you leave this page.",
