@@ -65,3 +65,11 @@ test "Leave it leaves an ad on its page" {
   tab.click("Leave it")
   expect news_by_page(tab) == sample_news and tab.attribute(ad("Okafor"), "aria-pressed") == "false"
 }
+
+test "Enter puts the ad down after a click on the masthead" {
+  tab = open_tab("/")
+  tab.click(ad("Bluebird"))
+  tab.click(css("h1"))
+  for key in ["5", "enter"] { tab.press(key) }
+  expect news_by_page(tab) == "50 52 54 54 52 56 46 30"
+}
