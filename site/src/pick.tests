@@ -73,3 +73,23 @@ test "Enter puts the ad down after a click on the masthead" {
   for key in ["5", "enter"] { tab.press(key) }
   expect news_by_page(tab) == "50 52 54 54 52 56 46 30"
 }
+
+test "a stray click makes no difference to what any key does with a picked ad" {
+  keys = each("5 left up enter", "enter", "2 left enter", "5 escape", "delete")
+  blank = each(".totals", "#note", "#slip header")
+  (steady, stray) = (open_tab("/"), open_tab("/", browser: "elsewhere"))
+  for tab in [steady, stray] { tab.click(ad("Okafor")) }
+  stray.click(css(blank))
+  for key in keys.words() {
+    for tab in [steady, stray] { tab.press(key) }
+    expect status(stray) == status(steady) and news_by_page(stray) == news_by_page(steady)
+  }
+}
+
+test "Enter on another button presses that button, and doesn't put the ad down" {
+  tab = open_tab("/")
+  tab.press_in(ad("Okafor"), "enter")
+  tab.press("5")
+  tab.press_in(each("Leave it", ad("Ives")), "enter")
+  expect news_by_page(tab) == sample_news and tab.attribute(ad("Okafor"), "aria-pressed") == "false"
+}
