@@ -45,6 +45,12 @@ pub const listed: List<Command<Action>> =
 var listener = shortcuts.Listener()
 
 pub fn press(event: KeyEvent) {
+  // Enter is for whichever button has the focus, but a click on blank paper leaves none with it.
+  if event.key == "Enter" and event.target_is_self and pick.picked is not none {
+    event.prevent_default()
+    return pick.put_down()
+  }
+
   var commands = copy at_any_time
   if hand.held is not none { commands += while_held }
   if pick.picked is not none { commands += while_picked + page_keys }
