@@ -1,4 +1,4 @@
-import test_tabs { css, open_tab, wait }
+import test_tabs { BrowserTab, css, open_tab, wait }
 import ./page_helpers { ad, drawn_on, has_toast, news_by_page, point_on, sample_news, status }
 
 with test_tabs
@@ -92,4 +92,19 @@ test "Enter on another button presses that button, and doesn't put the ad down" 
   tab.press("5")
   tab.press_in(each("Leave it", ad("Ives")), "enter")
   expect news_by_page(tab) == sample_news and tab.attribute(ad("Okafor"), "aria-pressed") == "false"
+}
+
+fn expect_outline_in_sight(tab: BrowserTab, window_height: Int) {
+  (outline, toolbar) = (tab.bounding_box(css(".landing")), tab.bounding_box(css("#toolbar")))
+  expect (toolbar.y + toolbar.height).round() <= outline.y.round()
+  expect (outline.y + outline.height).round() <= F64(window_height)
+  expect not outline.overlaps(tab.bounding_box(css("#slip")))
+}
+
+test "the outline is in sight on a laptop that's zoomed to twice the size" {
+  tab = open_tab("/")
+  tab.resize(640, 400)
+  tab.press_in(ad("Ives"), "enter")
+  tab.press("5")
+  expect_outline_in_sight(tab, 400)
 }
