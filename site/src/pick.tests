@@ -108,3 +108,14 @@ test "the outline is in sight on a laptop that's zoomed to twice the size" {
   tab.press("5")
   expect_outline_in_sight(tab, 400)
 }
+
+test "the keys keep the outline in sight, in each layout and from a page's foot to its top" {
+  (width, height) = each((360, 640), (640, 400), (900, 400), (1280, 400))
+  tab = open_tab("/")
+  tab.resize(width, height)
+  tab.press_in(ad("Ives"), "enter")
+  for key in ("1 8 2 7 3 6 5 4" + " up".repeat(10)).words() {
+    tab.press(key)
+    expect_outline_in_sight(tab, height)
+  }
+}
