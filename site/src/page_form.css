@@ -29,6 +29,11 @@ h3 b { font: bold 1.2rem/1.7rem var(--serif); color: var(--ink); }
   background: repeating-linear-gradient(45deg, #c6281877 0 4px, #fff6 0 9px);
 }
 
+/* This clears the toolbar. In a narrow window, the root's scroll padding already does. */
+@media (width >= 62rem) {
+  .landing { scroll-margin-top: 3.5rem; }
+}
+
 /* An editor pencils an arrow down each column that's open for news, and notes its depth. */
 .run {
   display: grid;

@@ -59,6 +59,7 @@ view Landing(number: PageNumber) {
   if hand.held?.aim is some(:page(spot)) and spot.page == number and hand.ad is some(ad) {
     <Area
       block={Block { spot, size: ad.booking.size }}
+      id="landing"
       class="landing"
       class.refused={hand.is_refused}
     >

@@ -49,5 +49,8 @@ pub fn nudge(columns: Int, inches: Int) {
 
 fn aim_at(spot: Spot) {
   hand.aim(:page(spot))
+
+  // The whole page is shown if it fits, and otherwise the part with the outline.
   Window.scroll_into_view("page-{spot.page}")
+  Window.scroll_into_view("landing")
 }
