@@ -38,6 +38,16 @@ test "the large ad gets the first choice, since the small one would take its onl
   expect after.ads.get(large)?.place == at(8, 0, 10) and after.ads.get(small)?.place == at(1, 4, 11)
 }
 
+test "the large ad goes elsewhere if its first choice is the other's only room" {
+  var dummy = Dummy()
+  _ = add(edit dummy, 5, 6, at(8, 0, 6), ink: :color)
+  _ = add(edit dummy, 2, 10, at(1, 3, 2))
+  deep = add(edit dummy, 3, 6, at(2, 0, 6), ink: :color)
+  wide = add(edit dummy, 5, 3, at(7, 0, 9), ink: :color)
+  after = gather(dummy, :outer_back)
+  expect after?.ads.get(deep)?.place == at(1, 0, 6) and after?.ads.get(wide)?.place == at(8, 0, 3)
+}
+
 test "Gather agrees with a plain version" (drops: List<Drop>) {
   dummy = dummy_after(drops.map(inside_margin))
   for side in Side.all {
