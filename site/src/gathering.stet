@@ -2,7 +2,7 @@
 import ./aiming
 import ./dummy { Ad, AdId, Dummy, has_same_bookings }
 import ./gathering_proof {
-  a_lone_ad_is_the_whole_list, being_stuck_is_a_dead_end, has_room, is_dead_end,
+  a_lone_ad_is_the_whole_list, being_stuck_is_a_dead_end, has_room, is_dead_end, is_gathered,
   is_only_one_to_move, is_room, is_stuck_at, lists_each_once, paid_sides,
 }
 import ./grid { PageNumber, Spot }
@@ -22,6 +22,11 @@ pub fn gather(dummy: Dummy, side: Side) -> Dummy? {
   }
 
   claim if result is some(after) { press.color_charge(after) == press.color_charge(dummy) - 240 }
+
+  // She's never told that there's no room when there is.
+  claim if result is none {
+    every after: Dummy { not is_gathered(side, dummy, after) }
+  }
 
   // It gives up only at a dead end, so a lone color ad is gathered whenever there's room for it.
   claim if result is none and is_color(dummy, side) {

@@ -8,6 +8,17 @@ pub spec fn paid_sides(dummy: Dummy, side: Side) -> [Side] {
   Side.all.filter(other => other != side and is_color(dummy, other))
 }
 
+// The side had color ads, each is now on a side that was paid for, and nothing else has changed.
+pub spec fn is_gathered(side: Side, before: Dummy, after: Dummy) -> Bool {
+  is_color(before, side) and has_same_bookings(before, after) and every id: AdId {
+    if puts_color_on(before, id, side) {
+      any paid in paid_sides(before, side) { puts_color_on(after, id, paid) }
+    } else {
+      after.ads.get(id) == before.ads.get(id)
+    }
+  }
+}
+
 pub spec fn is_room(dummy: Dummy, id: AdId, sides: [Side], spot: Spot) -> Bool {
   (any side in sides { side.has(spot.page) }) and is_good_drop(dummy, id, :page(spot))
 }
