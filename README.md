@@ -15,7 +15,7 @@ A page is 5 columns by 12 inches. Pages 1 to 4 run along the top and 5 to 8 back
 - **Move an ad** by dragging it, or click or tap it and then its new place. A finger rests on an ad to drag it. From the keyboard, Enter picks it up, 1 to 8 choose a page, the arrows move it, and Enter puts it down. Escape leaves it where it was, and Delete sends it to the slip.
 - **Ads snap to the rules.** One that hangs over the margin by less than a column or an inch is pulled in, and one that's further out is refused.
 - **While you hold a color ad,** each side says what it would add to the charge, or save.
-- **Gather** moves a side's color ads to sides that are already paid for, using the front page last. It's offered when it finds room for them all. It never shifts other ads, so you may find a saving that it doesn't.
+- **Gather** moves a side's color ads to sides that are already paid for, using the front page last. It's offered when it finds room for them all. It never shifts other ads, and with three or more to move it gives up after 480 retries, so you may find a saving that it doesn't.
 - **Book an ad** on the slip. To cancel a booking, click the ad and then Cancel booking.
 - **The run sheet** lists every booking and its position. It can be printed, and so can the dummy, which takes one sheet of letter or A4. Printing leaves a held ad where it was.
 
@@ -40,8 +40,8 @@ These are proved, for every dummy:
 | The paper's ad inches are the booked sizes of the ads on its pages, and its news inches are the rest of its 480. The ads' share is rounded to the nearest percent. | news, news_proof |
 | The search for an ad's free spots on a page finds all of them, and no others. | aiming |
 | When Gather finds a way, just that side turns black and the charge falls by $240. Only that side's color ads move, and none goes to the slip. | gathering |
-| Gather frees a side that has one color ad exactly when another color side has room for it. With several, it gives up only if moving some of them, or none, can leave another with no room. | gathering, gathering_proof |
-| Moving an ad on the dummy, Gather, and working out the stamps, the quotes and the figures never panic. | dummy, gathering, press, news |
+| Gather frees a side that has one or two color ads exactly when they fit on the other color sides, around the ads that are there. With more, the same holds unless it gives up. | gathering, gathering_proof |
+| Moving an ad on the dummy, Gather, and working out the stamps, the quotes and the figures never panic. That Gather has enough stack is only tested, on the fullest side. | dummy, gathering, press, news |
 
 Every booking is on one page or on the slip, because its type has room for just one place.
 
@@ -53,7 +53,7 @@ These are only tested:
 
 - **What's drawn.** proofreading.tests measures the ads on the screen. It checks that each booking shows once, at its size and in its ink, and that the stamps, the penciled depths and the totals agree with those ads. That's done during random use, for every size of ad, and on paper.
 - **What a gesture does.** gestures.tests makes four fixed runs of random drags, clicks, keys and buttons, and proofreads the page against a plain list after each one. Touch is only tested by examples.
-- **Which way Gather chooses,** and so whether it fits several ads in. It's compared with a plain version.
+- **Which way Gather chooses,** and how long it goes on before it gives up. It's compared with a plain version that tries every arrangement.
 - **Printing** the dummy and the run sheet. The tests turn on the print styles, so they cover neither the Print buttons nor where the run sheet breaks between sheets.
 - **Saving,** full storage, unreadable saves, Undo, and two tabs at once.
 - **The words** of the notes and the run sheet.

@@ -51,6 +51,7 @@ pub fn pulled_in(spot: Spot, size: AdSize) -> Spot {
 // outside corner, so that comes first.
 pub fn free_spots(dummy: Dummy, id: AdId, page: PageNumber) -> List<Spot> {
   claim every spot: Spot { result.has(spot) == is_free_on(page, dummy, id, spot) }
+  claim result.size <= 60
 
   var spots = List<Spot>()
   for top in reverse 0..page_inches {

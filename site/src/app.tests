@@ -1,7 +1,7 @@
 import json
 import test_tabs { css, open_tab }
 import ./dummy { Dummy }
-import ./helpers { add, at }
+import ./helpers { add, at, eleven_ads_for_ten_spots }
 import ./page_helpers { news_by_page, place, sample_news, status, totals }
 import ./proofreading { expect_form, open_with, saved_ads }
 import ./sample
@@ -53,6 +53,13 @@ test "Gather saves what it says, and can be undone" {
   expect news_by_page(tab) == "50 52 54 60 60 56 46 24"
   tab.click("Undo")
   expect news_by_page(tab) == sample_news
+}
+
+test "a side that Gather gives up on is drawn as usual, without the offer" {
+  dummy = eleven_ads_for_ten_spots()
+  tab = open_with(dummy)
+  expect_form(tab, dummy.ads.values())
+  expect tab.texts(css(".fold:has(.gather) h2 b")) == ["1 + 8"]
 }
 
 test "color on each side makes every page a color page" {

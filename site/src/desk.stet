@@ -56,7 +56,7 @@ pub fn cancel(id: AdId) {
 }
 
 pub fn gather(side: Side) {
-  gathered = gathering.gather(latest(), side) else return
+  gathered = (gathering.gather(latest(), side) catch _ { none }) else return
   save(gathered, wording.gathered(@dummy, gathered, side))
 }
 

@@ -1,54 +1,54 @@
 // Saving a side's color charge, by moving its color ads to sides that are already paid for.
 import ./aiming
-import ./dummy { Ad, AdId, Dummy, has_same_bookings }
+import ./dummy { Ad, AdId, Dummy }
 import ./gathering_proof {
-  a_lone_ad_is_the_whole_list, being_stuck_is_a_dead_end, has_room, is_dead_end, is_gathered,
-  is_only_one_to_move, is_room, is_stuck_at, lists_each_once, paid_sides,
+  each_way_begins_with_a_free_spot, gathering_is_moving_the_list, has_moved, is_gathered, is_room,
+  is_waiting, lists_each_once, the_rest_follow_the_first,
 }
-import ./grid { PageNumber, Spot }
-import ./press { Side, is_color }
+import ./grid { Spot }
+import ./press { Side, is_color, puts_color_on }
 
-// Returns the dummy with this side back in black, or none if no way was found. Other ads are never
-// shifted to make room, so the editor may still find one.
-pub fn gather(dummy: Dummy, side: Side) -> Dummy? {
-  claim if result is some(after) {
-    has_same_bookings(dummy, after) and moves_only(side, dummy, after)
-  }
+// The search runs after every change, so it has to be short. This is enough to try every spot in
+// the paper for the first of two ads.
+const max_retries = grid.page_count * grid.page_area
 
-  claim if result is some(after) {
+pub type TooManyWays {}
+
+// Returns the dummy with this side back in black, or none if its color ads don't fit on the paid
+// sides. Other ads are never shifted to make room, so the editor may still find a way.
+pub fn gather(dummy: Dummy, side: Side) -> Dummy? fails TooManyWays {
+  claim if succeeds and result is some(after) { is_gathered(side, dummy, after) }
+  claim if succeeds and result is some(after) {
     every each: Side {
       is_color(after, each) == (is_color(dummy, each) and each != side)
     }
   }
 
-  claim if result is some(after) { press.color_charge(after) == press.color_charge(dummy) - 240 }
+  claim if succeeds and result is some(after) {
+    press.color_charge(after) == press.color_charge(dummy) - 240
+  }
 
   // She's never told that there's no room when there is.
-  claim if result is none {
+  claim if succeeds and result is none {
     every after: Dummy { not is_gathered(side, dummy, after) }
   }
 
-  // It gives up only at a dead end, so a lone color ad is gathered whenever there's room for it.
-  claim if result is none and is_color(dummy, side) {
-    any stuck: Dummy { is_dead_end(side, dummy, stuck) }
+  // It only gives up on three ads or more.
+  claim if fails {
+    dummy.ads.keys().count(id => puts_color_on(dummy, id, side)) >= 3
   }
 
-  claim every id: AdId {
-    if is_only_one_to_move(id, side, dummy) {
-      (result is not none) == has_room(dummy, id, paid_sides(dummy, side))
-    }
-  }
-
-  // This runs whenever a side is drawn, so a panic would blank its two pages.
-  claim never panics
+  // This runs whenever a side is drawn, so a panic would blank its two pages. It recurses once for
+  // each color ad on the side, so 120 times at most.
+  claim never panics except ["deep recursion"]
   claim terminates
 
   if not is_color(dummy, side) { return none }
   paid = Side.all.filter(other => other != side and is_color(dummy, other))
   ids = largest_first(dummy, side)
-  proof being_stuck_is_a_dead_end(ids, side, dummy)
-  proof a_lone_ad_is_the_whole_list(ids, side, dummy)
-  move_all(dummy, ids, paid)
+  proof gathering_is_moving_the_list(ids, side, dummy)
+  var retries = 0
+  move_all(dummy, ids, paid, edit retries)
 }
 
 fn has_to_move(ad: Ad, side: Side) -> Bool {
@@ -58,70 +58,69 @@ fn has_to_move(ad: Ad, side: Side) -> Bool {
 // The side's color ads. The large ones are the hardest to fit, so they get the first choice.
 fn largest_first(dummy: Dummy, side: Side) -> List<AdId> {
   claim lists_each_once(result, side, dummy)
+  claim result.size == dummy.ads.keys().count(id => puts_color_on(dummy, id, side))
 
   ids = dummy.ads.keys().filter(id => dummy.ads.get(id) is some(ad) and has_to_move(ad, side))
   ids.sorted_by(id => -(dummy.ads.get(id)?.booking.size.area() else 0))
 }
 
-fn move_all(dummy: Dummy, ids: [AdId], sides: [Side]) -> Dummy? {
-  claim if result is some(after) { has_moved(ids, sides, dummy, after) }
-  claim if result is none {
-    any stuck: Dummy {
-      any done in 0..ids.size { is_stuck_at(done, ids, sides, dummy, stuck) }
+// Tries the first ad at each of its free spots, until one leaves room for the rest.
+fn move_all(dummy: Dummy, ids: [AdId], sides: [Side], edit retries: Int) -> Dummy?
+    fails TooManyWays {
+  proved require is_waiting(ids, sides, dummy) and 0 <= retries <= max_retries
+  claim if succeeds and result is some(after) { has_moved(ids, sides, dummy, after) }
+  claim if succeeds and result is none {
+    every after: Dummy { not has_moved(ids, sides, dummy, after) }
+  }
+
+  claim 0 <= retries <= max_retries
+  claim if ids.size == 0 { succeeds and result is not none }
+  claim if ids.size <= 1 { succeeds and retries == old retries }
+  claim if ids.size == 2 and old retries == 0 { succeeds }
+  claim never panics except ["deep recursion"]
+  decreases ids.size
+
+  id = ids.first() else return dummy
+  spots = rooms(dummy, id, sides)
+  for tried, spot in spots {
+    invariant 0 <= retries <= max_retries
+    invariant if ids.size == 1 { tried == 0 }
+    invariant if ids.size <= 2 { retries == old retries + tried }
+    invariant every after: Dummy {
+      every earlier in spots[..tried] {
+        not (has_moved(ids, sides, dummy, after) and after.ads.get(id)?.place == :page(earlier))
+      }
     }
-  }
 
-  claim if ids.size == 1 { (result is not none) == has_room(dummy, ids[0], sides) }
-  claim never panics
-
-  var moved = copy dummy
-  for done, id in ids {
-    invariant has_moved(ids[..done], sides, dummy, moved)
-    invariant if done == 0 { identical(moved, dummy) } else { has_room(dummy, ids[0], sides) }
-
-    spot = try find_room(moved, id, sides)
+    var moved = copy dummy
     moved.move(id, :page(spot)) catch _ { panic("the spot was free") }
+    proof the_rest_follow_the_first(ids, sides, spot, dummy, moved)
+    if move_all(moved, ids[1..], sides, edit retries) is some(after) { return after }
+    if retries == max_retries { fail TooManyWays {} }
+    retries += 1
   }
 
-  moved
-}
-
-// Looks from the back of the paper, so that the front page is the last to lose news.
-fn find_room(dummy: Dummy, id: AdId, sides: [Side]) -> Spot? {
-  claim (result is not none) == has_room(dummy, id, sides)
-  claim if result is some(spot) { is_room(dummy, id, sides, spot) }
-  claim every other: Spot {
-    if result is some(spot) and is_room(dummy, id, sides, other) { other.page <= spot.page }
-  }
-
-  for page in reverse 1..=grid.page_count {
-    if not is_among(page, sides) { continue }
-    if aiming.free_spots(dummy, id, page).first() is some(spot) { return spot }
-  }
-
+  proof each_way_begins_with_a_free_spot(ids, sides, dummy)
   none
 }
 
-fn is_among(page: PageNumber, sides: [Side]) -> Bool { sides.any(side => side.has(page)) }
+// An ad's free spots from the back of the paper, so that the front page is the last to lose news.
+fn rooms(dummy: Dummy, id: AdId, sides: [Side]) -> List<Spot> {
+  claim every spot: Spot { result.has(spot) == is_room(dummy, id, sides, spot) }
+  claim every at in 1..result.size { result[at - 1].page >= result[at].page }
+  claim result.size <= 480
 
-// These ads are now on these sides, and nothing else has changed.
-pub spec fn has_moved(ids: [AdId], sides: [Side], before: Dummy, after: Dummy) -> Bool {
-  has_same_bookings(before, after) and every id: AdId {
-    if ids.has(id) {
-      after.ads.get(id)?.place is some(:page(spot)) and is_among(spot.page, sides)
-    } else {
-      after.ads.get(id) == before.ads.get(id)
+  var spots = List<Spot>()
+  for page in reverse 1..=grid.page_count {
+    invariant every spot: Spot {
+      spots.has(spot) == (spot.page > page and is_room(dummy, id, sides, spot))
     }
-  }
-}
 
-// The side's color ads are still in the paper, and every other ad is where it was.
-spec fn moves_only(side: Side, before: Dummy, after: Dummy) -> Bool {
-  every id, ad in before.ads {
-    if has_to_move(ad, side) {
-      after.ads.get(id)?.place is some(:page(_))
-    } else {
-      after.ads.get(id) == ad
-    }
+    invariant every at in 1..spots.size { spots[at - 1].page >= spots[at].page }
+    invariant spots.size <= 60 * (8 - page)
+
+    if sides.any(side => side.has(page)) { spots += aiming.free_spots(dummy, id, page) }
   }
+
+  spots
 }

@@ -1,4 +1,5 @@
-import ./helpers { Drop, add, at, dummy_after, inside_margin }
+import ./grid { Columns }
+import ./helpers { Drop, add, at, dummy_after, eleven_ads_for_ten_spots, inside_margin }
 import ./plain
 
 test "a side's color ads go to a side that's paid for, and its black ads stay" {
@@ -53,4 +54,29 @@ test "Gather agrees with a plain version" (drops: List<Drop>) {
   for side in Side.all {
     expect gather(dummy, side)?.ads.values() == plain.gather(dummy.ads.values(), side.low)
   }
+}
+
+type Depth = Int where 2 <= it <= 6
+
+// Most generated dummies have room to spare, and there the first choices always work.
+test "Gather agrees with it when room is short" (sizes: [(Columns, Depth); 3], width: Columns) {
+  var dummy = Dummy()
+  _ = add(edit dummy, 5, 6, at(8, 0, 6), ink: :color)
+  _ = add(edit dummy, width, 10, at(1, 0, 2))
+  for i, place in [at(2, 0, 0), at(2, 0, 6), at(7, 0, 0)] {
+    _ = add(edit dummy, sizes[i].0, sizes[i].1, place, ink: :color)
+  }
+
+  expect gather(dummy, :outer_back)?.ads.values() == plain.gather(dummy.ads.values(), 2)
+}
+
+test "Gather gives up before it has tried the millions of ways to put 11 ads in 10 spots" {
+  expect gather(eleven_ads_for_ten_spots(), :outer_back) fails TooManyWays {}
+}
+
+test "Gather moves the most ads that a side can hold" {
+  var dummy = Dummy()
+  for page in [3, 4] { _ = add(edit dummy, 1, 1, at(page, 0, 0), ink: :color) }
+  for place in [2, 7].flat_map(plain.corners) { _ = add(edit dummy, 1, 1, place, ink: :color) }
+  expect gather(dummy, :outer_back).map(press.color_charge) == 480
 }

@@ -1,6 +1,5 @@
-// When Gather may give up, and the proof that it gives up only then.
-import ./dummy { AdId, Dummy, has_same_bookings, is_good_drop }
-import ./gathering { has_moved }
+// What it means to gather a side, and the proof that the search overlooks no way to do it.
+import ./dummy { AdId, Dummy, has_same_bookings, is_good_drop, is_same_apart_from }
 import ./grid { Spot }
 import ./press { Side, is_color, puts_color_on }
 
@@ -23,66 +22,67 @@ pub spec fn is_room(dummy: Dummy, id: AdId, sides: [Side], spot: Spot) -> Bool {
   (any side in sides { side.has(spot.page) }) and is_good_drop(dummy, id, :page(spot))
 }
 
-pub spec fn has_room(dummy: Dummy, id: AdId, sides: [Side]) -> Bool {
-  any spot: Spot { is_room(dummy, id, sides, spot) }
-}
-
-pub spec fn is_only_one_to_move(id: AdId, side: Side, dummy: Dummy) -> Bool {
-  every other: AdId { puts_color_on(dummy, other, side) == (other == id) }
-}
-
-// Some of the side's color ads may have gone to paid sides, and one that's left fits on none of
-// them.
-pub spec fn is_dead_end(side: Side, start: Dummy, stuck: Dummy) -> Bool {
-  paid = paid_sides(start, side)
-  is_part_way = has_same_bookings(start, stuck) and every id: AdId {
-    stuck.ads.get(id) == start.ads.get(id)
-      or (puts_color_on(start, id, side) and any other in paid { puts_color_on(stuck, id, other) })
-  }
-
-  is_part_way and any id: AdId {
-    puts_color_on(stuck, id, side) and not has_room(stuck, id, paid)
-  }
-}
-
 // These are the side's color ads.
 pub spec fn lists_each_once(ids: [AdId], side: Side, dummy: Dummy) -> Bool {
-  (every id: AdId { ids.has(id) == puts_color_on(dummy, id, side) })
-    and every later in 0..ids.size {
-      every earlier in 0..later { ids[earlier] != ids[later] }
-    }
+  are_distinct(ids) and every id: AdId { ids.has(id) == puts_color_on(dummy, id, side) }
 }
 
-// The first `done` ads have moved, and there's no room for the next.
-pub spec fn is_stuck_at(
-  done: Size,
-  ids: [AdId],
-  sides: [Side],
-  start: Dummy,
-  stuck: Dummy,
-) -> Bool {
-  done < ids.size
-    and has_moved(ids[..done], sides, start, stuck)
-    and not has_room(stuck, ids[done], sides)
+spec fn are_distinct(ids: [AdId]) -> Bool {
+  every later in 0..ids.size {
+    every earlier in 0..later { ids[earlier] != ids[later] }
+  }
 }
 
-pub proof fn being_stuck_is_a_dead_end(ids: [AdId], side: Side, start: Dummy) {
-  require lists_each_once(ids, side, start)
+spec fn is_on(sides: [Side], dummy: Dummy, id: AdId) -> Bool {
+  dummy.ads.get(id)?.place is some(:page(spot)) and any side in sides { side.has(spot.page) }
+}
 
-  spec paid = paid_sides(start, side)
-  claim every stuck: Dummy {
-    every done in 0..ids.size {
-      if is_stuck_at(done, ids, paid, start, stuck) { is_dead_end(side, start, stuck) }
+// None of these ads is on these sides yet.
+pub spec fn is_waiting(ids: [AdId], sides: [Side], dummy: Dummy) -> Bool {
+  are_distinct(ids) and every id in ids { not is_on(sides, dummy, id) }
+}
+
+// These ads are now on these sides, and nothing else has changed.
+pub spec fn has_moved(ids: [AdId], sides: [Side], before: Dummy, after: Dummy) -> Bool {
+  has_same_bookings(before, after) and every id: AdId {
+    if ids.has(id) { is_on(sides, after, id) } else { after.ads.get(id) == before.ads.get(id) }
+  }
+}
+
+pub proof fn gathering_is_moving_the_list(ids: [AdId], side: Side, before: Dummy) {
+  require lists_each_once(ids, side, before) and is_color(before, side)
+
+  spec paid = paid_sides(before, side)
+  claim is_waiting(ids, paid, before)
+  claim every after: Dummy {
+    is_gathered(side, before, after) == has_moved(ids, paid, before, after)
+  }
+}
+
+// The ads that are waiting aren't on these sides, so they can't be in the first one's way.
+pub proof fn each_way_begins_with_a_free_spot(ids: [AdId], sides: [Side], before: Dummy) {
+  require ids.size > 0 and is_waiting(ids, sides, before)
+  claim every after: Dummy {
+    if has_moved(ids, sides, before, after) {
+      after.ads.get(ids[0])?.place is some(:page(spot)) and is_room(before, ids[0], sides, spot)
     }
   }
-
-  // No ad is listed twice, so the one that doesn't fit is still on its own side.
-  prove every done in 0..ids.size { not ids[..done].has(ids[done]) and ids.has(ids[done]) }
 }
 
-pub proof fn a_lone_ad_is_the_whole_list(ids: [AdId], side: Side, dummy: Dummy) {
-  require lists_each_once(ids, side, dummy)
-  claim every id: AdId {
-    if is_only_one_to_move(id, side, dummy) { ids == [id] }
+// Once the first ad is at a spot, the ways to move the rest are just the ways that have it there.
+pub proof fn the_rest_follow_the_first(
+  ids: [AdId],
+  sides: [Side],
+  spot: Spot,
+  before: Dummy,
+  moved: Dummy,
+) {
+  require ids.size > 0 and is_waiting(ids, sides, before) and is_room(before, ids[0], sides, spot)
+  require has_same_bookings(moved, before) and is_same_apart_from(ids[0], moved, before)
+  require moved.ads.get(ids[0])?.place == :page(spot)
+  claim is_waiting(ids[1..], sides, moved)
+  claim every after: Dummy {
+    has_moved(ids[1..], sides, moved, after)
+      == (has_moved(ids, sides, before, after) and after.ads.get(ids[0])?.place == :page(spot))
   }
 }

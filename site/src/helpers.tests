@@ -58,3 +58,12 @@ pub fn cells(ad: Ad) -> List<Spot> {
     top: spot.top + i / columns,
   })
 }
+
+// The color ads on page 2 don't quite fit on page 8.
+pub fn eleven_ads_for_ten_spots() -> Dummy {
+  var dummy = Dummy()
+  _ = add(edit dummy, 5, 12, at(1, 0, 0))
+  _ = add(edit dummy, 5, 10, at(8, 0, 2), ink: :color)
+  for top in 0..11 { _ = add(edit dummy, 1, 1, at(2, 0, top), ink: :color) }
+  dummy
+}

@@ -16,7 +16,7 @@ pub fn corners(page: Int) -> List<Place> {
   List.filled_by(60, i => at(page, if page % 2 == 0 { i % 5 } else { 4 - i % 5 }, 11 - i / 5))
 }
 
-pub fn gather(take ads: List<Ad>, low_page: Int) -> List<Ad>? {
+pub fn gather(ads: [Ad], low_page: Int) -> List<Ad>? {
   in_color = ads.filter(ad => ad.booking.ink == :color).filter_map(page_of)
   own = [low_page, 9 - low_page]
   paid = [8, 7, 6, 5, 4, 3, 2, 1].filter(
@@ -26,9 +26,18 @@ pub fn gather(take ads: List<Ad>, low_page: Int) -> List<Ad>? {
     .filled_by(ads.size, i => i)
     .filter(i => ads[i].booking.ink == :color and own.has(page_of(ads[i]) else 0))
   if movers.is_empty() { return none }
-  for i in movers.sorted_by(i => -cells(ads[i]).size) {
-    ads[i].place = try paid.flat_map(corners).first_where(place => fits(ads, i, place))
+  arrange(ads, movers.sorted_by(i => -cells(ads[i]).size), paid.flat_map(corners))
+}
+
+// Tries every arrangement, however long that takes.
+fn arrange(ads: [Ad], movers: [Int], places: [Place]) -> List<Ad>? {
+  mover = movers.first() else return ads.list()
+  for place in places {
+    if not fits(ads, mover, place) { continue }
+    var moved = ads.list()
+    moved[mover].place = place
+    if arrange(moved, movers[1..], places) is some(done) { return done }
   }
 
-  ads
+  none
 }

@@ -8,7 +8,7 @@ import ./press { Side }
 
 pub view SheetSide(side: Side) {
   live is_color = press.is_color(desk.dummy, side)
-  live can_gather = gathering.gather(desk.dummy, side) is not none
+  live can_gather = (gathering.gather(desk.dummy, side) catch _ { none }) is not none
 
   <section
     class="sheet-side"
