@@ -31,7 +31,7 @@ These are proved, for every dummy:
 | Rule | Where, in site/src |
 |-|-|
 | No ad overlaps another or crosses the margin, so no space is sold twice. | grid, dummy |
-| A move to a page succeeds exactly when the ad fits there. A refused move changes nothing, and a good one moves only that ad. | dummy |
+| A move to a page succeeds exactly when the ad fits there. A refused move changes nothing and gives a true reason, and a good one moves only that ad. | dummy |
 | Moving ads, clearing the pages and gathering never lose or add a booking, or change its size or ink. Booking or canceling an ad leaves the others alone. | dummy, gathering |
 | A side counts as color exactly when either of its pages holds a color ad. Both of its pages then print in color, and it's charged for once. | press |
 | The list of color pages has just the pages that hold a color ad and their partners, once each and in order. The charge is for just those pages. | press |

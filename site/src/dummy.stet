@@ -64,6 +64,9 @@ pub fn Dummy.cancel(edit self, id: AdId) {
 pub fn Dummy.refusal(self, id: AdId, place: Place) -> Refusal? {
   claim (result is none) == is_good_drop(self, id, place)
 
+  // No drop is turned away without cause, and she's told the true one.
+  claim if result is some(reason) { is_true_of(reason, self, id, place) }
+
   ad = @ads.get(id) else return :not_booked
   :page(spot) = place else return none
   block = Block { spot, size: ad.booking.size }
@@ -104,6 +107,23 @@ pub spec fn is_good_drop(dummy: Dummy, id: AdId, place: Place) -> Bool {
     and every other_id, other in dummy.ads { other_id == id or not other.is_in_the_way_of(block) }
 }
 
+// This calls none of the code that it judges, so that one slip can't change both.
+spec fn is_true_of(reason: Refusal, dummy: Dummy, id: AdId, place: Place) -> Bool {
+  ad = dummy.ads.get(id) else return reason == :not_booked
+  :page(spot) = place else return false
+  size = ad.booking.size
+  match reason {
+    :not_booked => false
+    :crosses_margin =>
+      spot.left < 0 or spot.top < 0 or spot.left + size.columns > 5 or spot.top + size.inches > 12
+    :overlaps(other_id) => {
+      some(:page(other)) = dummy.ads.get(other_id)?.place else return false
+      cell = Spot { ..spot, left: max(spot.left, other.left), top: max(spot.top, other.top) }
+      other_id != id and takes_up(size, place, cell) and is_sold_to(dummy, other_id, cell)
+    }
+  }
+}
+
 // No booking is lost or added, and each has the same size, ink and words.
 pub spec fn has_same_bookings(a: Dummy, b: Dummy) -> Bool {
   every id: AdId { a.ads.get(id)?.booking == b.ads.get(id)?.booking }
@@ -121,5 +141,12 @@ pub proof fn no_space_is_sold_twice(dummy: Dummy, id: AdId, other_id: AdId, cell
 }
 
 spec fn is_sold_to(dummy: Dummy, id: AdId, cell: Spot) -> Bool {
-  dummy.ads.get(id) is some(ad) and ad.block() is some(block) and block.covers(cell)
+  dummy.ads.get(id) is some(ad) and takes_up(ad.booking.size, ad.place, cell)
+}
+
+spec fn takes_up(size: AdSize, place: Place, cell: Spot) -> Bool {
+  place is :page(spot)
+    and cell.page == spot.page
+    and 0 <= cell.left - spot.left < size.columns
+    and 0 <= cell.top - spot.top < size.inches
 }
