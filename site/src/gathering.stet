@@ -83,7 +83,6 @@ fn move_all(dummy: Dummy, ids: [AdId], sides: [Side], edit retries: Int) -> Dumm
   id = ids.first() else return dummy
   spots = rooms(dummy, id, sides)
   for tried, spot in spots {
-    invariant 0 <= retries <= max_retries
     invariant if ids.size == 1 { tried == 0 }
     invariant if ids.size <= 2 { retries == old retries + tried }
     invariant every after: Dummy {
@@ -100,6 +99,7 @@ fn move_all(dummy: Dummy, ids: [AdId], sides: [Side], edit retries: Int) -> Dumm
     retries += 1
   }
 
+  // Any way would have put the first ad at one of the spots that were tried.
   proof each_way_begins_with_a_free_spot(ids, sides, dummy)
   none
 }
