@@ -218,3 +218,15 @@ test "unsaved work outlasts another tab's save, and doesn't erase it" {
   place(tab, "County Fair", 5)
   expect news_by_page(other) == "50 52 54 54 52 56 46 30"
 }
+
+test "unsaved work can still be saved after the old save is cleared or damaged" {
+  tab = open_tab("/")
+  place(tab, "Ives", 3)
+  tab.set_storage_full(true)
+  place(tab, "Ridgeway", 5)
+  tab.set_storage_full(false)
+  tab.store(:local, "dummy", if each(true, false) { none } else { "[1, 2" })
+  place(tab, "Bluebird", 2)
+  tab.reload()
+  expect news_by_page(tab) == "50 44 52 54 42 56 46 30"
+}

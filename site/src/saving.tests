@@ -3,9 +3,9 @@ import json
 import test_tabs { BrowserTab, css, open_tab, wait }
 import ./dummy { Dummy }
 import ./helpers { add }
-import ./sample
 import ./page_helpers { ad, book_ad, place, status }
 import ./proofreading { open_with }
+import ./sample
 
 with test_tabs
 
