@@ -68,6 +68,11 @@ test "no booking is lost without her say" (steps: [Step; 8]) {
     }
 
     expect step.is_full or step.deed == :damage or was_warned or not is_warned(tab)
+
+    // With room, and no saved week to protect, a booking is always saved.
+    if step.deed == :book and not step.is_full and before.is_empty() {
+      expect shown(tab) == saved(tab)
+    }
   }
 }
 
