@@ -1,4 +1,5 @@
 // The dummy that's being worked on. It's saved in the browser, and each change can be undone.
+import json
 import router
 import storage
 import extra/undo
@@ -17,7 +18,7 @@ live saved = storage.slot(storage_key, sample.week(), on.outside_change: follow_
 var history = undo.History<Dummy>.new()
 
 // What was stored before the first of the changes that couldn't be saved.
-var last_followed: Text? = none
+var last_followed: Dummy? = none
 
 pub live dummy = @saved.value
 pub live is_unreadable = @saved.is_unreadable
@@ -100,12 +101,13 @@ fn save(changed: Dummy, summary: Str) {
 }
 
 fn show(changed: Dummy, summary: Str) {
-  stored = Storage.get(:local, storage_key)
+  stored = stored_week()
   if not @saved.has_failed { @last_followed = stored }
 
   // After a failed save, the slot stops following other tabs, and `set` would erase their work.
-  @saved.change(it => it = copy changed)
-  @report = if @saved.has_failed and stored != @last_followed {
+  // `change` refuses to, but it also refuses when the save has just been cleared or damaged.
+  if stored is none { @saved.set(changed) } else { @saved.change(it => it = copy changed) }
+  @report = if @saved.has_failed and stored is not none and stored != @last_followed {
     "Another tab has changed the dummy. Note your changes here, and then reload."
   } else {
     summary
@@ -113,6 +115,8 @@ fn show(changed: Dummy, summary: Str) {
 
   hand.let_go()
 }
+
+fn stored_week() -> Dummy? { json.try_decode<Dummy>(try Storage.get(:local, storage_key)) }
 
 // Undo would now erase the other tab's work.
 fn follow_other_tab() {
