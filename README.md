@@ -8,11 +8,20 @@ It's written in Stet, and runs in the browser with no server. Stet's pages are e
     stet prove --thorough
     stet test --thorough --scripts
 
+## Questions for the owner
+
+The spec doesn't settle these, and each can cost the editor work or money.
+
+- **Should the dummy outlast a crash of the browser?** One that's killed can lose up to a minute of changes. Stet's `:unsent` storage keeps them, but under another key. So saved weeks would have to be moved there, and an older version of the page wouldn't find them.
+- **Should she be able to recover an unreadable save herself?** Its text is kept, but only a programmer can get at it. The page could offer it as a download, or put what it can read of it on the slip.
+- **Should a tab that couldn't save be able to override another tab?** The saved dummy wins, and she has to redo the unsaved changes. The page could ask her which to keep.
+- **Should Gather say when it has given up?** It just makes no offer, as when there's no room.
+
 ## Using it
 
 A page is 5 columns by 12 inches. Pages 1 to 4 run along the top and 5 to 8 back along the bottom, so each is above or below its partner. The printer charges $240 for each color side.
 
-- **Move an ad** by dragging it, or click or tap it and then its new place. A finger rests on an ad to drag it. From the keyboard, Enter picks it up, 1 to 8 choose a page, the arrows move it, and Enter puts it down. Escape leaves it where it was, and Delete sends it to the slip.
+- **Move an ad** by dragging it, or click or tap it and then its new place on a page, or Back to the slip. A finger rests on an ad to drag it. From the keyboard, Enter picks it up, 1 to 8 choose a page, the arrows move it, and Enter puts it down. Escape leaves it where it was, and Delete sends it to the slip.
 - **Ads snap to the rules.** One that hangs over the margin by less than a column or an inch is pulled in, and one that's further out is refused.
 - **While you hold a color ad,** each side says what it would add to the charge, or save.
 - **Gather** moves a side's color ads to sides that are already paid for, using the front page last. It's offered when it finds room for them all. It never shifts other ads, and with three or more to move it gives up after 480 retries, so you may find a saving that it doesn't.
@@ -52,10 +61,10 @@ A save is checked at run time, as it's read, for ads that overlap, cross the mar
 These are only tested:
 
 - **What's drawn.** proofreading.tests measures the ads on the screen. It checks that each booking shows once, at its size and in its ink, and that the stamps, the penciled depths and the totals agree with those ads. That's done during random use, for every size of ad, and on paper.
-- **What a gesture does.** gestures.tests makes four fixed runs of random drags, clicks, keys and buttons, and proofreads the page against a plain list after each one. Touch is only tested by examples.
-- **Which way Gather chooses,** and how long it goes on before it gives up. It's compared with a plain version that tries every arrangement.
+- **What a gesture does.** gestures.tests makes four fixed runs of random drags, clicks, keys and buttons, and proofreads the page against a plain list after each one. Touch is only tested by examples, and keeping the outline in sight only with a small ad.
+- **Which way Gather chooses,** and that it doesn't give up too soon on three ads or more. It's compared with a plain version that tries every arrangement.
 - **Printing** the dummy and the run sheet. The tests turn on the print styles, so they cover neither the Print buttons nor where the run sheet breaks between sheets.
-- **Saving,** full storage, unreadable saves, Undo, and two tabs at once.
+- **Saving,** full storage, unreadable saves, Undo, and two tabs at once. saving.tests draws runs of these, and checks that no saved booking is lost unasked, and that a tab says when it has unsaved work.
 - **The words** of the notes and the run sheet.
 
 ## The code
