@@ -230,3 +230,14 @@ test "unsaved work can still be saved after the old save is cleared or damaged" 
   tab.reload()
   expect news_by_page(tab) == "50 44 52 54 42 56 46 30"
 }
+
+test "an Undo that couldn't be saved is saved with the next change" {
+  tab = open_tab("/")
+  book_ad(tab, "County Fair")
+  tab.set_storage_full(true)
+  tab.press("ctrl+z")
+  tab.set_storage_full(false)
+  place(tab, "Ives", 3)
+  tab.reload()
+  expect tab.count(ad("County Fair")) == 0 and news_by_page(tab) == "50 52 52 54 60 56 46 30"
+}

@@ -31,6 +31,7 @@ test "no booking is lost without her say" (steps: [Step; 8]) {
   var week = Dummy()
   _ = week.book(sample.week().ads.values()[0].booking)
   tabs = [open_with(week), open_tab("/")]
+  var undone = List<Text>()
   for number, step in steps {
     tab = tabs[Int(step.which)]
     (before, was_warned) = (saved(tab) else [], is_warned(tab))
@@ -38,7 +39,11 @@ test "no booking is lost without her say" (steps: [Step; 8]) {
     match step.deed {
       :book => book_ad(tab, "{step.which.name} {number}")
       :move => place(tab, "Millers", number + 1)
-      :undo => tab.press("ctrl+z")
+      :undo => {
+        own = shown(tab).filter(name => name.starts_with(step.which.name))
+        tab.press("ctrl+z")
+        undone += own.filter(name => not shown(tab).has(name))
+      }
       :reload => {
         // She's asked first just when the tab has something to lose.
         questions = tab.browser_messages().size
@@ -53,10 +58,9 @@ test "no booking is lost without her say" (steps: [Step; 8]) {
 
     wait(1s)
 
-    // A saved booking goes only when it's undone in the tab that made it.
+    // A saved booking goes only once it's been undone in the tab that made it.
     gone = before.filter(name => not (saved(tab) else []).has(name))
-    expect step.deed == :damage
-      or gone.all(name => step.deed == :undo and name.starts_with(step.which.name))
+    expect step.deed == :damage or gone.all(name => undone.has(name))
 
     // Each tab shows what's saved, or says that it doesn't, and it only says so for a reason.
     for each in tabs {
