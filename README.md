@@ -8,15 +8,6 @@ It's written in Stet, and runs in the browser with no server. Stet's pages are e
     stet prove --thorough
     stet test --thorough --scripts
 
-## Questions for the owner
-
-The spec doesn't settle these, and each can cost the editor work or money.
-
-- **Should the dummy outlast a crash of the browser?** One that's killed can lose up to a minute of changes. Stet's `:unsent` storage keeps them, but under another key. So saved weeks would have to be moved there, and an older version of the page wouldn't find them.
-- **Should she be able to recover an unreadable save herself?** Its text is kept, but only a programmer can get at it. The page could offer it as a download, or put what it can read of it on the slip.
-- **Should a tab that couldn't save be able to override another tab?** The saved dummy wins, and she has to redo the unsaved changes. The page could ask her which to keep.
-- **Should Gather say when it has given up?** It just makes no offer, as when there's no room.
-
 ## Using it
 
 A page is 5 columns by 12 inches. Pages 1 to 4 run along the top and 5 to 8 back along the bottom, so each is above or below its partner. The printer charges $240 for each color side.
@@ -24,14 +15,14 @@ A page is 5 columns by 12 inches. Pages 1 to 4 run along the top and 5 to 8 back
 - **Move an ad** by dragging it, or click or tap it and then its new place on a page, or Back to the slip. A finger rests on an ad to drag it. From the keyboard, Enter picks it up, 1 to 8 choose a page, the arrows move it, and Enter puts it down. Escape leaves it where it was, and Delete sends it to the slip.
 - **Ads snap to the rules.** One that hangs over the margin by less than a column or an inch is pulled in, and one that's further out is refused.
 - **While you hold a color ad,** each side says what it would add to the charge, or save.
-- **Gather** moves a side's color ads to sides that are already paid for, using the front page last. It's offered when it finds room for them all. It never shifts other ads, and with three or more to move it gives up after 480 retries, so you may find a saving that it doesn't.
+- **Gather** moves a side's color ads to sides that are already paid for, using the front page last. It's offered when it finds room for them all. It never shifts other ads, and with three or more to move it gives up after 480 retries, so you may find a saving that it doesn't. It says nothing when it gives up, and just makes no offer.
 - **Book an ad** on the slip. To cancel a booking, click the ad and then Cancel booking.
 - **The run sheet** lists every booking and its position. It can be printed, and so can the dummy, which takes one sheet of letter or A4. Printing leaves a held ad where it was.
 
 The dummy is saved in this browser. Undo lasts until the page is reloaded, or another tab changes the dummy. The browser asks before you leave work that isn't saved, or a booking that you're typing.
 
-- **If the browser's storage is full,** you can go on working. A warning appears, and the note above the pages begins "Not saved" until a change is saved. If another tab saves meanwhile, its dummy is the one that's kept. This tab then can't save until it's reloaded, and says so.
-- **If the save can't be read,** or breaks a rule, the page says so and opens the sample week. Your next change copies the old text to the storage key `dummy.unread`, from which it can only be recovered by hand. If it's damaged while the page is open, your week stays, and is marked "Not saved" until your next change.
+- **If the browser's storage is full,** you can go on working. A warning appears, and the note above the pages begins "Not saved" until a change is saved. If another tab saves meanwhile, its dummy is the one that's kept. This tab then can't save until it's reloaded, and says so, and you have to redo its changes.
+- **If the save can't be read,** or breaks a rule, the page says so and opens the sample week. Your next change copies the old text to the storage key `dummy.unread`, from which only a programmer can recover it. If it's damaged while the page is open, your week stays, and is marked "Not saved" until your next change.
 
 ## The rules
 
