@@ -1,6 +1,6 @@
 // Two tabs are used in turn, while their storage fills up and is freed, and the save is damaged.
 import json
-import test_tabs { BrowserTab, css, open_tab, wait }
+import test_tabs { BrowserTab, TabStorageArea, css, open_blank_tab, open_tab, wait }
 import ./dummy { Dummy }
 import ./helpers { add }
 import ./page_helpers { ad, book_ad, place, status }
@@ -108,4 +108,27 @@ test "whatever a sleeping tab last saw, none of its controls loses a later booki
   is_canceled = status(tab).starts_with("Millers Savings Bank is canceled")
   expect saved(tab)
     == names(later).filter(name => not (is_canceled and name.starts_with("Millers")))
+}
+
+// A crash can undo any recent write outside `:unsent`. test/crash.mjs tries a real one.
+test "whatever she last did, a crash doesn't undo it" {
+  on_disk = each(none, some(json.encode(sample.week())), some("[1, 2"))
+  tab = open_blank_tab()
+  tab.store(:local, "dummy", on_disk)
+  tab.visit("/")
+  for name in ["Stall", "Booth"] { book_ad(tab, name) }
+  tab.press("ctrl+z")
+  before = tab.texts(css(".ad, .page dl"))
+  for control in errands[each(0..errands.size)] { tab.press_in(control, "enter") }
+  if tab.is_visible("Replace it") { tab.click("Replace it") }
+  after = tab.texts(css(".ad, .page dl"))
+  expect after != before
+
+  for area in [TabStorageArea.local, :device, :session, :tab] {
+    for key in tab.stored_keys(area) { tab.store(area, key, none, is_heard: false) }
+  }
+
+  tab.store(:local, "dummy", on_disk, is_heard: false)
+  tab.reload()
+  expect tab.texts(css(".ad, .page dl")) == after
 }
