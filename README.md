@@ -19,10 +19,11 @@ A page is 5 columns by 12 inches. Pages 1 to 4 run along the top and 5 to 8 back
 - **Book an ad** on the slip. To cancel a booking, click the ad and then Cancel booking.
 - **The run sheet** lists every booking and its position. It can be printed, and so can the dummy, which takes one sheet of letter or A4. Printing leaves a held ad where it was.
 
-The dummy is saved in this browser. Undo lasts until the page is reloaded, or another tab changes the dummy. The browser asks before you leave work that isn't saved, or a booking that you're typing.
+The dummy is saved in this browser, and a change that was saved two seconds before a crash outlasts it. After a crash the page may show an earlier week for a moment, and then says that it has brought your changes back. Undo lasts until the page is reloaded, or another tab changes the dummy. The browser asks before you leave work that isn't saved, or a booking that you're typing.
 
+- **A week that an older version of the page saved** opens as you left it, and your first change moves it to where older versions don't look. A tab that still has an older version then shows the sample week, and should be reloaded. What's saved there afterward doesn't reach the dummy, and an open tab of this version says so.
 - **If the browser's storage is full,** you can go on working. A warning appears, and the note above the pages begins "Not saved" until a change is saved. If another tab saves meanwhile, its dummy is the one that's kept. This tab then can't save until it's reloaded, and says so, and you have to redo its changes.
-- **If the save can't be read,** or breaks a rule, the page says so and opens the sample week. Your next change copies the old text to the storage key `dummy.unread`, from which only a programmer can recover it. If it's damaged while the page is open, your week stays, and is marked "Not saved" until your next change.
+- **If the save can't be read,** or breaks a rule, the page says so and opens the sample week. Your next change copies the old text to the storage key `dummy.unread`, in Stet's `:unsent` area, from which only a programmer can recover it. If it's damaged while the page is open, your week stays, and is marked "Not saved" until your next change.
 
 ## The rules
 
@@ -56,6 +57,7 @@ These are only tested:
 - **Which way Gather chooses,** and that it doesn't give up too soon on three ads or more. It's compared with a plain version that tries every arrangement.
 - **Printing** the dummy and the run sheet. The tests turn on the print styles, so they cover neither the Print buttons nor where the run sheet breaks between sheets.
 - **Saving,** full storage, unreadable saves, Undo, and two tabs at once. saving.tests draws runs of these, and checks that no saved booking is lost unasked, and that a tab says when it has unsaved work.
+- **Crashes, and older saves.** test/crash.mjs kills a real Chromium two seconds after a booking, and after the first change to an older save. For the other buttons, saving.tests undoes the storage that a crash can. A power cut hasn't been tried.
 - **The words** of the notes and the run sheet.
 
 ## The code

@@ -32,6 +32,7 @@ await withBrowser(async browser => {
   tab = await crash(browser)
   await expectTexts(tab, ".waiting", "11 to place")
   await expectTexts(tab, "#slip li:last-child", "Loon Lake Bait 3 col × 7 in COLOR")
+  assert.doesNotMatch((await tab.texts("#note"))[0], /another tab/)
 })
 
 // This is a week as the page saved it when it used the browser's plain local storage.

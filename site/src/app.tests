@@ -88,7 +88,7 @@ test "random use breaks neither the page nor a rule" {
     expect_form(tab, ads)
 
     // Random steps soon start over, and empty pages have no rules to break.
-    if ads.all(ad => ad.place == :slip) { tab.store(:local, "dummy", json.encode(sample.week())) }
+    if ads.all(ad => ad.place == :slip) { tab.store(:unsent, "dummy", json.encode(sample.week())) }
   }
 }
 

@@ -14,27 +14,46 @@ import ./wording
 
 const storage_key = "dummy"
 
-live saved = storage.slot(storage_key, sample.week(), on.outside_change: follow_other_tab())
+// Unlike `:local`, this area outlasts a crash.
+live saved =
+  storage.slot(storage_key, sample.week(), area: :unsent, on.outside_change: follow_save())
+
+// Older versions of the page saved the week here. It stands in until her first change.
+live older = storage.slot(storage_key, sample.week(), on.outside_change: follow_older_save())
+live shows_older = @saved.found is none and not @saved.is_unreadable
+
 var history = undo.History<Dummy>.new()
 
 // What was stored before the first of the changes that couldn't be saved.
 var last_followed: Dummy? = none
 
-pub live dummy = @saved.value
-pub live is_unreadable = @saved.is_unreadable
+live found = if @shows_older { @older.found } else { @saved.found }
+
+pub live dummy = if @shows_older { @older.value } else { @saved.value }
+pub live is_unreadable = if @shows_older { @older.is_unreadable } else { @saved.is_unreadable }
 pub live can_undo = @history.can_undo()
 pub live can_redo = @history.can_redo()
 
 // If the save is damaged, the week that an open tab last read is the only copy.
-pub live is_unsaved = @saved.has_failed or (@is_unreadable and @saved.found is not none)
+pub live is_unsaved = @saved.has_failed or (@is_unreadable and @found is not none)
 
 // What the latest change did, in words.
 pub var report = ""
+
+// What a crash took comes back just after the page opens, before this tab or another has done
+// anything. The slot reports that as it does another tab's change.
+var is_untouched = true
+pub live is_recovered = @is_untouched and not @report.is_empty()
 
 task guard_unsaved_work {
   run while @is_unsaved
 
   await router.ask_before_leaving("Leave, and lose the changes that aren't saved?")
+}
+
+task listen_for_other_tabs {
+  await Window.wait_for(["storage"])
+  @is_untouched = false
 }
 
 pub fn move(id: AdId, place: Place) {
@@ -83,7 +102,9 @@ pub fn step_forward() {
 
 // A tab that has been asleep may not have heard of another tab's changes.
 pub fn latest() -> Dummy {
+  @is_untouched = false
   @saved.read_again()
+  @older.read_again()
   @dummy
 }
 
@@ -101,13 +122,15 @@ fn save(changed: Dummy, summary: Str) {
 }
 
 fn show(changed: Dummy, summary: Str) {
+  move_older_save()
   stored = stored_week()
   if not @saved.has_failed { @last_followed = stored }
 
   // After a failed save, the slot stops following other tabs, and `set` would erase their work.
-  // `change` refuses to, but it also refuses when the save has just been cleared or damaged.
-  if stored is none { @saved.set(changed) } else { @saved.change(it => it = copy changed) }
-  @report = if @saved.has_failed and stored is not none and stored != @last_followed {
+  // `change` refuses to, but it also refuses when the save has just been moved, cleared or damaged.
+  is_behind = stored is not none and stored != @last_followed
+  if is_behind { @saved.change(it => it = copy changed) } else { @saved.set(changed) }
+  @report = if @saved.has_failed and is_behind {
     "Another tab has changed the dummy. Note your changes here, and then reload."
   } else {
     summary
@@ -116,11 +139,30 @@ fn show(changed: Dummy, summary: Str) {
   hand.let_go()
 }
 
-fn stored_week() -> Dummy? { json.try_decode<Dummy>(try Storage.get(:local, storage_key)) }
+// The text moves as it is, so one that can't be read is set aside like any other.
+fn move_older_save() {
+  if Storage.get(:unsent, storage_key) is not none { return }
+  text = Storage.get(:local, storage_key) else return
+  if Storage.set(:unsent, storage_key, text) { _ = Storage.set(:local, storage_key, none) }
+}
 
-// Undo would now erase the other tab's work.
-fn follow_other_tab() {
+fn stored_week() -> Dummy? {
+  json.try_decode<Dummy>(
+    Storage.get(:unsent, storage_key) else try Storage.get(:local, storage_key)
+  )
+}
+
+// Undo would now erase the work that has come in.
+fn follow_save() {
   @history.clear()
   @report = "The dummy was changed in another tab."
   hand.let_go()
+}
+
+fn follow_older_save() {
+  if @shows_older {
+    follow_save()
+  } else if @older.found is not none {
+    @report = "A tab with an older version of this page has changes that aren't here. Note them, and then reload it."
+  }
 }

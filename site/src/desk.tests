@@ -1,6 +1,8 @@
 import json
-import test_tabs { BrowserTab, css, open_blank_tab, open_tab, role, wait }
-import ./page_helpers { ad, book_ad, hold_over, news_by_page, place, sample_news, status }
+import test_tabs { BrowserTab, css, open_tab, role, wait }
+import ./page_helpers {
+  ad, book_ad, hold_over, news_by_page, open_with_save, place, sample_news, status,
+}
 
 with test_tabs
 
@@ -48,7 +50,7 @@ test "a tab that missed another's change doesn't erase it" {
   place(elsewhere, "Ridgeway", 5)
   tab = open_tab("/")
   place(tab, "Ives", 3)
-  tab.store(:local, "dummy", elsewhere.stored(:local, "dummy"), is_heard: false)
+  tab.store(:unsent, "dummy", elsewhere.stored(:unsent, "dummy"), is_heard: false)
   if uses_undo { tab.click("Undo") } else { place(tab, "Bluebird", 2) }
   expect tab.texts(css("#page-5 .news-inches")) == ["42"]
 }
@@ -56,13 +58,6 @@ test "a tab that missed another's change doesn't erase it" {
 const not_saved = "Your changes couldn't be saved on this device. Dismiss"
 
 fn alerts(tab: BrowserTab) -> Text { tab.texts(role(:alert)).join(" ") }
-
-fn open_with_save(text: Str) -> BrowserTab {
-  tab = open_blank_tab()
-  tab.store(:local, "dummy", text)
-  tab.visit("/")
-  tab
-}
 
 test "work goes on when the browser's storage is full, and she's told until it's saved" {
   tab = open_tab("/")
@@ -72,7 +67,7 @@ test "work goes on when the browser's storage is full, and she's told until it's
   place(tab, "Ridgeway", 5)
   expect news_by_page(tab) == "50 52 52 54 42 56 46 30"
   wait(5m)
-  expect alerts(tab) == not_saved and tab.stored(:local, "dummy") is none
+  expect alerts(tab) == not_saved and tab.stored(:unsent, "dummy") is none
 
   tab.set_storage_full(false)
   place(tab, "Bluebird", 2)
@@ -118,43 +113,43 @@ test "an unreadable save is left alone until the next move, and is then set asid
   tab = open_with_save(damaged)
   tab.reload()
   expect status(tab) == "The saved dummy couldn't be read, so this is the sample week."
-  expect tab.stored(:local, "dummy") == damaged
+  expect tab.stored(:unsent, "dummy") == damaged
 
   place(tab, "Ives", 3)
-  expect tab.stored(:local, "dummy.unread") == damaged and alerts(tab) == ""
+  expect tab.stored(:unsent, "dummy.unread") == damaged and alerts(tab) == ""
   place(tab, "Ridgeway", 5)
   tab.reload()
   expect news_by_page(tab) == "50 52 52 54 42 56 46 30" and status(tab).starts_with("Drag ads")
-  expect tab.stored(:local, "dummy.unread") == damaged
+  expect tab.stored(:unsent, "dummy.unread") == damaged
 }
 
 test "an unreadable save isn't lost when there's no room to set it aside" {
   tab = open_with_save("[1, 2")
   tab.set_storage_full(true)
   place(tab, "Ives", 3)
-  expect tab.stored(:local, "dummy") == "[1, 2" and alerts(tab) == not_saved
+  expect tab.stored(:unsent, "dummy") == "[1, 2" and alerts(tab) == not_saved
   tab.set_storage_full(false)
   place(tab, "Ridgeway", 5)
   tab.reload()
-  expect tab.stored(:local, "dummy.unread") == "[1, 2"
+  expect tab.stored(:unsent, "dummy.unread") == "[1, 2"
   expect news_by_page(tab) == "50 52 52 54 42 56 46 30"
 }
 
 test "a save that's damaged while the page is open doesn't cost her the week" {
   tab = open_tab("/")
   place(tab, "Ives", 3)
-  tab.store(:local, "dummy", "[1, 2", is_heard: each(true, false))
+  tab.store(:unsent, "dummy", "[1, 2", is_heard: each(true, false))
   place(tab, "Ridgeway", 5)
   tab.reload()
   expect news_by_page(tab) == "50 52 52 54 42 56 46 30"
-  expect tab.stored(:local, "dummy.unread") == "[1, 2"
+  expect tab.stored(:unsent, "dummy.unread") == "[1, 2"
 }
 
 test "a week whose save has been damaged is called unsaved, and not the sample" {
   tab = open_tab("/")
   book_ad(tab, "County Fair")
   tab.reload()
-  tab.store(:local, "dummy", "[1, 2")
+  tab.store(:unsent, "dummy", "[1, 2")
   expect tab.count(ad("County Fair")) == 1 and status(tab) == "Not saved."
 }
 
@@ -168,7 +163,7 @@ test "a tab that missed the start of a new week doesn't move or cancel the wrong
   elsewhere.type("Advertiser", "County Fair")
   elsewhere.click("Add to the slip")
   tab = open_tab("/")
-  tab.store(:local, "dummy", elsewhere.stored(:local, "dummy"), is_heard: false)
+  tab.store(:unsent, "dummy", elsewhere.stored(:unsent, "dummy"), is_heard: false)
   if cancels {
     tab.press_in(ad("Millers"), "enter")
     tab.click("Cancel booking")
@@ -184,7 +179,7 @@ test "a tab that missed another's Gather doesn't gather the last color side" {
   elsewhere = open_tab("/", browser: "elsewhere")
   elsewhere.click(css("#side-4 .gather"))
   tab = open_tab("/")
-  tab.store(:local, "dummy", elsewhere.stored(:local, "dummy"), is_heard: false)
+  tab.store(:unsent, "dummy", elsewhere.stored(:unsent, "dummy"), is_heard: false)
   tab.click(css("#side-1 .gather"))
   expect news_by_page(tab) == "50 52 54 60 60 56 46 24"
   expect status(tab) == "The dummy was changed in another tab."
@@ -194,9 +189,9 @@ test "a tab that missed the week's first booking still asks before it starts ove
   elsewhere = open_tab("/", browser: "elsewhere")
   book_ad(elsewhere, "County Fair")
   tab = open_with_save(json.encode(Dummy()))
-  tab.store(:local, "dummy", elsewhere.stored(:local, "dummy"), is_heard: false)
+  tab.store(:unsent, "dummy", elsewhere.stored(:unsent, "dummy"), is_heard: false)
   for control in ["Start over", "Bring back the sample week"] { tab.click(control) }
-  expect tab.stored(:local, "dummy") == elsewhere.stored(:local, "dummy")
+  expect tab.stored(:unsent, "dummy") == elsewhere.stored(:unsent, "dummy")
   tab.click("Keep this week")
   expect tab.count(ad("County Fair")) == 1
 }
@@ -225,7 +220,7 @@ test "unsaved work can still be saved after the old save is cleared or damaged" 
   tab.set_storage_full(true)
   place(tab, "Ridgeway", 5)
   tab.set_storage_full(false)
-  tab.store(:local, "dummy", if each(true, false) { none } else { "[1, 2" })
+  tab.store(:unsent, "dummy", if each(true, false) { none } else { "[1, 2" })
   place(tab, "Bluebird", 2)
   tab.reload()
   expect news_by_page(tab) == "50 44 52 54 42 56 46 30"

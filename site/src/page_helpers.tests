@@ -1,4 +1,20 @@
-import test_tabs { BrowserTab, css }
+import test_tabs { BrowserTab, css, open_blank_tab, open_tab }
+
+// A test can't write to `:unsent` until the page has been opened.
+pub fn open_with_save(text: Str) -> BrowserTab {
+  tab = open_tab("/")
+  tab.store(:unsent, "dummy", text, is_heard: false)
+  tab.reload()
+  tab
+}
+
+// Older versions of the page saved the week in `:local`.
+pub fn open_with_older(text: Str) -> BrowserTab {
+  tab = open_blank_tab()
+  tab.store(:local, "dummy", text)
+  tab.visit("/")
+  tab
+}
 
 // An ad, wherever it is, by the start of its advertiser's name.
 pub fn ad(name: Str) -> Text { css(".ad[aria-label^='{name}']") }

@@ -1,26 +1,22 @@
 // Reads the ads off the screen with a ruler, and checks the rest of the form against them. It uses
 // none of the program's own rules.
 import json
-import test_tabs { BoundingBox, BrowserTab, css, open_blank_tab }
+import test_tabs { BoundingBox, BrowserTab, css }
 import ./booking { Booking, Ink }
 import ./dummy { Ad, Dummy }
 import ./grid { AdSize, Spot }
 import ./helpers { at, cells, page_of }
+import ./page_helpers { open_with_save }
 import ./sample
 
 // The pages, in the order that they're drawn.
 const pages = [1, 8, 2, 7, 3, 6, 4, 5]
 
-pub fn open_with(dummy: Dummy) -> BrowserTab {
-  tab = open_blank_tab()
-  tab.store(:local, "dummy", json.encode(dummy))
-  tab.visit("/")
-  tab
-}
+pub fn open_with(dummy: Dummy) -> BrowserTab { open_with_save(json.encode(dummy)) }
 
 // The ads that a reload would bring.
 pub fn saved_ads(tab: BrowserTab) -> List<Ad> {
-  text = tab.stored(:local, "dummy") else return sample.week().ads.values()
+  text = tab.stored(:unsent, "dummy") else return sample.week().ads.values()
   json.decode<Dummy>(text).ads.values()
 }
 

@@ -3,7 +3,7 @@ import json
 import test_tabs { BrowserTab, TabStorageArea, css, open_blank_tab, open_tab, wait }
 import ./dummy { Dummy }
 import ./helpers { add }
-import ./page_helpers { ad, book_ad, place, status }
+import ./page_helpers { ad, book_ad, open_with_older, place, status }
 import ./proofreading { open_with }
 import ./sample
 
@@ -15,9 +15,14 @@ data Step { which: Which, deed: Deed, is_full: Bool }
 
 fn shown(tab: BrowserTab) -> List<Text> { tab.texts(css(".ad b")).sorted() }
 
+// The save is where the older version left it, until she changes it.
+fn area_of_save(tab: BrowserTab) -> TabStorageArea {
+  if tab.stored(:unsent, "dummy") is none { :local } else { :unsent }
+}
+
 // This is none while the save can't be read.
 fn saved(tab: BrowserTab) -> List<Text>? {
-  names(try json.try_decode<Dummy>(try tab.stored(:local, "dummy")))
+  names(try json.try_decode<Dummy>(try tab.stored(area_of_save(tab), "dummy")))
 }
 
 fn names(week: Dummy) -> List<Text> { week.ads.map((_, ad) => ad.booking.advertiser).sorted() }
@@ -26,11 +31,14 @@ fn is_called_sample(tab: BrowserTab) -> Bool { status(tab).ends_with("this is th
 
 fn is_warned(tab: BrowserTab) -> Bool { status(tab).starts_with("Not saved") }
 
-test "no booking is lost without her say" (steps: [Step; 8]) {
-  set_time_limit(240s)
+test "no booking is lost without her say" (steps: [Step; 8], is_older: Bool) {
+  set_time_limit(480s)
   var week = Dummy()
   _ = week.book(sample.week().ads.values()[0].booking)
-  tabs = [open_with(week), open_tab("/")]
+  tabs = [
+    if is_older { open_with_older(json.encode(week)) } else { open_with(week) },
+    open_tab("/"),
+  ]
   var undone = List<Text>()
   for number, step in steps {
     tab = tabs[Int(step.which)]
@@ -52,7 +60,7 @@ test "no booking is lost without her say" (steps: [Step; 8]) {
       }
       :damage => {
         tab.set_storage_full(false)
-        tab.store(:local, "dummy", "[{number}")
+        tab.store(area_of_save(tab), "dummy", "[{number}")
       }
     }
 
@@ -99,7 +107,7 @@ test "whatever a sleeping tab last saw, none of its controls loses a later booki
 
   var later = sample.week()
   _ = add(edit later, 1, 1, :slip)
-  tab.store(:local, "dummy", json.encode(later), is_heard: false)
+  tab.store(:unsent, "dummy", json.encode(later), is_heard: false)
   for control in errands[each(0..errands.size)] {
     if tab.count(control) == 0 or tab.is_disabled(control) { break }
     tab.press_in(control, "enter")

@@ -98,6 +98,7 @@ fn note() -> Text {
 
   // Once the storage's own warning has been dismissed, it doesn't come back.
   if desk.is_unsaved { return "Not saved. {desk.report}" }
+  if desk.is_recovered { return "Your latest saved changes have been brought back." }
   if not desk.report.is_empty() { return desk.report }
   if desk.is_unreadable {
     return "The saved dummy couldn't be read, so this is the sample week."
