@@ -1,7 +1,7 @@
 // Weeks that older versions of the page saved, in `:local`.
 import test_tabs { css, open_tab, wait }
 import ./page_helpers {
-  ad, book_ad, news_by_page, open_with_older, place, sample_news, status, totals,
+  ad, book_ad, news_by_page, open_with_older, open_with_save, place, sample_news, status, totals,
 }
 
 with test_tabs
@@ -119,4 +119,14 @@ test "once the week has changed, a save by the older version is reported and lef
   tab.reload()
   expect tab.texts(css("#slip li b")) == ["VFW Bingo", "Stall", "Booth"]
   expect tab.stored(:local, "dummy") == later_save
+}
+
+test "a save that has no ids left can't be read, and is kept when she books an ad" {
+  spent = older_save.replace(`"next_id":3`, `"next_id":9223372036854775807`)
+  tab = if each(true, false) { open_with_older(spent) } else { open_with_save(spent) }
+  (news, note) = (news_by_page(tab), status(tab))
+  book_ad(tab, "County Fair")
+  expect news == sample_news
+  expect note == "The saved dummy couldn't be read, so this is the sample week."
+  expect tab.is_visible("11 to place") and tab.stored(:unsent, "dummy.unread") == spent
 }
