@@ -46,6 +46,7 @@ pub fn Dummy.new() -> Dummy { Dummy { ads: Map(), next_id: 1 } }
 pub fn Dummy.book(edit self, booking: Booking) -> AdId {
   claim not (old @ads).has(result) and @ads.get(result) == Ad { booking, place: :slip }
   claim is_same_apart_from(result, self, old self)
+  claim never panics
 
   id = @next_id
   @next_id += 1

@@ -39,6 +39,17 @@ test "a saved dummy reads back the same" (drops: List<Drop>) {
   expect json.try_decode<Dummy>(json.encode(dummy)) == dummy
 }
 
+test "whatever its next id, a save that can be read takes bookings, and can be read again" {
+  next_id = each(3, Int.max_value() - 3, Int.max_value() - 2, Int.max_value() - 1)
+  var first = Dummy()
+  for _ in 0..2 { _ = add(edit first, 1, 1, :slip) }
+  var dummy = json.decode<Dummy>(json.encode(first).replace(`"next_id":3`, "\"next_id\":{next_id}"))
+  for count in 3..9 {
+    _ = add(edit dummy, 1, 1, :slip)
+    expect dummy.ads.size == count and json.try_decode<Dummy>(json.encode(dummy)) == dummy
+  }
+}
+
 test "saved text that breaks a rule isn't read" {
   var dummy = Dummy()
   _ = add(edit dummy, 2, 3, at(2, 0, 0))
