@@ -42,13 +42,13 @@ These are proved, for every dummy:
 | The search for an ad's free spots on a page finds all of them, and no others. | aiming |
 | When Gather finds a way, just that side turns black and the charge falls by $240. Only that side's color ads move, and none goes to the slip. | gathering |
 | Gather frees a side that has one or two color ads exactly when they fit on the other color sides, around the ads that are there. With more, the same holds unless it gives up. | gathering, gathering_proof |
-| Moving an ad on the dummy, Gather, and working out the stamps, the quotes and the figures never panic. That Gather has enough stack is only tested, on the fullest side. | dummy, gathering, press, news |
+| Booking an ad or moving one on the dummy, Gather, and working out the stamps, the quotes and the figures never panic. That Gather has enough stack is only tested, on the fullest side. | dummy, gathering, press, news |
 
 Every booking is on one page or on the slip, because its type has room for just one place.
 
 The proofs stop at those files' answers, and say nothing about the handlers that call them or about what's drawn. Apart from the last row, they don't cover a call that panics.
 
-A save is checked at run time, as it's read, for ads that overlap, cross the margin or have an impossible size or page.
+A save is checked at run time, as it's read, for ads that overlap, cross the margin or have an impossible size or page, and for a `next_id` that can go no higher.
 
 These are only tested:
 

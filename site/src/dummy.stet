@@ -6,6 +6,9 @@ import ./grid { AdSize, Block, Spot }
 
 pub type AdId = Int
 
+// A save whose `next_id` is any higher can't be read, so the count stops here.
+const last_next_id = Int.max_value() - 1
+
 // An ad has exactly one place, so it can't be on two pages, or on a page and the slip.
 pub type Place = slip | page(Spot)
 pub Place is Json
@@ -37,6 +40,7 @@ pub type Dummy { pub readonly ads: Map<AdId, Ad>, next_id: AdId }
   }
   // A new booking can't take an old one's id.
   claim every id, _ in @ads { id < @next_id }
+  claim @next_id <= last_next_id
 
 pub Dummy is Json
 
@@ -48,9 +52,23 @@ pub fn Dummy.book(edit self, booking: Booking) -> AdId {
   claim is_same_apart_from(result, self, old self)
   claim never panics
 
-  id = @next_id
-  @next_id += 1
+  id = if @next_id < last_next_id { @next_id } else { unused_id(@ads) }
+  @next_id = max(@next_id, id + 1)
   @ads[id] = Ad { booking, place: :slip }
+  id
+}
+
+fn unused_id(ads: Map<AdId, Ad>) -> AdId {
+  claim not ads.has(result) and 0 <= result <= ads.size
+  claim never panics
+
+  var id = 0
+  while ads.has(id) {
+    invariant 0 <= id <= ads.keys().count(used => used < id)
+
+    id += 1
+  }
+
   id
 }
 
