@@ -1,7 +1,7 @@
 import json
 import test_tabs { css, open_tab }
 import ./dummy { Dummy }
-import ./helpers { add, at, eleven_ads_for_ten_spots }
+import ./helpers { add, at, eleven_ads_for_ten_spots, small_color_ads }
 import ./page_helpers { news_by_page, place, sample_news, status, totals }
 import ./proofreading { expect_form, open_with, saved_ads }
 import ./sample
@@ -53,6 +53,14 @@ test "Gather saves what it says, and can be undone" {
   expect news_by_page(tab) == "50 52 54 60 60 56 46 24"
   tab.click("Undo")
   expect news_by_page(tab) == sample_news
+}
+
+test "Gather moves twenty small ads to the back page" {
+  tab = open_with(small_color_ads(20))
+  expect totals(tab) == "21 4% | 459 | 1, 2, 7, 8 | $480 2 sides"
+  tab.click(css("#side-2 .gather"))
+  expect tab.count(css("#page-8 .placed")) == 21 and news_by_page(tab) == "60 60 60 60 60 60 60 39"
+  expect totals(tab) == "21 4% | 459 | 1, 8 | $240 1 side"
 }
 
 test "a side that Gather gives up on is drawn as usual, without the offer" {

@@ -1,5 +1,7 @@
 import ./grid { Columns }
-import ./helpers { Drop, add, at, dummy_after, eleven_ads_for_ten_spots, inside_margin }
+import ./helpers {
+  Drop, add, at, dummy_after, eleven_ads_for_ten_spots, inside_margin, page_of, small_color_ads,
+}
 import ./plain
 
 test "a side's color ads go to a side that's paid for, and its black ads stay" {
@@ -72,6 +74,11 @@ test "Gather agrees with it when room is short" (sizes: [(Columns, Depth); 3], w
 
 test "Gather gives up before it has tried the millions of ways to put 11 ads in 10 spots" {
   expect gather(eleven_ads_for_ten_spots(), :outer_back) fails TooManyWays {}
+}
+
+test "Gather doesn't give up on twenty ads that all have room" {
+  after = gather(small_color_ads(20), :outer_back) else panic("there's room")
+  expect after.ads.all((_, ad) => page_of(ad) == 8)
 }
 
 test "Gather moves the most ads that a side can hold" {

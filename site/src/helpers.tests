@@ -59,6 +59,17 @@ pub fn cells(ad: Ad) -> List<Spot> {
   })
 }
 
+// Page 2 has this many color ads of 1 × 1, and any more are on page 7. Page 8 has one.
+pub fn small_color_ads(count: Int) -> Dummy {
+  var dummy = Dummy()
+  _ = add(edit dummy, 1, 1, at(8, 0, 11), ink: :color)
+  for i in 0..count {
+    _ = add(edit dummy, 1, 1, at(if i < 60 { 2 } else { 7 }, i % 5, i % 60 / 5), ink: :color)
+  }
+
+  dummy
+}
+
 // The color ads on page 2 don't quite fit on page 8.
 pub fn eleven_ads_for_ten_spots() -> Dummy {
   var dummy = Dummy()
