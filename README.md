@@ -42,6 +42,7 @@ These are proved, for every dummy:
 | The search for an ad's free spots on a page finds all of them, and no others. | aiming |
 | When Gather finds a way, just that side turns black and the charge falls by $240. Only that side's color ads move, and none goes to the slip. | gathering |
 | Gather frees a side that has one or two color ads exactly when they fit on the other color sides, around the ads that are there. With more, the same holds unless it gives up. | gathering, gathering_proof |
+| However many ads there are, Gather gives up only after it has met one with no room. It always frees a side if each of its color ads would have room, wherever the others went. | gathering, gathering_proof |
 | Booking an ad or moving one on the dummy, Gather, and working out the stamps, the quotes and the figures never panic. That Gather has enough stack is only tested, on the fullest side. | dummy, gathering, press, news |
 
 Every booking is on one page or on the slip, because its type has room for just one place.
@@ -54,7 +55,7 @@ These are only tested:
 
 - **What's drawn.** proofreading.tests measures the ads on the screen. It checks that each booking shows once, at its size and in its ink, and that the stamps, the penciled depths and the totals agree with those ads. That's done during random use, for every size of ad, and on paper.
 - **What a gesture does.** gestures.tests makes four fixed runs of random drags, clicks, keys and buttons, and proofreads the page against a plain list after each one. Touch is only tested by examples, and keeping the outline in sight only with a small ad.
-- **Which way Gather chooses,** and that it doesn't give up too soon on three ads or more. It's compared with a plain version that tries every arrangement.
+- **Which way Gather chooses,** and that it goes on trying after it has met an ad with no room, when there are three or more. It's compared with a plain version that tries every arrangement.
 - **Printing** the dummy and the run sheet. The tests turn on the print styles, so they cover neither the Print buttons nor where the run sheet breaks between sheets.
 - **Saving,** full storage, unreadable saves, Undo, and two tabs at once. saving.tests draws runs of these, and checks that no saved booking is lost unasked, and that a tab says when it has unsaved work.
 - **Crashes, and older saves.** test/crash.mjs kills a real Chromium two seconds after a booking, and after the first change to an older save. For the other buttons, saving.tests undoes the storage that a crash can. A power cut hasn't been tried.

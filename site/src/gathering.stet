@@ -2,8 +2,9 @@
 import ./aiming
 import ./dummy { Ad, AdId, Dummy }
 import ./gathering_proof {
-  each_way_begins_with_a_free_spot, gathering_is_moving_the_list, has_moved, is_gathered, is_room,
-  is_waiting, lists_each_once, the_rest_follow_the_first,
+  being_stuck_is_a_dead_end, is_dead_end, is_stuck, each_way_begins_with_a_free_spot,
+  gathering_is_moving_the_list, has_moved, is_gathered, is_room, is_waiting, lists_each_once,
+  the_rest_follow_the_first,
 }
 import ./grid { Spot }
 import ./press { Side, is_color, puts_color_on }
@@ -33,6 +34,16 @@ pub fn gather(dummy: Dummy, side: Side) -> Dummy? fails TooManyWays {
     every after: Dummy { not is_gathered(side, dummy, after) }
   }
 
+  // However many ads there are, it comes back empty-handed only if one can be left with no room.
+  claim if is_color(dummy, side) and (fails or result is none) {
+    any stuck: Dummy { is_dead_end(side, dummy, stuck) }
+  }
+
+  // It doesn't give up until it has really met such an ad.
+  claim if fails {
+    any rooms returned spots { spots.is_empty() }
+  }
+
   // It only gives up on three ads or more.
   claim if fails {
     dummy.ads.keys().count(id => puts_color_on(dummy, id, side)) >= 3
@@ -47,6 +58,7 @@ pub fn gather(dummy: Dummy, side: Side) -> Dummy? fails TooManyWays {
   paid = Side.all.filter(other => other != side and is_color(dummy, other))
   ids = largest_first(dummy, side)
   proof gathering_is_moving_the_list(ids, side, dummy)
+  proof being_stuck_is_a_dead_end(ids, side, dummy)
   var retries = 0
   move_all(dummy, ids, paid, edit retries)
 }
@@ -73,6 +85,14 @@ fn move_all(dummy: Dummy, ids: [AdId], sides: [Side], edit retries: Int) -> Dumm
     every after: Dummy { not has_moved(ids, sides, dummy, after) }
   }
 
+  claim if fails or result is none {
+    any stuck: Dummy { is_stuck(ids, sides, dummy, stuck) }
+  }
+
+  claim if fails or result is none {
+    any rooms returned spots { spots.is_empty() }
+  }
+
   claim 0 <= retries <= max_retries
   claim if ids.size == 0 { succeeds and result is not none }
   claim if ids.size <= 1 { succeeds and retries == old retries }
@@ -85,6 +105,14 @@ fn move_all(dummy: Dummy, ids: [AdId], sides: [Side], edit retries: Int) -> Dumm
   for tried, spot in spots {
     invariant if ids.size == 1 { tried == 0 }
     invariant if ids.size <= 2 { retries == old retries + tried }
+    invariant if tried > 0 {
+      any stuck: Dummy { is_stuck(ids, sides, dummy, stuck) }
+    }
+
+    invariant if tried > 0 {
+      any rooms returned found { found.is_empty() }
+    }
+
     invariant every after: Dummy {
       every earlier in spots[..tried] {
         not (has_moved(ids, sides, dummy, after) and after.ads.get(id)?.place == :page(earlier))
@@ -101,6 +129,7 @@ fn move_all(dummy: Dummy, ids: [AdId], sides: [Side], edit retries: Int) -> Dumm
 
   // Any way would have put the first ad at one of the spots that were tried.
   proof each_way_begins_with_a_free_spot(ids, sides, dummy)
+  prove if spots.is_empty() { is_stuck(ids, sides, dummy, dummy) }
   none
 }
 

@@ -22,6 +22,24 @@ pub spec fn is_room(dummy: Dummy, id: AdId, sides: [Side], spot: Spot) -> Bool {
   (any side in sides { side.has(spot.page) }) and is_good_drop(dummy, id, :page(spot))
 }
 
+spec fn has_room(dummy: Dummy, id: AdId, sides: [Side]) -> Bool {
+  any spot: Spot { is_room(dummy, id, sides, spot) }
+}
+
+// Some of the side's color ads may have gone to paid sides, and one that's left fits on none of
+// them.
+pub spec fn is_dead_end(side: Side, start: Dummy, stuck: Dummy) -> Bool {
+  paid = paid_sides(start, side)
+  is_part_way = has_same_bookings(start, stuck) and every id: AdId {
+    stuck.ads.get(id) == start.ads.get(id)
+      or (puts_color_on(start, id, side) and any other in paid { puts_color_on(stuck, id, other) })
+  }
+
+  is_part_way and any id: AdId {
+    puts_color_on(stuck, id, side) and not has_room(stuck, id, paid)
+  }
+}
+
 // These are the side's color ads.
 pub spec fn lists_each_once(ids: [AdId], side: Side, dummy: Dummy) -> Bool {
   are_distinct(ids) and every id: AdId { ids.has(id) == puts_color_on(dummy, id, side) }
@@ -49,6 +67,24 @@ pub spec fn has_moved(ids: [AdId], sides: [Side], before: Dummy, after: Dummy) -
   }
 }
 
+// Some of these ads may have gone to these sides, and there's no room there for one that hasn't.
+pub spec fn is_stuck(ids: [AdId], sides: [Side], start: Dummy, stuck: Dummy) -> Bool {
+  is_part_way = has_same_bookings(start, stuck) and every id: AdId {
+    stuck.ads.get(id) == start.ads.get(id) or (ids.has(id) and is_on(sides, stuck, id))
+  }
+
+  is_part_way and any id in ids {
+    stuck.ads.get(id) == start.ads.get(id) and not has_room(stuck, id, sides)
+  }
+}
+
+pub proof fn being_stuck_is_a_dead_end(ids: [AdId], side: Side, start: Dummy) {
+  require lists_each_once(ids, side, start)
+  claim every stuck: Dummy {
+    if is_stuck(ids, paid_sides(start, side), start, stuck) { is_dead_end(side, start, stuck) }
+  }
+}
+
 pub proof fn gathering_is_moving_the_list(ids: [AdId], side: Side, before: Dummy) {
   require lists_each_once(ids, side, before) and is_color(before, side)
 
@@ -69,7 +105,8 @@ pub proof fn each_way_begins_with_a_free_spot(ids: [AdId], sides: [Side], before
   }
 }
 
-// Once the first ad is at a spot, the ways to move the rest are just the ways that have it there.
+// Once the first ad is at a spot, the ways to move the rest are just the ways that have it there,
+// and a dead end for the rest is one for them all.
 pub proof fn the_rest_follow_the_first(
   ids: [AdId],
   sides: [Side],
@@ -84,5 +121,9 @@ pub proof fn the_rest_follow_the_first(
   claim every after: Dummy {
     has_moved(ids[1..], sides, moved, after)
       == (has_moved(ids, sides, before, after) and after.ads.get(ids[0])?.place == :page(spot))
+  }
+
+  claim every stuck: Dummy {
+    if is_stuck(ids[1..], sides, moved, stuck) { is_stuck(ids, sides, before, stuck) }
   }
 }
