@@ -1,0 +1,56 @@
+import test_tabs { BoundingBox, BrowserTab, css }
+import ./dummy { Dummy }
+import ./grid { Columns, Inches, PageNumber }
+import ./helpers { at }
+import ./page_helpers { drawn_on }
+import ./proofreading { open_with }
+
+with test_tabs
+
+const slogan = "Everything must go by Saturday at noon"
+
+fn put(edit dummy: Dummy, advertiser: Str, columns: Columns, inches: Inches, page: PageNumber) {
+  id = dummy.book(Booking { advertiser, size: AdSize { columns, inches }, ink: :black, slogan })
+  dummy.move(id, at(page, 0, 0))
+}
+
+fn open_on_screen_or_paper(dummy: Dummy, is_printed: Bool) -> BrowserTab {
+  tab = open_with(dummy)
+  tab.set_printing(is_printed)
+  if is_printed { tab.resize(979, 739) } else { tab.resize(1440, 900) }
+  tab
+}
+
+fn is_inside(part: BoundingBox, box: BoundingBox) -> Bool {
+  box.x <= part.x
+    and box.y <= part.y
+    and part.x + part.width <= box.x + box.width
+    and part.y + part.height <= box.y + box.height
+}
+
+test "long names are shown whole, and nothing is cut through" {
+  names: List<Text> = ["Ridgeway Motors", "Schneiderman's", "Card of Thanks: the Gustafson family"]
+  var dummy = Dummy()
+  put(edit dummy, names[0], 1, 4, 1)
+  put(edit dummy, names[1], 2, 3, 2)
+  put(edit dummy, names[2], 3, 6, 3)
+  tab = open_on_screen_or_paper(dummy, each(false, true))
+  expect tab.texts(css(".placed b")) == names
+  expect tab.texts(css(".placed i")).all(shown => shown == slogan)
+  expect not tab.overflows_horizontally(css(".placed b, .placed i"))
+  for page in 1..=3 {
+    box = tab.bounding_box(css("#page-{page} .placed"))
+    expect tab.bounding_boxes(css("#page-{page} .frame *")).all(part => is_inside(part, box))
+  }
+}
+
+test "a name that can't fit is shortened to a line, and its tooltip keeps it whole" {
+  name = "W".repeat(40)
+  var dummy = Dummy()
+  put(edit dummy, name, 1, 1, 1)
+  tab = open_on_screen_or_paper(dummy, each(false, true))
+  expect tab.texts(css(".placed")) == ["WWW…"]
+  expect drawn_on(tab, 1, css(".placed .frame")) == "0 0 1 1"
+  expect is_inside(tab.bounding_box(css(".placed b")), tab.bounding_box(css(".placed")))
+  expect tab.attribute(css(".placed .ad"), "data-tip") == "{name}, 1 col × 1 in, black, on page 1"
+}
