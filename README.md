@@ -16,6 +16,7 @@ A page is 5 columns by 12 inches. Pages 1 to 4 run along the top and 5 to 8 back
 - **Ads snap to the rules.** One that hangs over the margin by less than a column or an inch is pulled in, and one that's further out is refused.
 - **While you hold a color ad,** each side says what it would add to the charge, or save.
 - **Gather** moves a side's color ads to sides that are already paid for, using the front page last. It's offered when it finds room for them all. It never shifts other ads, and with three or more to move it gives up after 480 retries, so you may find a saving that it doesn't. It says nothing when it gives up, and just makes no offer.
+- **An ad's words** break only at a space or a hyphen. Its name comes first, and its slogan and picture are each whole or left out. A name that doesn't fit is set smaller, down to about 7 points on paper, and then shortened with "…". Its tooltip and the run sheet keep it whole.
 - **Book an ad** on the slip. To cancel a booking, click the ad and then Cancel booking.
 - **The run sheet** lists every booking and its position. It can be printed, and so can the dummy, which takes one sheet of letter or A4. Printing leaves a held ad where it was.
 
@@ -54,6 +55,7 @@ A save is checked at run time, as it's read, for ads that overlap, cross the mar
 These are only tested:
 
 - **What's drawn.** proofreading.tests measures the ads on the screen. It checks that each booking shows once, at its size and in its ink, and that the stamps, the penciled depths and the totals agree with those ads. That's done during random use, for every size of ad, and on paper.
+- **How an ad's words are set.** test/lettering.mjs measures each letter of awkward names in every size of ad, in two windows and on paper. The fitting goes by a table of the widths of Times and Arial Narrow, and was measured with their Liberation twins. It takes letters of other scripts to be wide, so it may shorten such a name early.
 - **What a gesture does.** gestures.tests makes four fixed runs of random drags, clicks, keys and buttons, and proofreads the page against a plain list after each one. Touch is only tested by examples, and keeping the outline in sight only with a small ad.
 - **Which way Gather chooses,** and that it goes on trying after it has met an ad with no room, when there are three or more. It's compared with a plain version that tries every arrangement.
 - **Printing** the dummy and the run sheet. The tests turn on the print styles, so they cover neither the Print buttons nor where the run sheet breaks between sheets.
@@ -63,7 +65,7 @@ These are only tested:
 
 ## The code
 
-The rules are in grid, booking, dummy, press, news, gathering, aiming and wording, which have no vars or views. desk holds the saved dummy, and hand holds the ad that's being moved, which drag, pick and keys steer. An ad keeps its place until a drop succeeds, so a bad drop has nothing to undo. Most other files are views, each beside its style sheet.
+The rules are in grid, booking, dummy, press, news, gathering, aiming, wording, typesetting and ad_layout, which have no vars or views. desk holds the saved dummy, and hand holds the ad that's being moved, which drag, pick and keys steer. An ad keeps its place until a drop succeeds, so a bad drop has nothing to undo. Most other files are views, each beside its style sheet.
 
 It uses Stet's look, icons, dialog, menus, toasts, tooltips, shortcuts, extra/undo, extra/data_table and extra/sortable/dragging. These parts were left:
 

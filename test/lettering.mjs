@@ -46,6 +46,19 @@ function weeks(advertiser, slogan) {
   return [0, 8, 16].map(first => pages.slice(first, first + 8).flatMap(page => page.ads))
 }
 
+// Weeks with a row of each letter in each face, which runs over if the letter is wider than thought.
+function alphabets() {
+  const letters = ["!~", "¡¬", "®ÿ", "άώ", "ая", "–—", "‘’", "“”"].flatMap(([first, last]) => {
+    const [from, to] = [first.codePointAt(0), last.codePointAt(0)]
+    return Array.from({ length: to - from + 1 }, (_, i) => String.fromCodePoint(from + i))
+  })
+  const ads = letters.flatMap((letter, i) => [1, 2].map(inches => ({
+    booking: { advertiser: letter.repeat(40), slogan: "", size: { columns: 2, inches }, ink: "black" },
+    place: { page: { page: ((i >> 3) % 8) + 1, left: (i % 2) * 2, top: ((i >> 1) % 4) * 3 + inches - 1 } },
+  })))
+  return Array.from({ length: Math.ceil(ads.length / 128) }, (_, i) => ads.slice(i * 128, i * 128 + 128))
+}
+
 // This runs in the page.
 function measure(id) {
   const ad = document.querySelector(`#ad-${id} .frame`)
@@ -110,7 +123,7 @@ function check(booking, { frame, grid, name, slogan, picture }, smallest) {
 await withBrowser(async browser => {
   const [writer, problems] = [await browser.open(), []]
   await writer.waitFor(".ad")
-  for (const ads of wordings.flatMap(wording => weeks(...wording))) {
+  for (const ads of [...wordings.flatMap(wording => weeks(...wording)), ...alphabets()]) {
     const week = { ads: [...ads.entries()], next_id: ads.length }
     await writer.run(text => localStorage.setItem("dummy", text), JSON.stringify(week))
     const tab = await browser.open()

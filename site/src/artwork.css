@@ -5,16 +5,20 @@
   display: flex;
   flex-direction: column;
   align-items: center;
-  justify-content: safe center;
-  gap: 0.08em;
+  justify-content: center;
   height: 100%;
-  padding: 0.15em 0.2em;
   overflow: hidden;
   border: 1px solid var(--ink);
   background: #e6e3db;
-  font: calc(100cqh / var(--inches)) / 1 var(--serif);
+  font: calc(100cqh / var(--inches)) / 1.1 "Times New Roman", "Liberation Serif", serif;
   text-align: center;
+  white-space: pre;
   color: var(--ink);
+
+  /* These hold the letters to the widths in typesetting.stet, and shrink a wider stand-in font. */
+  font-kerning: none;
+  font-size-adjust: ch-width 0.5;
+  text-rendering: geometricPrecision;
 }
 
 .in-color .frame {
@@ -22,24 +26,15 @@
   color: white;
 }
 
-.picture { flex: none; width: 0.95em; height: 0.95em; stroke-width: 1.6; }
+.picture { flex: none; width: 1em; height: 1em; stroke-width: 1.6; }
 .in-color .picture { color: #ffe680; }
-.words { display: grid; gap: 0.08em; overflow-wrap: anywhere; }
-b { font-size: 0.55em; font-weight: bold; }
-i { font-size: 0.47em; }
+.words { display: grid; max-width: 100%; }
 
-.set-large .frame { gap: 0.15em; padding: 0.3em; outline: 1px solid; outline-offset: -0.22em; }
-.set-large .picture { width: min(34cqh, 45cqw); height: auto; }
-.set-large b { font-size: min(16cqh, 15cqw); }
-.set-large i { font-size: max(0.47em, min(10cqh, 8cqw)); }
+/* A rare letter may still be wider than was allowed for. */
+b { min-width: 0; overflow-x: clip; font-weight: bold; text-overflow: ellipsis; }
 
+.set-large .frame { outline: 1px solid; outline-offset: -0.22em; }
 .set-strip .frame { flex-direction: row; gap: 0.3em; }
-.set-strip .picture { width: min(58cqh, 16cqw); height: auto; }
-.set-strip b { font-size: min(34cqh, 8cqw); }
-.set-strip i { font-size: max(0.47em, 5.4cqw); }
-
-:is(.set-tiny, .set-narrow) .frame { padding-inline: 0; font-family: var(--narrow); }
-.set-tiny .frame { padding-block: 0; }
-.set-tiny :is(.picture, i), .set-small .picture { display: none; }
+:is(.set-tiny, .set-narrow) .frame { font-family: var(--narrow); font-size-adjust: ch-width 0.456; }
 
 .thumbnail { width: 1.7rem; background: var(--sheet); outline: 1px solid #0005; }

@@ -1,19 +1,8 @@
 // A sketch of an ad as it will print, which fills whatever box it's drawn in.
 import icons { Icon }
+import ./ad_layout
 import ./booking { Booking, Trade }
-import ./grid { AdSize }
-
-type Layout = tiny | narrow | small | strip | medium | large
-
-table layout(columns: Int, inches: Int) -> Layout {
-  1 | 1..=2 => :tiny
-  _ | 1     => :tiny
-  1 | _     => :narrow
-  2 | 2     => :small
-  2 | 3..=4 => :medium
-  _ | 2..=3 => :strip
-  _ | _     => :large
-}
+import ./grid
 
 // Each trade has a picture, and a color for when the ad is booked in color.
 table style(trade: Trade) -> (icons.Drawing, Literal) {
@@ -37,18 +26,26 @@ table style(trade: Trade) -> (icons.Drawing, Literal) {
 }
 
 pub view Artwork(booking: Booking) {
+  live layout = ad_layout.lay_out(booking)
   (picture, color) = style(booking.trade)
 
   <span
-    class="artwork set-{layout(booking.size.columns, booking.size.inches).name}"
+    class="artwork set-{@layout.style.name}"
     class.in-color={booking.ink == :color}
     style.--inches="{booking.size.inches}"
     style.--color={color}
     aria-hidden="true"
   >
     <span class="frame">
-      <Icon name={picture} class="picture"/>
-      <span class="words"><b>{booking.advertiser}</b><i>{booking.slogan}</i></span>
+      if @layout.picture is some(side) {
+        <Icon name={picture} class="picture" style.font-size="{side}%"/>
+      }
+      <span class="words">
+        <b style.font-size="{@layout.name.type_size}%">{@layout.name.lines.join("\n")}</b>
+        if @layout.slogan is some(slogan) {
+          <i style.font-size="{slogan.type_size}%">{slogan.lines.join("\n")}</i>
+        }
+      </span>
     </span>
   </span>
 }

@@ -1,6 +1,6 @@
 import test_tabs { BoundingBox, BrowserTab, css }
 import ./dummy { Dummy }
-import ./grid { Columns, Inches, PageNumber }
+import ./grid { AdSize, Columns, Inches, PageNumber }
 import ./helpers { at }
 import ./page_helpers { drawn_on }
 import ./proofreading { open_with }

@@ -32,7 +32,11 @@ pub fn expect_form(tab: BrowserTab, ads: [Ad]) {
 pub fn expect_pages(tab: BrowserTab, ads: [Ad]) {
   expect tab.texts(css("h3 b")) == pages.map(page => "{page}")
   drawn = drawn_ads(tab)
-  expect drawn.map(entry).sorted() == ads.filter(ad => ad.place != :slip).map(entry).sorted()
+  placed = ads.filter(ad => ad.place != :slip).sorted_by(entry)
+  expect drawn.map(entry).sorted() == placed.map(entry)
+  for index, ad in drawn.sorted_by(entry) {
+    expect stands_for(ad.booking.advertiser, placed[index].booking.advertiser)
+  }
 
   sold = drawn.flat_map(cells)
   expect sold.all(cell => 0 <= cell.left < 5 and 0 <= cell.top < 12)
@@ -117,4 +121,13 @@ fn line(booking: Booking) -> Text {
   "{name} {booking.size.columns} col × {booking.size.inches} in {ink}"
 }
 
-fn entry(ad: Ad) -> Text { "{line(ad.booking)} {json.encode(ad.place)}" }
+fn entry(ad: Ad) -> Text {
+  "{line(Booking { ..ad.booking, advertiser: "" })} {json.encode(ad.place)}"
+}
+
+// On a page, a name may break after a hyphen, or be shortened.
+fn stands_for(shown: Str, advertiser: Str) -> Bool {
+  drawn = shown.replace("- ", "-")
+  name = advertiser.words().list().join(" ").replace("- ", "-")
+  drawn == name or (drawn.strip_suffix("…") is some(start) and name.starts_with(start))
+}
