@@ -77,8 +77,8 @@ function measure(id) {
     }
     return { letters, box: box(element), type: parseFloat(getComputedStyle(element).fontSize) }
   }
-  const [name, slogan, picture] = ["b", "i", "svg"].map(tag => read(ad.querySelector(tag)))
-  return { frame: box(ad), grid: box(ad.closest(".grid")), name, slogan, picture }
+  const [name, slogan, picture, size] = ["b", "i", "svg", ".size"].map(tag => read(ad.querySelector(tag)))
+  return { frame: box(ad), grid: box(ad.closest(".grid")), name, slogan, picture, size }
 }
 
 const unspaced = text => text.replaceAll(" ", "")
@@ -96,9 +96,11 @@ function checkBreaks(part, text) {
   }
 }
 
-function check(booking, { frame, grid, name, slogan, picture }, smallest) {
+function check(booking, { frame, grid, name, slogan, picture, size }, smallest) {
   assert(Math.abs(frame.width - (grid.width * booking.size.columns) / 5) < 0.5, "wrong width")
   assert(Math.abs(frame.height - (grid.height * booking.size.inches) / 12) < 0.5, "wrong depth")
+  const { columns, inches } = booking.size
+  assert.equal(size && spelled(size), inches >= 2 ? `${columns}×${inches}` : null)
 
   if (spelled(name) !== unspaced(booking.advertiser)) {
     assert.match(spelled(name), /.…$/u)
@@ -111,7 +113,7 @@ function check(booking, { frame, grid, name, slogan, picture }, smallest) {
     checkBreaks(slogan, booking.slogan)
   }
 
-  const parts = [name, slogan, picture].filter(part => part)
+  const parts = [name, slogan, picture, size].filter(part => part)
   for (const part of parts) {
     assert([part.box, ...part.letters].every(each => isInside(each, frame)), "something is cut")
     assert(part.letters.every(each => each.right <= part.box.right + 0.5), "a line is cut short")

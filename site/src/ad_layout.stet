@@ -1,6 +1,7 @@
-// What goes in an ad, and how large. The name has the first call on the room, then the slogan, and
-// then the picture. Lengths are in hundredths of an inch of the page.
+// What goes in an ad, and how large. The size and the name have the first call on the room, then the
+// slogan, and then the picture. Lengths are in hundredths of an inch of the page.
 import ./booking { Booking }
+import ./grid { AdSize }
 import ./typesetting { Face, Paragraph, Room, smallest_type }
 
 // A margin includes the border, which is up to 7 in the smallest window.
@@ -24,11 +25,12 @@ table style_for(columns: Int, inches: Int) -> Style {
 }
 
 const smallest_picture = 60
+const size_type = 50
 
 // A strip's parts stand side by side, this far apart. artwork.css has it too.
 const strip_gap = 30
 
-pub data Layout { style: Style, name: Paragraph, slogan: Paragraph?, picture: Int? }
+pub data Layout { style: Style, size: Paragraph?, name: Paragraph, slogan: Paragraph?, picture: Int? }
 
 // The sizes of the name, the slogan and the picture when there's room to spare.
 fn full_sizes(style: Style, width: Int, depth: Int) -> (Int, Int, Int) {
@@ -49,11 +51,21 @@ fn full_sizes(style: Style, width: Int, depth: Int) -> (Int, Int, Int) {
   }
 }
 
+fn size_mark(size: AdSize) -> Paragraph? {
+  if size.inches < 2 { return none }
+  Paragraph { lines: ["{size.columns}×{size.inches}"], type_size: size_type, face: :narrow }
+}
+
 pub fn lay_out(booking: Booking) -> Layout {
   style = style_for(booking.size.columns, booking.size.inches)
   (width, depth) = (booking.size.columns * 200, booking.size.inches * 100)
   (full_name, full_slogan, full_picture) = full_sizes(style, width, depth)
   var room = Room { width: width - 2 * style.margin, depth: depth - 2 * style.margin }
+
+  size = size_mark(booking.size)
+  if size is some(mark) {
+    if style == :strip { room.width -= mark.width() + strip_gap } else { room.depth -= mark.depth() }
+  }
 
   name = typesetting.whole(booking.advertiser, style.face, full_name, room)
     else typesetting.shortened(booking.advertiser, style.face, room)
@@ -64,5 +76,5 @@ pub fn lay_out(booking: Booking) -> Layout {
 
   beside = room.width - max(name.width(), slogan?.width() else 0) - strip_gap
   picture = min(full_picture, if style == :strip { beside } else { room.depth })
-  Layout { style, name, slogan, picture: if picture < smallest_picture { none } else { picture } }
+  Layout { style, size, name, slogan, picture: if picture < smallest_picture { none } else { picture } }
 }

@@ -25,7 +25,7 @@ table style(trade: Trade) -> (icons.Drawing, Literal) {
   :notice   => (icons.gavel, "#2b5d8c")
 }
 
-pub view Artwork(booking: Booking) {
+pub view Artwork(booking: Booking, shows_size: Bool = true) {
   live layout = ad_layout.lay_out(booking)
   (picture, color) = style(booking.trade)
 
@@ -46,6 +46,9 @@ pub view Artwork(booking: Booking) {
           <i style.font-size="{slogan.type_size}%">{slogan.lines.join("\n")}</i>
         }
       </span>
+      if shows_size and @layout.size is some(size) {
+        <span class="size" style.font-size="{size.type_size}%">{size.lines.join("")}</span>
+      }
     </span>
   </span>
 }

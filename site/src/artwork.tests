@@ -1,4 +1,4 @@
-import test_tabs { BoundingBox, BrowserTab, css }
+import test_tabs { BoundingBox, BrowserTab, css, open_tab }
 import ./dummy { Dummy }
 import ./grid { AdSize, Columns, Inches, PageNumber }
 import ./helpers { at }
@@ -36,12 +36,23 @@ test "long names are shown whole, and nothing is cut through" {
   put(edit dummy, names[2], 3, 6, 3)
   tab = open_on_screen_or_paper(dummy, each(false, true))
   expect tab.texts(css(".placed b")) == names
+  expect tab.texts(css(".placed .size")) == ["1×4", "2×3", "3×6"]
   expect tab.texts(css(".placed i")).all(shown => shown == slogan)
   expect not tab.overflows_horizontally(css(".placed b, .placed i"))
   for page in 1..=3 {
     box = tab.bounding_box(css("#page-{page} .placed"))
     expect tab.bounding_boxes(css("#page-{page} .frame *")).all(part => is_inside(part, box))
   }
+}
+
+test "an ad keeps its slogan and its picture where there's room for them" {
+  tab = open_tab("/")
+  expect tab.texts(css("#page-1 .placed, #page-3 .placed, #page-8 .placed")) == [
+    "Millers Savings Bank Your neighbors since 1908 5×2",
+    "Hovland Market Crisp apples, 89¢ a pound 5×6",
+    "Okafor Dental Open Saturdays 2×3",
+  ]
+  expect tab.count(css(":is(#page-1, #page-3, #page-8) .picture")) == 3
 }
 
 test "a name that can't fit is shortened to a line, and its tooltip keeps it whole" {

@@ -86,7 +86,7 @@ view Sketch(booking: Booking) {
   <figure>
     <div class="blank-page">
       <div style.width="{size.columns * 2}em" style.height="{size.inches}em">
-        <Artwork booking={booking}/>
+        <Artwork booking={booking} shows_size={false}/>
       </div>
     </div>
     <figcaption>"{size.area()} of a page's {grid.page_area} col. in."</figcaption>

@@ -38,6 +38,9 @@ pub fn expect_pages(tab: BrowserTab, ads: [Ad]) {
     expect stands_for(ad.booking.advertiser, placed[index].booking.advertiser)
   }
 
+  sizes = drawn.map(ad => ad.booking.size).filter(size => size.inches >= 2)
+  expect tab.texts(css(".placed .size")) == sizes.map(size => "{size.columns}×{size.inches}")
+
   sold = drawn.flat_map(cells)
   expect sold.all(cell => 0 <= cell.left < 5 and 0 <= cell.top < 12)
   expect Set.of(sold).size == sold.size
