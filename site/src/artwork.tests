@@ -1,4 +1,4 @@
-import test_tabs { BoundingBox, BrowserTab, css, open_tab }
+import test_tabs { BoundingBox, BrowserTab, css, open_tab, role, wait }
 import ./dummy { Dummy }
 import ./grid { AdSize, Columns, Inches, PageNumber }
 import ./helpers { at }
@@ -64,4 +64,20 @@ test "a name that can't fit is shortened to a line, and its tooltip keeps it who
   expect drawn_on(tab, 1, css(".placed .frame")) == "0 0 1 1"
   expect is_inside(tab.bounding_box(css(".placed b")), tab.bounding_box(css(".placed")))
   expect tab.attribute(css(".placed .ad"), "data-tip") == "{name}, 1 col × 1 in, black, on page 1"
+}
+
+test "the tooltip and the run sheet show all of a long name" {
+  name = each("W".repeat(40), "St. Olaf Lutheran Church Rummage Sale", "Al's {"M".repeat(35)}")
+  var dummy = Dummy()
+  put(edit dummy, name, 1, 1, 1)
+  tab = open_with(dummy)
+  tab.resize(each(1440, 390), 900)
+  if each(true, false) {
+    tab.hover(css(".placed .ad"))
+    wait(1s)
+    expect tab.has_text(role(:tooltip), name) and not tab.overflows_horizontally(role(:tooltip))
+  } else {
+    tab.click("Run sheet")
+    expect tab.has_text(css("td"), name) and not tab.overflows_horizontally(css("td"))
+  }
 }
