@@ -65,6 +65,8 @@ button.small:not(.ghost):hover, footer button:not(.primary):hover { background: 
 dialog { background: var(--paper); }
 dialog h2 { padding-bottom: 0.4rem; border-bottom: 3px double; font: bold 1.4rem var(--serif); }
 
+[role="tooltip"] { overflow-wrap: anywhere; }
+
 /* Toasts go at the foot of the slip, and a press reaches any ad that's under one. */
 .toasts { --toasts-inset: auto auto 3.5rem 1.25rem; width: 15rem; }
 .toasts, .toast { pointer-events: none; }

@@ -1,6 +1,7 @@
 .run-sheet { width: 57rem; max-width: calc(100vw - 1.5rem); }
 .entries { background: var(--sheet); }
 .entries :global(td) { font-family: var(--typewriter); }
+.entries :global(td.wrap) { overflow-wrap: anywhere; }
 
 @media screen {
   .entries { max-height: calc(100dvh - 15rem); }
