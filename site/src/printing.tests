@@ -1,6 +1,6 @@
 import test_tabs { BrowserTab, css, open_tab }
 import ./booking { Booking }
-import ./dummy { Dummy }
+import ./dummy { Dummy, Place }
 import ./grid { AdSize }
 import ./helpers { at }
 import ./page_helpers { ad, drag_to, hold_over, place, totals }
@@ -118,4 +118,31 @@ test "a long run sheet prints in full, and so do the longest names" {
   for frame in tab.bounding_boxes(css("dialog, .entries")) {
     expect table.y + table.height <= frame.y + frame.height
   }
+}
+
+// A cell is as deep as its row, so a short name's row shows whether a column's text wraps.
+// A row of one line is 42 pixels deep, and one of two is at least 45.
+fn is_one_line(tab: BrowserTab, row: Int) -> Bool {
+  tab.bounding_boxes(css("tbody tr:has(td + td)"))[row].height < 44.0
+}
+
+fn book_at(edit dummy: Dummy, advertiser: Str, size: AdSize, place: Place) {
+  id = dummy.book(Booking { advertiser, size, ink: :black })
+  dummy.move(id, place)
+}
+
+test "long names are whole on the printed run sheet, and their sizes and positions don't wrap" {
+  names: List<Text> = ["St. Olaf Lutheran Church Rummage Sale", "W".repeat(40), "Al"]
+  var dummy = Dummy()
+  for i, name in names {
+    book_at(edit dummy, name, AdSize { columns: 2, inches: 2 }, at(2 * i + 1, 3, 10))
+  }
+
+  tab = open_with(dummy)
+  tab.click("Run sheet")
+  print(tab, paper: each(Paper.letter, Paper.a4))
+  expect tab.texts(css("td[data-label=Advertiser]")) == names
+  expect rows(tab).all(row => row.ends_with(" col 4–5, 10 in down 2 col × 2 in 4 Black"))
+  expect not tab.overflows_horizontally(css("html, dialog, .entries, td"))
+  expect is_one_line(tab, 2)
 }
