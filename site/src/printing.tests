@@ -146,3 +146,20 @@ test "long names are whole on the printed run sheet, and their sizes and positio
   expect not tab.overflows_horizontally(css("html, dialog, .entries, td"))
   expect is_one_line(tab, 2)
 }
+
+test "on the printed run sheet, only a name wraps, even if she turns the paper upright" {
+  set_time_limit(120s)
+  var dummy = Dummy()
+  book_at(edit dummy, "W".repeat(40), AdSize { columns: 1, inches: 1 }, at(1, 0, 0))
+  book_at(edit dummy, "Al", AdSize { columns: 5, inches: 12 }, at(2, 0, 0))
+  book_at(edit dummy, "Bo", AdSize { columns: 5, inches: 1 }, at(3, 0, 11))
+  book_at(edit dummy, "Cy", AdSize { columns: 5, inches: 12 }, :slip)
+  tab = open_with(dummy)
+  tab.click("Run sheet")
+  print(tab)
+  for width in [Paper.a4.width, Paper.letter.width, Paper.letter.height, Paper.a4.height] {
+    tab.resize(width, 900)
+    for row in 1..=3 { expect is_one_line(tab, row) }
+    expect not tab.overflows_horizontally(css("html, dialog, .entries, td"))
+  }
+}
