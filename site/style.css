@@ -96,6 +96,7 @@ dialog h2 { padding-bottom: 0.4rem; border-bottom: 3px double; font: bold 1.4rem
 
   /* The look only covers the dummy with an open dialog, which leaves it in the printout. */
   .masthead:has(+ .toolbar dialog), .toolbar:has(dialog) + .sides { display: none; }
+  .desk:has(.toolbar dialog) { width: auto; }
 }
 
 @media (prefers-reduced-motion: reduce) {

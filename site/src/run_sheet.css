@@ -8,5 +8,7 @@
 }
 
 @media print {
+  .entries :global(td:not(.wrap)) { white-space: nowrap; }
+  .entries :global(td.wrap) { min-width: 0; }
   footer { display: none; }
 }
