@@ -18,7 +18,7 @@ A page is 5 columns by 12 inches. Pages 1 to 4 run along the top and 5 to 8 back
 - **Gather** moves a side's color ads to sides that are already paid for, using the front page last. It's offered when it finds room for them all. It never shifts other ads, and with three or more to move it gives up after 480 retries, so you may find a saving that it doesn't. It says nothing when it gives up, and just makes no offer.
 - **An ad's words** break only at a space or a hyphen. Its name comes first, with its size if it's at least 2 inches deep, columns first, as "2×3". Its slogan and picture are each whole or left out. A name that doesn't fit is set smaller, down to about 7 points on paper, and then shortened with "…". Its tooltip and the run sheet keep it whole.
 - **Book an ad** on the slip. To cancel a booking, click the ad and then Cancel booking.
-- **The run sheet** lists every booking and its position. It can be printed, and so can the dummy, which takes one sheet of letter or A4. On the printed run sheet, only a name may wrap. Printing leaves a held ad where it was.
+- **The run sheet** lists every booking and its position. It can be printed, and so can the dummy, which takes one sheet of letter or A4 and says how many ads are still on the slip, if any. On the printed run sheet, only a name may wrap. Printing leaves a held ad where it was.
 
 The dummy is saved in this browser, and a change that was saved two seconds before a crash outlasts it. After a crash the page may show an earlier week for a moment, and then says that it has brought your changes back. Undo lasts until the page is reloaded, or another tab changes the dummy. The browser asks before you leave work that isn't saved, or a booking that you're typing.
 

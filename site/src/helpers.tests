@@ -78,3 +78,9 @@ pub fn eleven_ads_for_ten_spots() -> Dummy {
   for top in 0..11 { _ = add(edit dummy, 1, 1, at(2, 0, top), ink: :color) }
   dummy
 }
+
+// Al's is on page 2 and VFW Bingo is on the slip, as an older version of the page saved them.
+pub const older_save = `{"ads":[[1,{"booking":{"advertiser":"Al's","size":{"columns":2,"inches":3},`
+  + `"ink":"color","trade":"shop","slogan":""},"place":{"page":{"page":2,"left":0,"top":9}}}],`
+  + `[2,{"booking":{"advertiser":"VFW Bingo","size":{"columns":1,"inches":2},`
+  + `"ink":"black","trade":"shop","slogan":""},"place":"slip"}]],"next_id":3}`

@@ -26,3 +26,13 @@ dd small { margin-left: -0.3rem; font-size: 0.75rem; font-weight: normal; line-h
 @media screen and (width < 33rem) {
   .totals { display: grid; grid-template-columns: 1fr 1fr; width: 100%; }
 }
+
+/* On a screen, the slip itself is in sight. */
+.unplaced { display: none; }
+
+@media print {
+  /* The sheet has no room for a second row. */
+  .masthead { flex-wrap: nowrap; }
+  hgroup { flex: none; }
+  .unplaced { display: block; margin-left: auto; font: bold 0.85rem/1.1 var(--narrow); text-align: right; color: var(--refused); }
+}

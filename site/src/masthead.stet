@@ -7,12 +7,14 @@ pub view Masthead() {
   live totals = news.totals(desk.dummy)
   live pages = press.color_pages(desk.dummy).map(page => "{page}")
   live sides = press.color_sides(desk.dummy).size
+  live waiting = desk.dummy.ads.count((_, ad) => ad.place == :slip)
 
   <header class="masthead">
     <hgroup>
       <h1>"The Tamarack Courier"</h1>
       <p>"Advertising dummy · 8 pages · 5 col × 12 in"</p>
     </hgroup>
+    if @waiting > 0 { <p class="unplaced">"{@waiting.with_noun("ad", "ads")} still on the slip"</p> }
     <dl class="totals">
       <div>
         <dt>"Ads, col. in."</dt>

@@ -1,15 +1,11 @@
 // Weeks that older versions of the page saved, in `:local`.
 import test_tabs { css, open_tab, wait }
+import ./helpers { older_save }
 import ./page_helpers {
   ad, book_ad, news_by_page, open_with_older, open_with_save, place, sample_news, status, totals,
 }
 
 with test_tabs
-
-pub const older_save = `{"ads":[[1,{"booking":{"advertiser":"Al's","size":{"columns":2,"inches":3},`
-  + `"ink":"color","trade":"shop","slogan":""},"place":{"page":{"page":2,"left":0,"top":9}}}],`
-  + `[2,{"booking":{"advertiser":"VFW Bingo","size":{"columns":1,"inches":2},`
-  + `"ink":"black","trade":"shop","slogan":""},"place":"slip"}]],"next_id":3}`
 
 // What a tab that still has the older version might save next.
 const later_save = older_save.replace("VFW Bingo", "County Fair")

@@ -2,8 +2,8 @@ import test_tabs { BrowserTab, css, open_tab }
 import ./booking { Booking }
 import ./dummy { Dummy, Place }
 import ./grid { AdSize }
-import ./helpers { at }
-import ./page_helpers { ad, drag_to, hold_over, place, totals }
+import ./helpers { add, at, older_save }
+import ./page_helpers { ad, drag_to, hold_over, open_with_older, place, totals }
 import ./proofreading { expect_form, expect_pages, open_with, saved_ads }
 
 with test_tabs
@@ -40,6 +40,41 @@ test "the printed dummy has the ads, stamps and totals on one sheet, and no cont
   expect tab.bounding_box(css(".desk")).height <= F64(paper.height)
   tab.set_printing(false)
   expect_form(tab, saved_ads(tab))
+}
+
+test "the printed dummy says how many ads are still on the slip, beside the totals" {
+  tab = open_tab("/")
+  expect not tab.is_visible("10 ads still on the slip")
+  print(tab)
+  expect tab.is_visible("10 ads still on the slip")
+  (note, boxes) = (tab.bounding_box(css(".unplaced")), tab.bounding_box(css(".totals")))
+  expect boxes.y <= note.y and note.y + note.height <= boxes.y + boxes.height
+  expect 0.0 <= boxes.x - (note.x + note.width) < 20.0
+}
+
+test "the printed dummy says so of one ad, and says nothing once that's placed" {
+  tab = open_with_older(older_save)
+  print(tab)
+  expect tab.is_visible("1 ad still on the slip")
+  tab.set_printing(false)
+  place(tab, "VFW", 3)
+  print(tab)
+  expect not tab.has_text(css("body"), "on the slip")
+}
+
+test "the widest totals and a long slip still print on one sheet" {
+  paper = each(Paper.letter, Paper.a4)
+  var dummy = Dummy()
+  for page in 1..=8 {
+    _ = add(edit dummy, 5, 12, at(page, 0, 0), ink: if page < 4 { :color } else { :black })
+  }
+
+  for _ in 0..100 { _ = add(edit dummy, 1, 1, :slip) }
+  tab = open_with(dummy)
+  print(tab, paper: paper)
+  expect tab.is_visible("100 ads still on the slip")
+  expect not tab.overflows_horizontally(css("html, .masthead, .totals div"))
+  expect tab.bounding_box(css(".desk")).height <= F64(paper.height)
 }
 
 // The page's own Print button is hidden then, but the browser's still works.
