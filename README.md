@@ -20,7 +20,7 @@ A page is 5 columns by 12 inches. Pages 1 to 4 run along the top and 5 to 8 back
 - **Book an ad** on the slip. To cancel a booking, click the ad and then Cancel booking.
 - **The run sheet** lists every booking and its position. It can be printed, and so can the dummy, which takes one sheet of letter or A4 and says how many ads are still on the slip, if any. On the printed run sheet, only a name may wrap. Printing leaves a held ad where it was.
 
-The dummy is saved in this browser, and a change that was saved two seconds before a crash outlasts it. After a crash the page may show an earlier week for a moment, and then says that it has brought your changes back. Undo lasts until the page is reloaded, or another tab changes the dummy. The browser asks before you leave work that isn't saved, or a booking that you're typing.
+The dummy is saved in this browser, and a change that was saved two seconds before a crash outlasts it. After a crash the page may show an earlier week for a moment, and then says that it has brought your changes back. They replace anything that's done in that moment. Undo lasts until the page is reloaded, or another tab changes the dummy. The browser asks before you leave work that isn't saved, or a booking that you're typing.
 
 - **A week that an older version of the page saved** opens as you left it, and your first change moves it to where older versions don't look. A tab that still has an older version then shows the sample week, and should be reloaded. What's saved there afterward doesn't reach the dummy, and an open tab of this version says so.
 - **If the browser's storage is full,** you can go on working. A warning appears, and the note above the pages begins "Not saved" until a change is saved. If another tab saves meanwhile, its dummy is the one that's kept. This tab then can't save until it's reloaded, and says so, and you have to redo its changes.
