@@ -1,5 +1,5 @@
-// What goes in an ad, and how large. The size and the name have the first call on the room, then the
-// slogan, and then the picture. Lengths are in hundredths of an inch of the page.
+// What goes in an ad, and how large. The size and the name have the first call on the room, then
+// the slogan, and then the picture. Lengths are in hundredths of an inch of the page.
 import ./booking { Booking }
 import ./grid { AdSize }
 import ./typesetting { Face, Paragraph, Room, smallest_type }
@@ -30,7 +30,13 @@ const size_type = 50
 // A strip's parts stand side by side, this far apart. artwork.css has it too.
 const strip_gap = 30
 
-pub data Layout { style: Style, size: Paragraph?, name: Paragraph, slogan: Paragraph?, picture: Int? }
+pub data Layout {
+  style: Style,
+  size: Paragraph?,
+  name: Paragraph,
+  slogan: Paragraph?,
+  picture: Int?,
+}
 
 // The sizes of the name, the slogan and the picture when there's room to spare.
 fn full_sizes(style: Style, width: Int, depth: Int) -> (Int, Int, Int) {
@@ -64,7 +70,11 @@ pub fn lay_out(booking: Booking) -> Layout {
 
   size = size_mark(booking.size)
   if size is some(mark) {
-    if style == :strip { room.width -= mark.width() + strip_gap } else { room.depth -= mark.depth() }
+    if style == :strip {
+      room.width -= mark.width() + strip_gap
+    } else {
+      room.depth -= mark.depth()
+    }
   }
 
   name = typesetting.whole(booking.advertiser, style.face, full_name, room)
@@ -76,5 +86,11 @@ pub fn lay_out(booking: Booking) -> Layout {
 
   beside = room.width - max(name.width(), slogan?.width() else 0) - strip_gap
   picture = min(full_picture, if style == :strip { beside } else { room.depth })
-  Layout { style, size, name, slogan, picture: if picture < smallest_picture { none } else { picture } }
+  Layout {
+    style,
+    size,
+    name,
+    slogan,
+    picture: if picture < smallest_picture { none } else { picture },
+  }
 }

@@ -14,7 +14,9 @@ pub view Masthead() {
       <h1>"The Tamarack Courier"</h1>
       <p>"Advertising dummy · 8 pages · 5 col × 12 in"</p>
     </hgroup>
-    if @waiting > 0 { <p class="unplaced">"{@waiting.with_noun("ad", "ads")} still on the slip"</p> }
+    if @waiting > 0 {
+      <p class="unplaced">"{@waiting.with_noun("ad", "ads")} still on the slip"</p>
+    }
     <dl class="totals">
       <div>
         <dt>"Ads, col. in."</dt>
