@@ -3,8 +3,8 @@ import ./aiming
 import ./dummy { Ad, AdId, Dummy }
 import ./gathering_proof {
   being_stuck_is_a_dead_end, is_dead_end, is_stuck, each_way_begins_with_a_free_spot,
-  gathering_is_moving_the_list, has_moved, is_gathered, is_room, is_waiting, lists_each_once,
-  the_rest_follow_the_first,
+  gathering_frees_just_that_side, gathering_is_moving_the_list, has_moved, is_gathered, is_room,
+  is_waiting, lists_each_once, the_rest_follow_the_first,
 }
 import ./grid { Spot }
 import ./press { Side, is_color, puts_color_on }
@@ -60,7 +60,9 @@ pub fn gather(dummy: Dummy, side: Side) -> Dummy? fails TooManyWays {
   proof gathering_is_moving_the_list(ids, side, dummy)
   proof being_stuck_is_a_dead_end(ids, side, dummy)
   var retries = 0
-  move_all(dummy, ids, paid, edit retries)
+  after = try move_all(dummy, ids, paid, edit retries)
+  proof gathering_frees_just_that_side(side, dummy, after)
+  after
 }
 
 fn has_to_move(ad: Ad, side: Side) -> Bool {

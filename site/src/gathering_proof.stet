@@ -78,6 +78,15 @@ pub spec fn is_stuck(ids: [AdId], sides: [Side], start: Dummy, stuck: Dummy) -> 
   }
 }
 
+pub proof fn gathering_frees_just_that_side(side: Side, before: Dummy, after: Dummy) {
+  require is_gathered(side, before, after)
+  claim every each: Side {
+    is_color(after, each) == (is_color(before, each) and each != side)
+  }
+
+  claim press.color_charge(after) == press.color_charge(before) - 240
+}
+
 pub proof fn being_stuck_is_a_dead_end(ids: [AdId], side: Side, start: Dummy) {
   require lists_each_once(ids, side, start)
   claim every stuck: Dummy {
