@@ -14,8 +14,11 @@ A page is 5 columns by 12 inches. Pages 1 to 4 run along the top and 5 to 8 back
 
 - **Move an ad** by dragging it, or click or tap it and then its new place on a page, or Back to the slip. A finger rests on an ad to drag it. From the keyboard, Enter picks it up, 1 to 8 choose a page, the arrows move it, and Enter puts it down. Escape leaves it where it was, and Delete sends it to the slip.
 - **Ads snap to the rules.** One that hangs over the margin by less than a column or an inch is pulled in, and one that's further out is refused.
-- **While you hold a color ad,** each side says what it would add to the charge, or save.
-- **Gather** moves a side's color ads to sides that are already paid for, using the front page last. It's offered when it finds room for them all. It never shifts other ads, and with three or more to move it gives up after 480 retries, so you may find a saving that it doesn't. It says nothing when it gives up, and just makes no offer.
+- **An ad is sold for** anywhere, a right-hand page (1, 3, 5 or 7) or one page. Any other page is dimmed while you hold the ad, and refuses it, with this reason before any other. You choose when you book it, or later with the ad picked up. If the change rules out its page, it goes to the slip. The slip, the tooltip and the run sheet give a sold position, and on a page the ad has a pin.
+- **Keep** is the column inches that a page keeps for news: a whole number from 0 to its present news. A drop that would leave less is refused, with this reason after any other. The figures outlast clearing the pages and beginning a week with no bookings. The sample week has none.
+- **While you hold a color ad,** each side says what it would add to the charge, or save, unless both of its pages are dimmed.
+- **Place the slip** takes the waiting ads one at a time: those sold for one page, then right-hand ones, then the rest, and within each group color before black, then wider, then deeper, then earlier on the slip. On each page it considers the lowest free spot that's nearest the outside edge. Of the pages that would take the ad, it prefers a side that's color by then (for a color ad), then any but the front, then a spot with no open space directly under the ad, then the most news beyond the Keep, then the higher number. An ad that no page takes stays on the slip.
+- **Gather** moves a side's color ads to sides that are already paid for, using the front page last. It's offered when it finds room for them all, where room is a spot that would take the drop, so it obeys sold positions and Keep. It never shifts other ads, and with three or more to move it gives up after 480 retries, so you may find a saving that it doesn't. It says nothing when it gives up, and just makes no offer.
 - **An ad's words** break only at a space or a hyphen. Its name comes first, with its size if it's at least 2 inches deep, columns first, as "2×3". Its slogan and picture are each whole or left out. A name that doesn't fit is set smaller, down to about 7 points on paper, and then shortened with "…". Its tooltip and the run sheet keep it whole.
 - **Book an ad** on the slip. To cancel a booking, click the ad and then Cancel booking.
 - **The run sheet** lists every booking and its position. It can be printed, and so can the dummy, which takes one sheet of letter or A4 and says how many ads are still on the slip, if any. On the printed run sheet, only a name may wrap. Printing leaves a held ad where it was.
@@ -27,6 +30,11 @@ The dummy is saved in this browser, and a change that was saved two seconds befo
 - **If the save can't be read,** or breaks a rule, the page says so and opens the sample week. Your next change copies the old text to the storage key `dummy.unread`, in Stet's `:unsent` area, from which only a programmer can recover it. If it's damaged while the page is open, your week stays, and is marked "Not saved" until your next change.
 
 ## The rules
+
+These must always hold:
+
+- No ad is ever on a page that it wasn't sold for, and no page ever has less news than it keeps. A save that breaks either rule can't be read, and one from before these rules opens with Anywhere and 0 throughout.
+- Place the slip never moves a placed ad, and leaves one waiting only if no page would take it. It turns a side color only for an ad that no side already in color would take.
 
 These are proved, for every dummy:
 
