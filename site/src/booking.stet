@@ -1,6 +1,6 @@
-// What an advertiser has ordered. Nothing changes a booking once it's made.
+// What an advertiser has ordered. Once it's made, only what it's sold for can change.
 import json { Json }
-import ./grid { AdSize }
+import ./grid { AdSize, PageNumber }
 
 pub table Ink | label: Str {
   black       | "Black"
@@ -32,10 +32,26 @@ pub table Trade | label: Str {
 
 pub Trade is Json
 
+// The pages on which the advertiser was promised that the ad would run.
+pub type SoldFor = anywhere | right_hand | page(PageNumber)
+pub SoldFor is Json
+
+pub fn SoldFor.allows(self, page: PageNumber) -> Bool {
+  claim result
+    == (self == :anywhere or self == :page(page) or (self == :right_hand and page is 1 | 3 | 5 | 7))
+
+  match self {
+    :anywhere => true
+    :right_hand => page % 2 == 1
+    :page(sold) => page == sold
+  }
+}
+
 pub data Booking is Json {
   advertiser: Text,
   size: AdSize,
   ink: Ink,
   trade: Trade = :shop,
   slogan: Text = "",
+  sold_for: SoldFor = :anywhere,
 }

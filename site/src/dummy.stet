@@ -1,7 +1,7 @@
 // The dummy holds every booking and says where each one is. Only this file can change one, so the
 // claims on its type hold whatever the page's handlers do.
 import json { Json }
-import ./booking { Booking }
+import ./booking { Booking, SoldFor }
 import ./grid { AdSize, Block, Spot }
 
 pub type AdId = Int
@@ -15,7 +15,7 @@ pub Place is Json
 
 pub data Ad is Json { booking: Booking, place: Place }
 
-pub type Refusal = not_booked | crosses_margin | overlaps(AdId)
+pub type Refusal = not_booked | sold_for(SoldFor) | crosses_margin | overlaps(AdId)
 
 pub fn Ad.block(self) -> Block? {
   match @place {
@@ -37,6 +37,10 @@ pub type Dummy { pub readonly ads: Map<AdId, Ad>, next_id: AdId }
     every other_id, other in @ads {
       if id != other_id and ad.block() is some(block) { not other.is_in_the_way_of(block) }
     }
+  }
+  // No ad is on a page that it wasn't sold for.
+  claim every _, ad in @ads {
+    if ad.place is :page(spot) { ad.booking.sold_for.allows(spot.page) }
   }
   // A new booking can't take an old one's id.
   claim every id, _ in @ads { id < @next_id }
@@ -88,6 +92,7 @@ pub fn Dummy.refusal(self, id: AdId, place: Place) -> Refusal? {
 
   ad = @ads.get(id) else return :not_booked
   :page(spot) = place else return none
+  if not ad.booking.sold_for.allows(spot.page) { return :sold_for(ad.booking.sold_for) }
   block = Block { spot, size: ad.booking.size }
   if not block.is_inside_margin() { return :crosses_margin }
   for other_id, other in @ads {
@@ -116,13 +121,14 @@ pub fn Dummy.clear_pages(edit self) {
   for _, edit ad in @ads { ad.place = :slip }
 }
 
-// The slip takes any booked ad, and a page takes one that's inside the margin and clear of the
-// rest.
+// The slip takes any booked ad, and a page takes one that's sold for it, inside the margin and
+// clear of the rest.
 pub spec fn is_good_drop(dummy: Dummy, id: AdId, place: Place) -> Bool {
   ad = dummy.ads.get(id) else return false
   :page(spot) = place else return true
   block = Block { spot, size: ad.booking.size }
-  block.is_inside_margin()
+  ad.booking.sold_for.allows(spot.page)
+    and block.is_inside_margin()
     and every other_id, other in dummy.ads { other_id == id or not other.is_in_the_way_of(block) }
 }
 
@@ -131,8 +137,11 @@ spec fn is_true_of(reason: Refusal, dummy: Dummy, id: AdId, place: Place) -> Boo
   ad = dummy.ads.get(id) else return reason == :not_booked
   :page(spot) = place else return false
   size = ad.booking.size
+
+  // This reason comes before any other.
+  if not ad.booking.sold_for.allows(spot.page) { return reason == :sold_for(ad.booking.sold_for) }
   match reason {
-    :not_booked => false
+    :not_booked | :sold_for(_) => false
     :crosses_margin =>
       spot.left < 0 or spot.top < 0 or spot.left + size.columns > 5 or spot.top + size.inches > 12
     :overlaps(other_id) => {

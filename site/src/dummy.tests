@@ -60,3 +60,29 @@ test "saved text that breaks a rule isn't read" {
     expect json.try_decode<Dummy>(saved.replace(`"top":7`, `"top":` + top)) is none
   }
 }
+
+test "a page that an ad wasn't sold for refuses it, before any other reason" {
+  var dummy = Dummy()
+  for page in 1..=8 { _ = add(edit dummy, 1, 1, at(page, 0, 0)) }
+  back = add(edit dummy, 2, 3, :slip, sold_for: :page(8))
+  right = add(edit dummy, 2, 3, :slip, sold_for: :right_hand)
+  pages = [1, 2, 3, 4, 5, 6, 7, 8]
+  expect pages.filter(page => dummy.refusal(back, at(page, 0, 9)) is none) == [8]
+  expect pages.filter(page => dummy.refusal(right, at(page, 0, 9)) is none) == [1, 3, 5, 7]
+  for place in [at(2, 0, 9), at(2, 0, 0), at(2, 4, 0)] {
+    expect dummy.refusal(back, place) == :sold_for(:page(8))
+    expect dummy.refusal(right, place) == :sold_for(:right_hand)
+  }
+
+  expect dummy.refusal(back, at(8, 4, 0)) == :crosses_margin and dummy.refusal(back, :slip) is none
+}
+
+test "a save with an ad on a page that it wasn't sold for isn't read" {
+  var dummy = Dummy()
+  _ = add(edit dummy, 2, 3, at(2, 0, 0), sold_for: :page(2))
+  saved = json.encode(dummy)
+  expect json.try_decode<Dummy>(saved) == dummy
+  for sold_for in [`{"page":8}`, `{"page":9}`, `"right_hand"`] {
+    expect json.try_decode<Dummy>(saved.replace(`{"page":2}`, sold_for)) is none
+  }
+}

@@ -87,3 +87,11 @@ test "Gather moves the most ads that a side can hold" {
   for place in [2, 7].flat_map(plain.corners) { _ = add(edit dummy, 1, 1, place, ink: :color) }
   expect gather(dummy, :outer_back).map(press.color_charge) == 480
 }
+
+test "Gather takes an ad only to a page that it was sold for" {
+  var dummy = Dummy()
+  als = add(edit dummy, 2, 3, at(7, 3, 9), ink: :color, sold_for: :right_hand)
+  _ = add(edit dummy, 5, 6, at(8, 0, 6), ink: :color, sold_for: :page(8))
+  expect gather(dummy, :outer_front) is none
+  expect gather(dummy, :outer_back)?.ads.get(als)?.place == at(1, 3, 9)
+}

@@ -38,22 +38,19 @@ pub fn drop() -> ignorable Bool {
   home = @ad?.place else return false
   let_go()
   target = dropped.aim else {
-    say_returned(dropped.id, "missed the pages", home)
+    name = wording.name(desk.dummy, dropped.id)
+    toasts.show("{name} missed the pages, so it's back on {wording.place(home)}.")
     return false
   }
 
   desk.move(dropped.id, target) catch refusal {
     // The desk has already said so if another tab took the ad away.
     if refusal != :not_booked {
-      say_returned(dropped.id, wording.problem(desk.dummy, refusal), home)
+      toasts.show(wording.returned(desk.dummy, dropped.id, refusal, home))
     }
 
     return false
   }
 
   true
-}
-
-fn say_returned(id: AdId, problem: Str, home: Place) {
-  toasts.show("{wording.name(desk.dummy, id)} {problem}, so it's back on {wording.place(home)}.")
 }

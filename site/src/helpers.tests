@@ -1,4 +1,4 @@
-import ./booking { Booking, Ink }
+import ./booking { Booking, Ink, SoldFor }
 import ./dummy { Ad, AdId, Dummy, Place }
 import ./grid { AdSize, Columns, Inches, PageNumber, Spot }
 
@@ -11,8 +11,10 @@ pub fn add(
   inches: Inches,
   place: Place,
   ink: Ink = :black,
+  sold_for: SoldFor = :anywhere,
+  name: Str = "Someone",
 ) -> AdId {
-  id = dummy.book(Booking { advertiser: "Someone", size: AdSize { columns, inches }, ink })
+  id = dummy.book(Booking { advertiser: name, size: AdSize { columns, inches }, ink, sold_for })
   dummy.move(id, place)
   id
 }

@@ -1,4 +1,5 @@
 // The sentences that tell the editor what a move does.
+import ./booking { SoldFor }
 import ./dummy { AdId, Dummy, Place, Refusal }
 import ./grid { Block }
 import ./news
@@ -19,12 +20,27 @@ pub fn position(block: Block) -> Text {
   if block.spot.top == 0 { "{columns}, at the top" } else { "{columns}, {block.spot.top} in down" }
 }
 
+pub fn sale(sold_for: SoldFor) -> Text {
+  match sold_for {
+    :anywhere => "any page"
+    :right_hand => "a right-hand page"
+    :page(page) => "page {page}"
+  }
+}
+
 pub fn problem(dummy: Dummy, refusal: Refusal) -> Text {
   match refusal {
     :not_booked => "is no longer booked"
+    :sold_for(sold_for) => "was sold for {sale(sold_for)}"
     :crosses_margin => "would cross the margin"
     :overlaps(other) => "would overlap {name(dummy, other)}"
   }
+}
+
+// Why a drop was refused, and where the ad is now.
+pub fn returned(dummy: Dummy, id: AdId, refusal: Refusal, home: Place) -> Text {
+  link = if refusal is :sold_for(_) { ". It's" } else { ", so it's" }
+  "{name(dummy, id)} {problem(dummy, refusal)}{link} back on {place(home)}."
 }
 
 // What moving an ad to a place would do to the room for news and to the color, or why it can't go.

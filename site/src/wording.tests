@@ -30,3 +30,12 @@ test "a gathering of more than two ads gives their number" {
   expect gathered(dummy, after, :outer_back)
     == "Moved 3 color ads. Pages 2 and 7 turn black: −$240."
 }
+
+test "a refusal says what the ad was sold for" {
+  var dummy = Dummy()
+  back = add(edit dummy, 1, 2, :slip, sold_for: :page(8))
+  right = add(edit dummy, 1, 2, at(3, 0, 0), sold_for: :right_hand)
+  expect outcome(dummy, back, at(7, 4, 11)) == "Someone was sold for page 8."
+  expect returned(dummy, right, :sold_for(:right_hand), at(3, 0, 0))
+    == "Someone was sold for a right-hand page. It's back on page 3."
+}
