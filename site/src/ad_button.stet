@@ -48,5 +48,7 @@ fn grip(ad: Ad, event: PointerEvent) -> Grip {
 
 fn description(ad: Ad) -> Text {
   booking = ad.booking
-  "{booking.advertiser}, {booking.size.label()}, {booking.ink.name}, on {wording.place(ad.place)}"
+  var text = "{booking.advertiser}, {booking.size.label()}, {booking.ink.name}"
+  if booking.sold_for != :anywhere { text += ", sold for {wording.sale(booking.sold_for)}" }
+  "{text}, on {wording.place(ad.place)}"
 }

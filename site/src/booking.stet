@@ -36,6 +36,9 @@ pub Trade is Json
 pub type SoldFor = anywhere | right_hand | page(PageNumber)
 pub SoldFor is Json
 
+pub const sold_for_choices: List<SoldFor> =
+  [SoldFor.anywhere, :right_hand] + List.filled_by(grid.page_count, i => SoldFor.page(i + 1))
+
 pub fn SoldFor.allows(self, page: PageNumber) -> Bool {
   claim result
     == (self == :anywhere or self == :page(page) or (self == :right_hand and page is 1 | 3 | 5 | 7))

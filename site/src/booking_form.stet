@@ -3,9 +3,10 @@ import router
 import widgets/dialog
 
 import ./artwork { Artwork }
-import ./booking { Booking, Ink, Trade }
+import ./booking { Booking, Ink, Trade, sold_for_choices }
 import ./desk
 import ./grid { AdSize, Columns, Inches, page_columns, page_inches }
+import ./wording
 
 pub view BookingForm(on.close) {
   var advertiser = ""
@@ -14,6 +15,7 @@ pub view BookingForm(on.close) {
   var columns: Columns = 2
   var inches: Inches = 4
   var ink = Ink.black
+  var sold_for_index = 0
 
   live draft = Booking {
     advertiser: @advertiser.trim(),
@@ -21,6 +23,7 @@ pub view BookingForm(on.close) {
     trade: @trade,
     size: AdSize { columns: @columns, inches: @inches },
     ink: @ink,
+    sold_for: sold_for_choices[@sold_for_index],
   }
 
   task guard_typing {
@@ -68,6 +71,14 @@ pub view BookingForm(on.close) {
           "Trade"
           <select value={edit @trade}>
             for each in Trade.all { <option value={each.name}>{each.label}</option> }
+          </select>
+        </label>
+        <label class="long">
+          "Sold for"
+          <select value={edit @sold_for_index}>
+            for index, each in sold_for_choices key index {
+              <option value="{index}">{wording.choice(each)}</option>
+            }
           </select>
         </label>
       </div>

@@ -7,12 +7,11 @@ import ./hand
 import ./news
 import ./pick
 import ./press
-
-const sections = ["Front", "Town", "Opinion", "Neighbors", "Schools", "Records", "Sports", "Back"]
+import ./wording
 
 pub view PageForm(number: PageNumber) {
   <article class="page" id="page-{number}" aria-label="Page {number}">
-    <h3><span class="sr-only">"Page "</span><b>"{number}"</b>" {sections[number - 1]}"</h3>
+    <h3><span class="sr-only">"Page "</span><b>"{number}"</b>" {wording.section(number)}"</h3>
     <Stamp number={number}/>
     <div class="grid" id="grid-{number}">
       for run in news.open_runs(desk.dummy, number) key run.spot {

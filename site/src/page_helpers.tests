@@ -69,6 +69,23 @@ pub fn place(tab: BrowserTab, name: Str, page: Int) {
   tab.press("enter")
 }
 
+pub fn book_as(
+  tab: BrowserTab,
+  name: Str,
+  columns: Int,
+  inches: Int,
+  ink: Str = "Black",
+  sold_for: Str = "Anywhere",
+) {
+  tab.click("Book an ad")
+  tab.type("Advertiser", name)
+  tab.type("Columns wide", "{columns}")
+  tab.type("Inches deep", "{inches}")
+  tab.type("Ink", ink)
+  tab.type("Sold for", sold_for)
+  tab.click("Add to the slip")
+}
+
 // Books a black ad of 2 columns by 4 inches, by the keys.
 pub fn book_ad(tab: BrowserTab, name: Str) {
   tab.press_in("Book an ad", "enter")

@@ -130,7 +130,7 @@ test "the printed run sheet has every booking, and neither the dummy nor its but
     "Ives Piano still on the slip 1 col × 2 in 2 Black",
   ]
   expect words(tab, "body")
-    == "Run sheet Advertiser Page Position Size Col. in. Ink {rows(tab).join(" ")}"
+    == "Run sheet Advertiser Page Position Size Col. in. Ink Sold for {rows(tab).join(" ")}"
 }
 
 // On a screen, the table scrolls, and only draws the rows that are in view.
@@ -187,7 +187,7 @@ test "on the printed run sheet, only a name wraps, even if she turns the paper u
   var dummy = Dummy()
   book_at(edit dummy, "W".repeat(40), AdSize { columns: 1, inches: 1 }, at(1, 0, 0))
   book_at(edit dummy, "Al", AdSize { columns: 5, inches: 12 }, at(2, 0, 0))
-  book_at(edit dummy, "Bo", AdSize { columns: 5, inches: 1 }, at(3, 0, 11))
+  _ = add(edit dummy, 5, 1, at(3, 0, 11), sold_for: :right_hand, name: "Bo")
   book_at(edit dummy, "Cy", AdSize { columns: 5, inches: 12 }, :slip)
   tab = open_with(dummy)
   tab.click("Run sheet")

@@ -1,4 +1,4 @@
-.run-sheet { width: 57rem; max-width: calc(100vw - 1.5rem); }
+.run-sheet { width: 65rem; max-width: calc(100vw - 1.5rem); }
 .entries { background: var(--sheet); }
 .entries :global(td) { font-family: var(--typewriter); }
 .entries :global(td.wrap) { overflow-wrap: anywhere; }
@@ -11,4 +11,9 @@
   .entries :global(td:not(.wrap)) { white-space: nowrap; }
   .entries :global(td.wrap) { min-width: 0; }
   footer { display: none; }
+}
+
+/* This leaves room for the names on paper that's upright. */
+@media print and (width < 55rem) {
+  .entries :global(:is(th, td)) { padding-inline: 0.35rem; font-size: 0.75rem; line-height: 1.15rem; }
 }

@@ -15,6 +15,7 @@ pub data Entry {
   size: Text,
   area: Int,
   ink: Text,
+  sold_for: Text,
 }
 
 pub Entry is fields.Fields
@@ -28,6 +29,11 @@ fn entry(id: AdId, ad: Ad) -> Entry {
     size: ad.booking.size.label(),
     area: ad.booking.size.area(),
     ink: ad.booking.ink.label,
+    sold_for: match ad.booking.sold_for {
+      :anywhere => ""
+      :right_hand => "Right-hand"
+      :page(page) => "Page {page}"
+    },
   }
 }
 
@@ -39,6 +45,7 @@ pub view RunSheet(on.close) {
     data_table.column("size", "Size", sortable: false, width: 140),
     data_table.column("area", "Col. in.", width: 90),
     data_table.column("ink", "Ink", width: 110),
+    data_table.column("sold_for", "Sold for", width: 130),
   ]
   live entries = desk.dummy.ads.map((id, ad) => entry(id, ad))
   live table =

@@ -53,6 +53,7 @@ li { margin: 0; --ring-offset: -3px; }
 .entry b { grid-column: span 2; font-size: 0.875rem; color: var(--ink); overflow-wrap: anywhere; }
 .ink { padding: 0.1rem 0.3rem; font: var(--label); letter-spacing: 0.08em; text-transform: uppercase; }
 .ink.in-color { border-radius: 2px; background: var(--stamp); color: white; }
+.sold { grid-column: span 2; font: bold 0.8rem/1.35 var(--narrow); color: var(--pen); }
 
 .book { flex: none; margin: auto 0.9rem 0.9rem; border: 1px solid var(--ink); background: #fff8; }
 .book:hover { background: white; }
@@ -87,7 +88,7 @@ li { margin: 0; --ring-offset: -3px; }
   h2 { font-size: 1rem; }
   ul, .nothing { grid-area: 2 / 1 / 3 / 3; display: flex; margin: 0; border-top: 1px solid #d8c879; }
   li { flex: none; border-right: 1px solid #d8c879; }
-  .line { border: 0; }
+  .line { padding-block: 0; border: 0; }
   .entry { column-gap: 0.5rem; }
   .book { grid-area: 1 / 2; height: 1.9rem; min-height: 0; margin: auto 0.5rem; padding: 0 0.5rem; }
   .nothing { align-items: center; gap: 1rem; padding: 0 0.9rem; text-align: left; }

@@ -7,6 +7,7 @@ import ./booking { Booking }
 import ./booking_form { BookingForm }
 import ./desk
 import ./hand
+import ./wording
 
 pub view Slip() {
   var is_booking = false
@@ -57,5 +58,8 @@ view Line(booking: Booking) {
     <b>{booking.advertiser}</b>
     <span>{booking.size.label()}</span>
     <span class="ink" class.in-color={booking.ink == :color}>{booking.ink.label}</span>
+    if booking.sold_for != :anywhere {
+      <span class="sold">"Sold for {wording.sale(booking.sold_for)}"</span>
+    }
   </span>
 }

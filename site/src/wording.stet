@@ -1,9 +1,13 @@
 // The sentences that tell the editor what a move does.
 import ./booking { SoldFor }
 import ./dummy { AdId, Dummy, Place, Refusal }
-import ./grid { Block }
+import ./grid { Block, PageNumber }
 import ./news
 import ./press { Side }
+
+const sections = ["Front", "Town", "Opinion", "Neighbors", "Schools", "Records", "Sports", "Back"]
+
+pub fn section(page: PageNumber) -> Text { sections[page - 1] }
 
 pub fn name(dummy: Dummy, id: AdId) -> Text { dummy.ads.get(id)?.booking.advertiser else "That ad" }
 
@@ -18,6 +22,14 @@ pub fn position(block: Block) -> Text {
   (first, last) = (block.spot.left + 1, block.spot.left + block.size.columns)
   columns = if first == last { "col {first}" } else { "col {first}–{last}" }
   if block.spot.top == 0 { "{columns}, at the top" } else { "{columns}, {block.spot.top} in down" }
+}
+
+pub fn choice(sold_for: SoldFor) -> Text {
+  match sold_for {
+    :anywhere => "Anywhere"
+    :right_hand => "Right-hand page"
+    :page(page) => "Page {page}, {section(page)}"
+  }
 }
 
 pub fn sale(sold_for: SoldFor) -> Text {
