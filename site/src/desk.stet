@@ -4,7 +4,7 @@ import router
 import storage
 import extra/undo
 
-import ./booking { Booking }
+import ./booking { Booking, SoldFor }
 import ./dummy { AdId, Dummy, Place, Refusal }
 import ./gathering
 import ./hand
@@ -73,6 +73,12 @@ pub fn cancel(id: AdId) {
   var changed = latest_with(id) else return
   changed.cancel(id)
   save(changed, "{wording.name(@dummy, id)} is canceled. Undo brings it back.")
+}
+
+pub fn sell_for(id: AdId, sold_for: SoldFor) {
+  var changed = latest_with(id) else return
+  changed.sell_for(id, sold_for)
+  save(changed, wording.resold(@dummy, changed, id, sold_for))
 }
 
 pub fn gather(side: Side) {

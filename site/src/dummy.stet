@@ -114,6 +114,25 @@ pub fn Dummy.move(edit self, id: AdId, place: Place) fails Refusal {
   @ads[id] = Ad { ..ad, place }
 }
 
+// If its page is ruled out, the ad goes to the slip.
+pub fn Dummy.sell_for(edit self, id: AdId, sold_for: SoldFor) {
+  claim @ads.get(id)?.booking == (old @ads).get(id).map(ad => Booking { ..ad.booking, sold_for })
+  claim if (old @ads).get(id)?.place is some(was) {
+    is_ruled_out = was is :page(spot) and not sold_for.allows(spot.page)
+    @ads.get(id)?.place == if is_ruled_out { Place.slip } else { was }
+  }
+
+  claim is_same_apart_from(id, self, old self)
+  claim never panics
+
+  ad = @ads.get(id) else return
+  stays = ad.place is :page(spot) and sold_for.allows(spot.page)
+  @ads[id] = Ad {
+    booking: Booking { ..ad.booking, sold_for },
+    place: if stays { ad.place } else { :slip },
+  }
+}
+
 pub fn Dummy.clear_pages(edit self) {
   claim every _, ad in @ads { ad.place == :slip }
   claim has_same_bookings(self, old self)

@@ -4,6 +4,7 @@ import widgets/toasts
 import ./aiming { Grip }
 import ./desk
 import ./dummy { AdId, Dummy, Place }
+import ./grid { PageNumber }
 import ./wording
 
 pub type Grasp = dragged | picked
@@ -18,6 +19,11 @@ pub live ad = if @held is some(held) { desk.dummy.ads.get(held.id) } else { none
 // The dummy as a drop would leave it, if the drop would be a good one.
 pub live preview = if @held is some(held) { after_drop(desk.dummy, held) } else { none }
 pub live is_refused = @held?.aim is not none and @preview is none
+
+// Whether the held ad was sold for other pages than this one.
+pub fn rules_out(page: PageNumber) -> Bool {
+  @ad is some(ad) and not ad.booking.sold_for.allows(page)
+}
 
 fn after_drop(take changed: Dummy, held: Held) -> Dummy? {
   changed.move(held.id, try held.aim) catch _ { return none }

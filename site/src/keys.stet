@@ -1,4 +1,5 @@
 // The keyboard's shortcuts.
+import widgets/menus
 import widgets/shortcuts { Command }
 import ./drag
 import ./grid { PageNumber }
@@ -11,6 +12,7 @@ pub type Action =
   | redo
   | let_go
   | to_slip
+  | choose_sold_for
   | to_page(PageNumber)
   | nudge(columns: Int, inches: Int)
 
@@ -30,6 +32,7 @@ const while_picked: List<Command<Action>> = [
   Command { id: :nudge(0, 1), label: "An inch down", keys: "down" },
   Command { id: :to_slip, label: "Back to the slip", keys: "delete" },
   Command { id: :to_slip, label: "Back to the slip", keys: "backspace" },
+  Command { id: :choose_sold_for, label: "Change what it's sold for", keys: "s" },
 ]
 
 const page_keys: List<Command<Action>> = List.filled_by(grid.page_count, i => page_key(i + 1))
@@ -45,6 +48,9 @@ pub const listed: List<Command<Action>> =
 var listener = shortcuts.Listener()
 
 pub fn press(event: KeyEvent) {
+  // The open menu has the keys, and Delete mustn't send the ad to the slip from behind it.
+  if not Window.find("#sold-for[aria-expanded=true]", "id").is_empty() { return }
+
   // Enter is for whichever button has the focus, but a click on blank paper leaves none with it.
   if event.key == "Enter" and event.target_is_self and pick.picked is not none {
     event.prevent_default()
@@ -63,6 +69,7 @@ pub fn run(chosen: Action) {
     :redo => desk.step_forward()
     :let_go => if drag.is_under_way { drag.cancel() } else { hand.let_go() }
     :to_slip => pick.return_to_slip()
+    :choose_sold_for => menus.open_menu("sold-for")
     :to_page(page) => pick.aim_at_page(page)
     :nudge(columns, inches) => pick.nudge(columns, inches)
   }

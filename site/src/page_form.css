@@ -1,5 +1,8 @@
 .page { position: relative; padding: 0 var(--margin) 0.4rem; }
 
+/* The veil lies over the ads, and under the outline and the stamps. */
+.dimmed::after { content: ""; position: absolute; z-index: 2; inset: 0; background: #cfcabdb3; pointer-events: none; }
+
 h3 {
   display: flex;
   align-items: baseline;

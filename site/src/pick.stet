@@ -1,5 +1,6 @@
 // Moving an ad without dragging it. A click, a tap or Enter picks it up, and another puts it down.
 import ./aiming { Grip }
+import ./booking { SoldFor }
 import ./desk
 import ./dummy { AdId }
 import ./grid { PageNumber, Spot }
@@ -25,6 +26,13 @@ pub fn put_down() {
 pub fn return_to_slip() {
   hand.aim(:slip)
   put_down()
+}
+
+pub fn sell_for(sold_for: SoldFor) {
+  held = @picked else return
+  hand.let_go()
+  desk.sell_for(held.id, sold_for)
+  Window.focus("ad-{held.id}")
 }
 
 pub fn aim_at_pointer(event: PointerEvent) {

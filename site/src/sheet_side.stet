@@ -9,6 +9,7 @@ import ./press { Side }
 pub view SheetSide(side: Side) {
   live is_color = press.is_color(desk.dummy, side)
   live can_gather = (gathering.gather(desk.dummy, side) catch _ { none }) is not none
+  live is_ruled_out = hand.rules_out(side.low) and hand.rules_out(side.high)
 
   <section
     class="sheet-side"
@@ -22,7 +23,7 @@ pub view SheetSide(side: Side) {
       <p class="charge">
         if @is_color { "Color ${press.dollars_per_color_side}" } else { "Black only" }
       </p>
-      if hand.held is some(held) and hand.ad?.booking.ink == :color {
+      if hand.held is some(held) and hand.ad?.booking.ink == :color and not @is_ruled_out {
         <Quote extra={press.extra_charge(desk.dummy, held.id, side)}/>
       } else if @can_gather and hand.held is none {
         <GatherButton side={side}/>

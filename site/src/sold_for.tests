@@ -1,6 +1,8 @@
-import test_tabs { css, open_tab, role, wait }
+import test_tabs { BrowserTab, css, open_tab, role, wait }
 import ./dummy { Dummy }
-import ./page_helpers { ad, book_as, place }
+import ./page_helpers {
+  ad, book_as, drag_to, has_toast, hold_over, news_by_page, place, sample_news, status, totals,
+}
 import ./proofreading { open_with }
 
 with test_tabs
@@ -37,4 +39,78 @@ test "the slip, the tooltip and the run sheet show a sold position" {
     "Books still on the slip 1 col × 4 in 4 Black",
   ]
   expect not tab.overflows_horizontally(css("td"))
+}
+
+fn dimmed(tab: BrowserTab) -> Text { tab.texts(css(".dimmed h3 b")).sorted().join(" ") }
+
+fn sell_for(tab: BrowserTab, name: Str, choice: Str) {
+  tab.click(ad(name))
+  tab.click("Sold for")
+  tab.click(choice)
+}
+
+test "an ad that's sold for the back page goes nowhere else, until that's changed" {
+  tab = open_with(Dummy())
+  book_as(tab, "Hovland Market", 5, 6, ink: "Color", sold_for: "Page 8, Back")
+  expect dimmed(tab) == ""
+  hold_over(tab, "Hovland", 7, 2.5, 11.0)
+  expect dimmed(tab) == "1 2 3 4 5 6 7"
+  expect tab.texts(css(".quote")) == ["Adds $240"] and tab.count(css("#side-1 .quote")) == 1
+  expect status(tab) == "Hovland Market was sold for page 8."
+  tab.pointer_up()
+  expect has_toast(tab, "Hovland Market was sold for page 8. It's back on the slip.")
+  expect tab.is_visible("1 to place") and dimmed(tab) == ""
+
+  drag_to(tab, "Hovland", 8, 2.5, 9.0)
+  expect totals(tab) == "30 6% | 450 | 1, 8 | $240 1 side"
+  wait(1s)
+  sell_for(tab, "Hovland", "Right-hand page")
+  expect status(tab)
+    == "Hovland Market is now sold for a right-hand page, so it's back on the slip."
+      + " Pages 1 and 8 turn black: −$240."
+  expect tab.is_visible("1 to place") and totals(tab) == "0 0% | 480 | None | $0 0 sides"
+
+  hold_over(tab, "Hovland", 2, 2.5, 9.0)
+  expect dimmed(tab) == "2 4 6 8" and tab.count(css(".quote")) == 4
+  tab.pointer_up()
+  expect has_toast(tab, "Hovland Market was sold for a right-hand page.")
+  tab.click("Undo")
+  expect tab.attribute(ad("Hovland"), "aria-label")
+    == "Hovland Market, 5 col × 6 in, color, sold for page 8, on page 8"
+}
+
+test "the keys change a position in one step, and neither move the ad nor act on the way" {
+  tab = open_tab("/")
+  tab.press_in(ad("Hovland"), "enter")
+  for key in ["s", "down", "down", "3", "left", "right", "delete", "end"] {
+    tab.press(key)
+    expect tab.count(css(".landing")) == 0 and tab.is_visible("Page 8, Back")
+  }
+
+  tab.press("enter")
+  expect status(tab) == "Hovland Market is now sold for page 8." and tab.is_focused(ad("Hovland"))
+  tab.press("ctrl+z")
+  expect news_by_page(tab) == sample_news and tab.is_disabled("Undo")
+}
+
+test "Escape closes the menu and leaves the ad in hand, and the same position isn't a step" {
+  tab = open_tab("/")
+  tab.press_in(ad("Ives"), "enter")
+  for key in ["s", "escape", "5"] { tab.press(key) }
+  expect tab.count(css("#page-5 .landing")) == 1
+  tab.click("Sold for")
+  expect tab.texts(css("[aria-checked=true]")) == ["Anywhere"]
+  tab.click("Anywhere")
+  expect news_by_page(tab) == sample_news and tab.is_disabled("Undo")
+}
+
+test "on a phone, taps change a position, and the buttons fit in their row" {
+  tab = open_tab("/")
+  tab.resize(each(320, 360), 740)
+  tab.tap(ad("Millers"))
+  boxes = tab.bounding_boxes(css("#toolbar button"))
+  expect boxes.size == 4 and boxes.all(box => box.y == boxes[0].y and box.x >= 0.0)
+  tab.tap("Sold for")
+  tab.tap("Page 2, Town")
+  expect tab.texts(css("#slip .sold")) == ["Sold for page 2"] and tab.is_visible("11 to place")
 }

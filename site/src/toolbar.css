@@ -15,6 +15,9 @@
 #note { flex: 1; margin-right: 0.5rem; font: italic 0.98rem/1.15 var(--serif); color: var(--pen); text-wrap: balance; }
 #note.refused { font-weight: bold; color: var(--refused); }
 
+/* A picked ad has four buttons, which have to leave room for the note, and fit across a phone. */
+.picked :global(button.small) { padding-inline: min(1.3vw, 0.45rem); font-size: min(3.7vw, 0.8125rem); }
+
 @media screen and (width < 46rem) {
   .toolbar { flex-wrap: wrap; justify-content: end; align-content: center; height: 6rem; }
   #note { flex: 0 0 100%; height: 3.45em; margin: 0; overflow: auto; font-size: 0.875rem; }

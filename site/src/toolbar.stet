@@ -3,6 +3,7 @@ import icons { Icon }
 import widgets/dialog
 import widgets/menus
 
+import ./booking { sold_for_choices }
 import ./desk
 import ./dummy { Dummy }
 import ./hand
@@ -13,10 +14,11 @@ import ./sample
 import ./wording
 
 pub view Toolbar() {
-  <div class="toolbar" id="toolbar">
+  <div class="toolbar" id="toolbar" class.picked={pick.picked is not none}>
     <p id="note" role="status" class.refused={hand.is_refused}>{note()}</p>
     if pick.picked is some(held) {
       <button class="small ghost danger" on.click={desk.cancel(held.id)}>"Cancel booking"</button>
+      <SoldForMenu/>
       if hand.ad?.place != :slip {
         <button class="small" on.click={pick.return_to_slip()}>"Back to the slip"</button>
       }
@@ -25,6 +27,21 @@ pub view Toolbar() {
       <DummyButtons/>
     }
   </div>
+}
+
+// A select would make a change at each arrow key, and could take the ad off its page on the way.
+view SoldForMenu() {
+  <menus.Menu id="sold-for" class="small">
+    view label() { "Sold for" }
+    for index, choice in sold_for_choices key index {
+      <menus.RadioItem
+        checked={hand.ad?.booking.sold_for == choice}
+        on.click={pick.sell_for(choice)}
+      >
+        {wording.choice(choice)}
+      </menus.RadioItem>
+    }
+  </menus.Menu>
 }
 
 view DummyButtons() {

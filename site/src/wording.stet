@@ -69,6 +69,14 @@ pub fn outcome(before: Dummy, id: AdId, target: Place) -> Text {
   text
 }
 
+pub fn resold(before: Dummy, after: Dummy, id: AdId, sold_for: SoldFor) -> Text {
+  has_moved = before.ads.get(id)?.place != after.ads.get(id)?.place
+  var text = "{name(before, id)} is now sold for {sale(sold_for)}"
+  text += if has_moved { ", so it's back on the slip." } else { "." }
+  for side in Side.all { text += color_change(side, before, after) }
+  text
+}
+
 pub fn gathered(before: Dummy, after: Dummy, side: Side) -> Text {
   var moves = List<Text>()
   for id, ad in after.ads {
