@@ -46,6 +46,10 @@ function weeks(advertiser, slogan) {
   return [0, 8, 16].map(first => pages.slice(first, first + 8).flatMap(page => page.ads))
 }
 
+// The same week, with each ad sold for the page that it's on.
+const sold = ads =>
+  ads.map(({ booking, place }) => ({ booking: { ...booking, sold_for: { page: place.page.page } }, place }))
+
 // Weeks with a row of each letter in each face, which runs over if the letter is wider than thought.
 function alphabets() {
   const letters = ["!~", "¡¬", "®ÿ", "άώ", "ая", "–—", "‘’", "“”"].flatMap(([first, last]) => {
@@ -77,8 +81,9 @@ function measure(id) {
     }
     return { letters, box: box(element), type: parseFloat(getComputedStyle(element).fontSize) }
   }
-  const [name, slogan, picture, size] = ["b", "i", "svg", ".size"].map(tag => read(ad.querySelector(tag)))
-  return { frame: box(ad), grid: box(ad.closest(".grid")), name, slogan, picture, size }
+  const [name, slogan, picture, size, pin] =
+    ["b", "i", ".picture", ".size", ".pin"].map(tag => read(ad.querySelector(tag)))
+  return { frame: box(ad), grid: box(ad.closest(".grid")), name, slogan, picture, size, pin }
 }
 
 const unspaced = text => text.replaceAll(" ", "")
@@ -96,11 +101,12 @@ function checkBreaks(part, text) {
   }
 }
 
-function check(booking, { frame, grid, name, slogan, picture, size }, smallest) {
+function check(booking, { frame, grid, name, slogan, picture, size, pin }, smallest) {
   assert(Math.abs(frame.width - (grid.width * booking.size.columns) / 5) < 0.5, "wrong width")
   assert(Math.abs(frame.height - (grid.height * booking.size.inches) / 12) < 0.5, "wrong depth")
   const { columns, inches } = booking.size
   assert.equal(size && spelled(size), inches >= 2 ? `${columns}×${inches}` : null)
+  assert.equal(pin !== null && pin.box.width >= smallest, "sold_for" in booking, "wrong pin")
 
   if (spelled(name) !== unspaced(booking.advertiser)) {
     assert.match(spelled(name), /.…$/u)
@@ -113,7 +119,7 @@ function check(booking, { frame, grid, name, slogan, picture, size }, smallest) 
     checkBreaks(slogan, booking.slogan)
   }
 
-  const parts = [name, slogan, picture, size].filter(part => part)
+  const parts = [name, slogan, picture, size, pin].filter(part => part)
   for (const part of parts) {
     assert([part.box, ...part.letters].every(each => isInside(each, frame)), "something is cut")
     assert(part.letters.every(each => each.right <= part.box.right + 0.5), "a line is cut short")
@@ -125,7 +131,8 @@ function check(booking, { frame, grid, name, slogan, picture, size }, smallest) 
 await withBrowser(async browser => {
   const [writer, problems] = [await browser.open(), []]
   await writer.waitFor(".ad")
-  for (const ads of [...wordings.flatMap(wording => weeks(...wording)), ...alphabets()]) {
+  const worded = wordings.flatMap(wording => weeks(...wording))
+  for (const ads of [...worded, ...worded.map(sold), ...alphabets()]) {
     const week = { ads: [...ads.entries()], next_id: ads.length }
     await writer.run(text => localStorage.setItem("dummy", text), JSON.stringify(week))
     const tab = await browser.open()

@@ -27,6 +27,10 @@ table style_for(columns: Int, inches: Int) -> Style {
 const smallest_picture = 60
 const size_type = 50
 
+// An ad with a sold position has a pin, which goes with its size, or beside its name if it's too
+// shallow to show one. artwork.css has the pin's side too.
+const pin_side = 50
+
 // A strip's parts stand side by side, this far apart. artwork.css has it too.
 const strip_gap = 30
 
@@ -75,6 +79,8 @@ pub fn lay_out(booking: Booking) -> Layout {
     } else {
       room.depth -= mark.depth()
     }
+  } else if booking.sold_for != :anywhere {
+    room.width -= pin_side
   }
 
   name = typesetting.whole(booking.advertiser, style.face, full_name, room)

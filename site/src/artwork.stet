@@ -32,6 +32,7 @@ pub view Artwork(booking: Booking, shows_size: Bool = true) {
   <span
     class="artwork set-{@layout.style.name}"
     class.in-color={booking.ink == :color}
+    class.shallow={@layout.size is none}
     style.--inches="{booking.size.inches}"
     style.--color={color}
     aria-hidden="true"
@@ -46,9 +47,12 @@ pub view Artwork(booking: Booking, shows_size: Bool = true) {
           <i style.font-size="{slogan.type_size}%">{slogan.lines.join("\n")}</i>
         }
       </span>
-      if shows_size and @layout.size is some(size) {
-        <span class="size" style.font-size="{size.type_size}%">{size.lines.join("")}</span>
-      }
+      <span class="marks">
+        if booking.sold_for != :anywhere { <Icon name={icons.pin} class="pin"/> }
+        if shows_size and @layout.size is some(size) {
+          <span class="size" style.font-size="{size.type_size}%">{size.lines.join("")}</span>
+        }
+      </span>
     </span>
   </span>
 }

@@ -114,3 +114,13 @@ test "on a phone, taps change a position, and the buttons fit in their row" {
   tab.tap("Page 2, Town")
   expect tab.texts(css("#slip .sold")) == ["Sold for page 2"] and tab.is_visible("11 to place")
 }
+
+test "an ad has a pin just while it has a sold position" {
+  tab = open_tab("/")
+  expect tab.count(css(".pin")) == 0
+  sell_for(tab, "Okafor", "Right-hand page")
+  expect tab.texts(css(".placed:has(.pin)")) == ["Okafor Dental Open Saturdays 2×3"]
+  wait(1s)
+  sell_for(tab, "Okafor", "Anywhere")
+  expect tab.count(css(".pin")) == 0 and status(tab) == "Okafor Dental is now sold for any page."
+}
