@@ -1,5 +1,5 @@
 // Where the editor means an ad to go. These functions only propose a spot, and the dummy decides.
-import ./dummy { AdId, Dummy, is_good_drop }
+import ./dummy { AdId, Dummy, is_clear, is_good_drop }
 import ./grid { AdSize, Block, PageNumber, Spot, page_columns, page_inches }
 
 // A point on a page, in columns and inches from the top left corner of its margin.
@@ -30,7 +30,7 @@ pub fn clicked_at(dummy: Dummy, id: AdId, point: Point, grip: Grip) -> Spot? {
   wanted = pulled_in(dragged_to(point, size, grip), size)
   one_cell = AdSize { columns: 1, inches: 1 }
   cell = pulled_in(dragged_to(point, one_cell, Grip {}), one_cell)
-  choices = free_spots(dummy, id, point.page).filter(spot => Block { spot, size }.covers(cell))
+  choices = clear_spots(dummy, id, point.page).filter(spot => Block { spot, size }.covers(cell))
   choices.min_by(spot => (spot.left - wanted.left).abs() + (spot.top - wanted.top).abs())
     else wanted
 }
@@ -47,23 +47,34 @@ pub fn pulled_in(spot: Spot, size: AdSize) -> Spot {
   }
 }
 
-// Every spot on a page that would take the ad. By custom, ads are stacked up from the bottom
-// outside corner, so that comes first.
+// Every spot on a page that would take the ad, in the same order as its clear spots.
 pub fn free_spots(dummy: Dummy, id: AdId, page: PageNumber) -> List<Spot> {
   claim every spot: Spot { result.has(spot) == is_free_on(page, dummy, id, spot) }
   claim result.size <= 60
 
+  ad = dummy.ads.get(id) else return []
+  if dummy.admits(ad, page) { clear_spots(dummy, id, page) } else { [] }
+}
+
+// Every spot on a page that has nothing in the ad's way. A click or a key aims at one of these even
+// on a page that won't take the ad, so that she's told why, and not of an overlap that she could
+// avoid. By custom, ads are stacked up from the bottom outside corner, so that comes first.
+pub fn clear_spots(dummy: Dummy, id: AdId, page: PageNumber) -> List<Spot> {
+  claim every spot: Spot { result.has(spot) == is_clear_on(page, dummy, id, spot) }
+  claim result.size <= 60
+
+  size = dummy.ads.get(id)?.booking.size else return []
   var spots = List<Spot>()
   for top in reverse 0..page_inches {
     for from_outside in 0..page_columns {
       invariant every each: Spot {
         spots.has(each)
-          == (is_free_on(page, dummy, id, each) and is_tried_before(each, top, from_outside))
+          == (is_clear_on(page, dummy, id, each) and is_tried_before(each, top, from_outside))
       }
 
       left = if page % 2 == 0 { from_outside } else { page_columns - 1 - from_outside }
       spot = Spot { page, left, top }
-      if dummy.refusal(id, :page(spot)) is none { spots.push(spot) }
+      if dummy.obstacle(id, Block { spot, size }) is none { spots.push(spot) }
     }
   }
 
@@ -72,6 +83,11 @@ pub fn free_spots(dummy: Dummy, id: AdId, page: PageNumber) -> List<Spot> {
 
 spec fn is_free_on(page: PageNumber, dummy: Dummy, id: AdId, spot: Spot) -> Bool {
   spot.page == page and is_good_drop(dummy, id, :page(spot))
+}
+
+spec fn is_clear_on(page: PageNumber, dummy: Dummy, id: AdId, spot: Spot) -> Bool {
+  size = dummy.ads.get(id)?.booking.size else return false
+  spot.page == page and is_clear(dummy, id, Block { spot, size })
 }
 
 spec fn is_tried_before(spot: Spot, top: Int, from_outside: Int) -> Bool {

@@ -33,3 +33,13 @@ test "free spots begin at the bottom outside corner" {
   expect free_spots(dummy, id, 2).first() == Spot { page: 2, left: 0, top: 8 }
   expect free_spots(dummy, id, 3).first() == Spot { page: 3, left: 3, top: 8 }
 }
+
+test "a page that keeps too much has no free spots, but a click there still avoids its ads" {
+  var dummy = Dummy()
+  _ = add(edit dummy, 5, 6, at(2, 0, 6))
+  dummy.set_keep(2, 23)
+  id = add(edit dummy, 2, 4, :slip)
+  expect free_spots(dummy, id, 2).is_empty()
+  above = clicked_at(dummy, id, Point { page: 2, x: 0.2, y: 5.5 }, Grip {})
+  expect above == Spot { page: 2, left: 0, top: 2 }
+}

@@ -2,7 +2,7 @@
 // claims on its type hold whatever the page's handlers do.
 import json { Json }
 import ./booking { Booking, SoldFor }
-import ./grid { AdSize, Block, Spot }
+import ./grid { AdSize, Block, PageNumber, Spot, page_area, page_count }
 
 pub type AdId = Int
 
@@ -15,7 +15,14 @@ pub Place is Json
 
 pub data Ad is Json { booking: Booking, place: Place }
 
-pub type Refusal = not_booked | sold_for(SoldFor) | crosses_margin | overlaps(AdId)
+pub type Refusal =
+  | not_booked
+  | sold_for(SoldFor)
+  | crosses_margin
+  | overlaps(AdId)
+  | too_little_news(page: PageNumber, news: Int)
+
+pub type CannotKeep {}
 
 pub fn Ad.block(self) -> Block? {
   match @place {
@@ -26,7 +33,21 @@ pub fn Ad.block(self) -> Block? {
 
 fn Ad.is_in_the_way_of(self, block: Block) -> Bool { @block() is some(own) and own.overlaps(block) }
 
-pub type Dummy { pub readonly ads: Map<AdId, Ad>, next_id: AdId }
+pub fn Ad.area_on(self, page: PageNumber) -> Int {
+  if @place is :page(spot) and spot.page == page { @booking.size.area() } else { 0 }
+}
+
+// news.stet proves that this is the number of cells that no ad covers.
+pub fn news_around(ads: Map<AdId, Ad>, page: PageNumber) -> Int {
+  page_area - ads.values().sum(ad => ad.area_on(page))
+}
+
+// `keeps` has the column inches that each page keeps for news, from page 1 on.
+pub type Dummy {
+  pub readonly ads: Map<AdId, Ad>,
+  next_id: AdId,
+  pub readonly keeps: [Int; page_count] = [0; page_count],
+}
   // No ad crosses the margin.
   claim every _, ad in @ads {
     if ad.block() is some(block) { block.is_inside_margin() }
@@ -42,6 +63,8 @@ pub type Dummy { pub readonly ads: Map<AdId, Ad>, next_id: AdId }
   claim every _, ad in @ads {
     if ad.place is :page(spot) { ad.booking.sold_for.allows(spot.page) }
   }
+  // No page has less news than it keeps.
+  claim every page in 1..=page_count { 0 <= @keeps[page - 1] <= news_around(@ads, page) }
   // A new booking can't take an old one's id.
   claim every id, _ in @ads { id < @next_id }
   claim @next_id <= last_next_id
@@ -50,10 +73,31 @@ pub Dummy is Json
 
 pub fn Dummy.new() -> Dummy { Dummy { ads: Map(), next_id: 1 } }
 
+pub fn Dummy.without_bookings(self) -> Dummy {
+  claim result.ads.is_empty() and result.keeps == @keeps
+
+  Dummy { ads: Map(), next_id: 1, keeps: @keeps }
+}
+
+pub fn Dummy.keep(self, page: PageNumber) -> Int { @keeps[page - 1] }
+
+pub fn Dummy.set_keep(edit self, page: PageNumber, inches: Int) fails CannotKeep {
+  claim succeeds == (0 <= inches <= news_around(old @ads, page))
+  claim every each: PageNumber {
+    @keep(each) == if succeeds and each == page { inches } else { old @keep(each) }
+  }
+
+  claim identical(@ads, old @ads)
+  claim never panics
+
+  if not 0 <= inches <= news_around(@ads, page) { fail CannotKeep {} }
+  @keeps[page - 1] = inches
+}
+
 // Adds a booking to the slip.
 pub fn Dummy.book(edit self, booking: Booking) -> AdId {
   claim not (old @ads).has(result) and @ads.get(result) == Ad { booking, place: :slip }
-  claim is_same_apart_from(result, self, old self)
+  claim is_same_apart_from(result, self, old self) and @keeps == old @keeps
   claim never panics
 
   id = if @next_id < last_next_id { @next_id } else { unused_id(@ads) }
@@ -78,7 +122,7 @@ fn unused_id(ads: Map<AdId, Ad>) -> AdId {
 
 pub fn Dummy.cancel(edit self, id: AdId) {
   claim not @ads.has(id)
-  claim is_same_apart_from(id, self, old self)
+  claim is_same_apart_from(id, self, old self) and @keeps == old @keeps
 
   @ads.retain((other, _) => other != id)
 }
@@ -93,7 +137,25 @@ pub fn Dummy.refusal(self, id: AdId, place: Place) -> Refusal? {
   ad = @ads.get(id) else return :not_booked
   :page(spot) = place else return none
   if not ad.booking.sold_for.allows(spot.page) { return :sold_for(ad.booking.sold_for) }
-  block = Block { spot, size: ad.booking.size }
+  if @obstacle(id, Block { spot, size: ad.booking.size }) is some(reason) { return reason }
+  news = @news_with(ad, spot.page)
+  if news < @keep(spot.page) { :too_little_news(spot.page, news) } else { none }
+}
+
+// Whether a page would take one of the dummy's ads, at any spot that has no obstacle.
+pub fn Dummy.admits(self, ad: Ad, page: PageNumber) -> Bool {
+  ad.booking.sold_for.allows(page) and @news_with(ad, page) >= @keep(page)
+}
+
+// An ad that's already on the page takes no more of its news.
+fn Dummy.news_with(self, ad: Ad, page: PageNumber) -> Int {
+  news_around(@ads, page) + ad.area_on(page) - ad.booking.size.area()
+}
+
+// Returns what's in the way of an ad at this block, whether or not the page admits it.
+pub fn Dummy.obstacle(self, id: AdId, block: Block) -> Refusal? {
+  claim (result is none) == is_clear(self, id, block)
+
   if not block.is_inside_margin() { return :crosses_margin }
   for other_id, other in @ads {
     if other_id != id and other.is_in_the_way_of(block) { return :overlaps(other_id) }
@@ -105,7 +167,7 @@ pub fn Dummy.refusal(self, id: AdId, place: Place) -> Refusal? {
 pub fn Dummy.move(edit self, id: AdId, place: Place) fails Refusal {
   claim succeeds == is_good_drop(old self, id, place)
   claim if fails { identical(self, old self) } else { @ads.get(id)?.place == place }
-  claim has_same_bookings(self, old self)
+  claim has_same_terms(self, old self)
   claim is_same_apart_from(id, self, old self)
   claim never panics
 
@@ -122,7 +184,7 @@ pub fn Dummy.sell_for(edit self, id: AdId, sold_for: SoldFor) {
     @ads.get(id)?.place == if is_ruled_out { Place.slip } else { was }
   }
 
-  claim is_same_apart_from(id, self, old self)
+  claim is_same_apart_from(id, self, old self) and @keeps == old @keeps
   claim never panics
 
   ad = @ads.get(id) else return
@@ -135,19 +197,28 @@ pub fn Dummy.sell_for(edit self, id: AdId, sold_for: SoldFor) {
 
 pub fn Dummy.clear_pages(edit self) {
   claim every _, ad in @ads { ad.place == :slip }
-  claim has_same_bookings(self, old self)
+  claim has_same_terms(self, old self)
 
   for _, edit ad in @ads { ad.place = :slip }
 }
 
-// The slip takes any booked ad, and a page takes one that's sold for it, inside the margin and
-// clear of the rest.
+// The slip takes any booked ad, and a page takes one that's sold for it, is inside the margin and
+// clear of the rest, and leaves the news that it keeps.
 pub spec fn is_good_drop(dummy: Dummy, id: AdId, place: Place) -> Bool {
   ad = dummy.ads.get(id) else return false
   :page(spot) = place else return true
-  block = Block { spot, size: ad.booking.size }
   ad.booking.sold_for.allows(spot.page)
-    and block.is_inside_margin()
+    and is_clear(dummy, id, Block { spot, size: ad.booking.size })
+    and news_after(dummy, ad, spot.page) >= dummy.keeps[spot.page - 1]
+}
+
+spec fn news_after(dummy: Dummy, ad: Ad, page: PageNumber) -> Int {
+  is_there = ad.place is :page(spot) and spot.page == page
+  news_around(dummy.ads, page) - if is_there { 0 } else { ad.booking.size.area() }
+}
+
+pub spec fn is_clear(dummy: Dummy, id: AdId, block: Block) -> Bool {
+  block.is_inside_margin()
     and every other_id, other in dummy.ads { other_id == id or not other.is_in_the_way_of(block) }
 }
 
@@ -168,12 +239,23 @@ spec fn is_true_of(reason: Refusal, dummy: Dummy, id: AdId, place: Place) -> Boo
       cell = Spot { ..spot, left: max(spot.left, other.left), top: max(spot.top, other.top) }
       other_id != id and takes_up(size, place, cell) and is_sold_to(dummy, other_id, cell)
     }
+
+    // This one comes after any other.
+    :too_little_news(page, news) => page == spot.page
+      and news == news_after(dummy, ad, page)
+      and news < dummy.keeps[page - 1]
+      and is_clear(dummy, id, Block { spot, size })
   }
 }
 
-// No booking is lost or added, and each has the same size, ink and words.
+// No booking is lost or added, and each has the same size, ink, words and sold position.
 pub spec fn has_same_bookings(a: Dummy, b: Dummy) -> Bool {
   every id: AdId { a.ads.get(id)?.booking == b.ads.get(id)?.booking }
+}
+
+// Only the ads' places may differ.
+pub spec fn has_same_terms(a: Dummy, b: Dummy) -> Bool {
+  has_same_bookings(a, b) and a.keeps == b.keeps
 }
 
 pub spec fn is_same_apart_from(id: AdId, a: Dummy, b: Dummy) -> Bool {

@@ -86,3 +86,29 @@ test "a save with an ad on a page that it wasn't sold for isn't read" {
     expect json.try_decode<Dummy>(saved.replace(`{"page":2}`, sold_for)) is none
   }
 }
+
+test "a page takes a drop that leaves just what it keeps, and gives any other reason first" {
+  var dummy = Dummy()
+  dummy.set_keep(3, 48)
+  dunn = add(edit dummy, 3, 4, at(3, 2, 8))
+  dummy.move(dunn, at(3, 0, 0))
+  ives = add(edit dummy, 1, 1, :slip)
+  expect dummy.refusal(ives, at(3, 4, 11)) == :too_little_news(3, 47)
+  expect dummy.refusal(ives, at(3, 0, 0)) == :overlaps(dunn)
+  expect dummy.refusal(ives, at(3, 5, 0)) == :crosses_margin
+  for inches in [49, -1] { expect dummy.set_keep(3, inches) fails CannotKeep {} }
+  expect dummy.keeps == [0, 0, 48, 0, 0, 0, 0, 0]
+  dummy.set_keep(3, 47)
+  expect dummy.refusal(ives, at(3, 4, 11)) is none
+}
+
+test "a save in which a page keeps more than its news, or less than none, isn't read" {
+  var dummy = Dummy()
+  _ = add(edit dummy, 3, 4, at(3, 2, 8))
+  dummy.set_keep(3, 48)
+  saved = json.encode(dummy)
+  expect json.try_decode<Dummy>(saved) == dummy
+  for figure in ["49", "-1", "12.5", "48,0", "9223372036854775807"] {
+    expect json.try_decode<Dummy>(saved.replace("48", figure)) is none
+  }
+}

@@ -1,6 +1,7 @@
 import ./grid { Columns }
 import ./helpers {
-  Drop, add, at, dummy_after, eleven_ads_for_ten_spots, inside_margin, page_of, small_color_ads,
+  Drop, Week, add, at, dummy_after, eleven_ads_for_ten_spots, inside_margin, page_of,
+  small_color_ads,
 }
 import ./plain
 
@@ -94,4 +95,23 @@ test "Gather takes an ad only to a page that it was sold for" {
   _ = add(edit dummy, 5, 6, at(8, 0, 6), ink: :color, sold_for: :page(8))
   expect gather(dummy, :outer_front) is none
   expect gather(dummy, :outer_back)?.ads.get(als)?.place == at(1, 3, 9)
+}
+
+test "Gather leaves each page what it keeps, counting all the ads that it moves" {
+  var dummy = Dummy()
+  _ = add(edit dummy, 5, 6, at(8, 0, 6), ink: :color)
+  for page in [2, 7] { _ = add(edit dummy, 2, 3, at(page, 0, 0), ink: :color) }
+  dummy.set_keep(1, 60)
+  dummy.set_keep(8, 19)
+  expect gather(dummy, :outer_back) is none
+  dummy.set_keep(8, 18)
+  expect gather(dummy, :outer_back)?.ads.values().filter_map(page_of) == [8, 8, 8]
+}
+
+test "Gather agrees with the plain version about sold positions and Keep" (week: Week) {
+  dummy = week.dummy()
+  for side in Side.all {
+    expect gather(dummy, side)?.ads.values()
+      == plain.gather(dummy.ads.values(), side.low, keeps: dummy.keeps)
+  }
 }

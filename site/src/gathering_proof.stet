@@ -1,5 +1,5 @@
 // What it means to gather a side, and the proof that the search overlooks no way to do it.
-import ./dummy { AdId, Dummy, has_same_bookings, is_good_drop, is_same_apart_from }
+import ./dummy { AdId, Dummy, has_same_terms, is_good_drop, is_same_apart_from }
 import ./grid { Spot }
 import ./press { Side, is_color, puts_color_on }
 
@@ -9,7 +9,7 @@ pub spec fn paid_sides(dummy: Dummy, side: Side) -> [Side] {
 
 // The side had color ads, each is now on a side that was paid for, and nothing else has changed.
 pub spec fn is_gathered(side: Side, before: Dummy, after: Dummy) -> Bool {
-  is_color(before, side) and has_same_bookings(before, after) and every id: AdId {
+  is_color(before, side) and has_same_terms(before, after) and every id: AdId {
     if puts_color_on(before, id, side) {
       any paid in paid_sides(before, side) { puts_color_on(after, id, paid) }
     } else {
@@ -30,7 +30,7 @@ spec fn has_room(dummy: Dummy, id: AdId, sides: [Side]) -> Bool {
 // them.
 pub spec fn is_dead_end(side: Side, start: Dummy, stuck: Dummy) -> Bool {
   paid = paid_sides(start, side)
-  is_part_way = has_same_bookings(start, stuck) and every id: AdId {
+  is_part_way = has_same_terms(start, stuck) and every id: AdId {
     stuck.ads.get(id) == start.ads.get(id)
       or (puts_color_on(start, id, side) and any other in paid { puts_color_on(stuck, id, other) })
   }
@@ -62,14 +62,14 @@ pub spec fn is_waiting(ids: [AdId], sides: [Side], dummy: Dummy) -> Bool {
 
 // These ads are now on these sides, and nothing else has changed.
 pub spec fn has_moved(ids: [AdId], sides: [Side], before: Dummy, after: Dummy) -> Bool {
-  has_same_bookings(before, after) and every id: AdId {
+  has_same_terms(before, after) and every id: AdId {
     if ids.has(id) { is_on(sides, after, id) } else { after.ads.get(id) == before.ads.get(id) }
   }
 }
 
 // Some of these ads may have gone to these sides, and there's no room there for one that hasn't.
 pub spec fn is_stuck(ids: [AdId], sides: [Side], start: Dummy, stuck: Dummy) -> Bool {
-  is_part_way = has_same_bookings(start, stuck) and every id: AdId {
+  is_part_way = has_same_terms(start, stuck) and every id: AdId {
     stuck.ads.get(id) == start.ads.get(id) or (ids.has(id) and is_on(sides, stuck, id))
   }
 
@@ -124,7 +124,7 @@ pub proof fn the_rest_follow_the_first(
   moved: Dummy,
 ) {
   require ids.size > 0 and is_waiting(ids, sides, before) and is_room(before, ids[0], sides, spot)
-  require has_same_bookings(moved, before) and is_same_apart_from(ids[0], moved, before)
+  require has_same_terms(moved, before) and is_same_apart_from(ids[0], moved, before)
   require moved.ads.get(ids[0])?.place == :page(spot)
   claim is_waiting(ids[1..], sides, moved)
   claim every after: Dummy {

@@ -46,6 +46,30 @@ pub fn inside_margin(drop: Drop) -> Drop {
   }
 }
 
+type Spare = Int where 0 <= it <= 30
+
+// Where `spare` has a figure, the page keeps all but that much of its news.
+pub data Week { drops: List<(Drop, SoldFor?)>, spare: [Spare?; 8] }
+
+pub fn Week.dummy(self) -> Dummy {
+  var dummy = Dummy()
+  for (drawn, sold) in @drops {
+    drop = inside_margin(drawn)
+    (size, place) = (drop.size, at(drop.page, drop.left, drop.top))
+    sold_for = sold else SoldFor.anywhere
+    _ = add(edit dummy, size.columns, size.inches, place, ink: drop.ink, sold_for: sold_for) catch _ {
+      continue
+    }
+  }
+
+  for index, spare in @spare {
+    news = 60 - dummy.ads.values().flat_map(cells).count(cell => cell.page == index + 1)
+    if spare is some(inches) { dummy.set_keep(index + 1, max(0, news - inches)) }
+  }
+
+  dummy
+}
+
 pub fn page_of(ad: Ad) -> Int? {
   if ad.place is :page(spot) { spot.page } else { none }
 }

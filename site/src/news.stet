@@ -1,5 +1,5 @@
 // The room that the ads leave for news, in column inches.
-import ./dummy { Ad, Dummy }
+import ./dummy { Dummy, news_around }
 import ./grid { AdSize, Block, PageNumber, Spot }
 import ./news_proof { areas_add_up, free_cells, pages_add_up, placed_area }
 
@@ -9,20 +9,19 @@ pub fn ad_inches(dummy: Dummy, page: PageNumber) -> Int {
   claim 0 <= result <= 60
 
   proof areas_add_up(dummy.ads.values(), page)
-  dummy.ads.values().sum(ad => area_on(ad, page))
+  grid.page_area - news_around(dummy.ads, page)
 }
 
 pub fn news_inches(dummy: Dummy, page: PageNumber) -> Int {
   // The figure is the number of cells that no ad covers, so no story is promised room that's sold.
   claim result == free_cells(dummy.ads.values(), page, 60)
   claim 0 <= result <= 60
+
+  // The newsroom has at least the room that it was promised.
+  claim result >= dummy.keep(page)
   claim never panics
 
   grid.page_area - ad_inches(dummy, page)
-}
-
-pub fn area_on(ad: Ad, page: PageNumber) -> Int {
-  if ad.place is :page(spot) and spot.page == page { ad.booking.size.area() } else { 0 }
 }
 
 // These are for the whole paper. The percentage is rounded to the nearest.

@@ -2,7 +2,6 @@
 // Here a page's cells are numbered from 0 to 59, down each column in turn.
 import ./dummy { Ad }
 import ./grid { PageNumber }
-import ./news { area_on }
 
 spec fn covers(ad: Ad, page: PageNumber, cell: Int) -> Bool {
   ad.place is :page(spot)
@@ -33,7 +32,7 @@ spec fn are_well_placed(ads: [Ad]) -> Bool {
 
 pub proof fn areas_add_up(ads: [Ad], page: PageNumber) {
   require are_well_placed(ads)
-  claim free_cells(ads, page, 60) == 60 - ads.sum(ad => area_on(ad, page))
+  claim free_cells(ads, page, 60) == 60 - ads.sum(ad => ad.area_on(page))
 
   if ads.size > 0 {
     areas_add_up(ads[..ads.size - 1], page)
@@ -75,7 +74,7 @@ pub spec fn placed_area(ad: Ad) -> Int {
 
 // Adding up a page at a time gives the same as adding up an ad at a time.
 pub proof fn pages_add_up(ads: [Ad]) {
-  claim range_list(1, 9).sum(page => ads.sum(ad => area_on(ad, page))) == ads.sum(placed_area)
+  claim range_list(1, 9).sum(page => ads.sum(ad => ad.area_on(page))) == ads.sum(placed_area)
 
   if ads.size > 0 { pages_add_up(ads[..ads.size - 1]) }
 }

@@ -45,7 +45,7 @@ pub fn aim_at_pointer(event: PointerEvent) {
 // If the page has no room, the outline goes to its top corner, and shows what's in the way.
 pub fn aim_at_page(page: PageNumber) {
   held = @picked else return
-  aim_at(aiming.free_spots(desk.dummy, held.id, page).first() else Spot { page, left: 0, top: 0 })
+  aim_at(aiming.clear_spots(desk.dummy, held.id, page).first() else Spot { page, left: 0, top: 0 })
 }
 
 pub fn nudge(columns: Int, inches: Int) {

@@ -11,12 +11,33 @@ pub fn fits(ads: [Ad], index: Int, place: Place) -> Bool {
   wanted.all(cell => 0 <= cell.left < 5 and 0 <= cell.top < 12)
 }
 
+pub fn is_sold_for(ad: Ad, page: Int) -> Bool {
+  match ad.booking.sold_for {
+    :anywhere => true
+    :right_hand => [1, 3, 5, 7].has(page)
+    :page(sold) => sold == page
+  }
+}
+
+pub fn news(ads: [Ad], page: Int) -> Int {
+  60 - ads.filter(ad => page_of(ad) == page).flat_map(cells).size
+}
+
+// The ads after a drop, or none if it's refused.
+pub fn dropped(ads: [Ad], index: Int, place: Place, keeps: [Int]) -> List<Ad>? {
+  if not fits(ads, index, place) { return none }
+  var moved = ads.list()
+  moved[index].place = place
+  page = page_of(moved[index]) else return moved
+  if is_sold_for(ads[index], page) and news(moved, page) >= keeps[page - 1] { moved } else { none }
+}
+
 // A page's cells, from its bottom outside corner.
 pub fn corners(page: Int) -> List<Place> {
   List.filled_by(60, i => at(page, if page % 2 == 0 { i % 5 } else { 4 - i % 5 }, 11 - i / 5))
 }
 
-pub fn gather(ads: [Ad], low_page: Int) -> List<Ad>? {
+pub fn gather(ads: [Ad], low_page: Int, keeps: [Int; 8] = [0; 8]) -> List<Ad>? {
   in_color = ads.filter(ad => ad.booking.ink == :color).filter_map(page_of)
   own = [low_page, 9 - low_page]
   paid = [8, 7, 6, 5, 4, 3, 2, 1].filter(
@@ -26,17 +47,15 @@ pub fn gather(ads: [Ad], low_page: Int) -> List<Ad>? {
     .filled_by(ads.size, i => i)
     .filter(i => ads[i].booking.ink == :color and own.has(page_of(ads[i]) else 0))
   if movers.is_empty() { return none }
-  arrange(ads, movers.sorted_by(i => -cells(ads[i]).size), paid.flat_map(corners))
+  arrange(ads, movers.sorted_by(i => -cells(ads[i]).size), paid.flat_map(corners), keeps)
 }
 
 // Tries every arrangement, however long that takes.
-fn arrange(ads: [Ad], movers: [Int], places: [Place]) -> List<Ad>? {
+fn arrange(ads: [Ad], movers: [Int], places: [Place], keeps: [Int]) -> List<Ad>? {
   mover = movers.first() else return ads.list()
   for place in places {
-    if not fits(ads, mover, place) { continue }
-    var moved = ads.list()
-    moved[mover].place = place
-    if arrange(moved, movers[1..], places) is some(done) { return done }
+    moved = dropped(ads, mover, place, keeps) else continue
+    if arrange(moved, movers[1..], places, keeps) is some(done) { return done }
   }
 
   none

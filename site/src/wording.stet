@@ -46,12 +46,14 @@ pub fn problem(dummy: Dummy, refusal: Refusal) -> Text {
     :sold_for(sold_for) => "was sold for {sale(sold_for)}"
     :crosses_margin => "would cross the margin"
     :overlaps(other) => "would overlap {name(dummy, other)}"
+    :too_little_news(page, inches) =>
+      "would leave {inches} for news, and page {page} keeps {dummy.keep(page)}"
   }
 }
 
 // Why a drop was refused, and where the ad is now.
 pub fn returned(dummy: Dummy, id: AdId, refusal: Refusal, home: Place) -> Text {
-  link = if refusal is :sold_for(_) { ". It's" } else { ", so it's" }
+  link = if refusal is :sold_for(_) | :too_little_news(_, _) { ". It's" } else { ", so it's" }
   "{name(dummy, id)} {problem(dummy, refusal)}{link} back on {place(home)}."
 }
 
