@@ -7,6 +7,7 @@ import extra/undo
 import ./booking { Booking, SoldFor }
 import ./dummy { AdId, Dummy, Place, Refusal }
 import ./gathering
+import ./grid { PageNumber }
 import ./hand
 import ./press { Side }
 import ./sample
@@ -81,6 +82,12 @@ pub fn sell_for(id: AdId, sold_for: SoldFor) {
   save(changed, wording.resold(@dummy, changed, id, sold_for))
 }
 
+pub fn set_keep(page: PageNumber, inches: Int) {
+  var changed = latest()
+  changed.set_keep(page, inches)
+  save(changed, "Page {page} keeps {inches} for news.")
+}
+
 pub fn gather(side: Side) {
   gathered = (gathering.gather(latest(), side) catch _ { none }) else return
   save(gathered, wording.gathered(@dummy, gathered, side))
@@ -92,8 +99,14 @@ pub fn clear_pages() {
   save(changed, "Every ad is back on the slip.")
 }
 
-pub fn start_over(week: Dummy, summary: Str) {
-  if week != latest() { save(week, summary) }
+pub type NewWeek = blank | sample
+
+pub fn start_over(week: NewWeek) {
+  now = latest()
+  match week {
+    :blank => save(now.without_bookings(), "This is a new week. Book its first ad on the slip.")
+    :sample => save(sample.week(), "This is the sample week.")
+  }
 }
 
 pub fn step_back() {

@@ -59,12 +59,24 @@ h3 b { font: bold 1.2rem/1.7rem var(--serif); color: var(--ink); }
   rotate: 45deg;
 }
 
-dl { display: grid; grid-template-columns: auto 1fr; gap: 0; margin: 0.4rem -1px 0; border: 1px solid var(--ink); }
-dl div { display: flex; align-items: center; justify-content: space-between; gap: 0.15rem; padding: 0 0.25rem; }
-dl div + div { border-left: 1px solid var(--ink); background: var(--highlight); }
-dt { font: var(--label); line-height: 0.95; text-transform: uppercase; color: var(--pencil); }
+dl { display: flex; container-type: inline-size; gap: 0; margin: 0.4rem -1px 0; border: 1px solid var(--ink); }
+dl div { display: flex; align-items: center; justify-content: space-between; gap: 0.1rem; padding: 0 0.2rem; }
+dl div + div { border-left: 1px solid var(--ink); }
+.for-news { flex: 1; background: var(--highlight); }
+dt, label { font: var(--label); line-height: 0.95; text-transform: uppercase; color: var(--pencil); }
 dd { min-width: 2ch; margin: 0; font: 0.9rem/1.4rem var(--typewriter); text-align: right; color: var(--pen); }
 .news-inches { font-size: 1.05rem; font-weight: bold; }
+
+/* On a small page, each figure goes under its label. */
+@container (width < 11.25rem) {
+  dl div { flex: auto; flex-direction: column; gap: 0; padding-top: 0.15rem; }
+  .for-news { flex: auto; }
+  dd { line-height: 1.25rem; }
+}
+
+@media print {
+  .keep.none { display: none; }
+}
 
 .stamp, .penciled {
   position: absolute;

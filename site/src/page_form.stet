@@ -4,6 +4,7 @@ import ./artwork { Artwork }
 import ./desk
 import ./grid { Block, PageNumber, page_columns, page_inches }
 import ./hand
+import ./keep_field { KeepField }
 import ./news
 import ./pick
 import ./press
@@ -29,9 +30,19 @@ pub view PageForm(number: PageNumber) {
     </div>
     <dl>
       <div><dt>"Ads"</dt><dd class="ad-inches">"{news.ad_inches(desk.dummy, number)}"</dd></div>
-      <div>
+      <div class="for-news">
         <dt>"News, col. in."</dt>
         <dd class="news-inches">"{news.news_inches(desk.dummy, number)}"</dd>
+      </div>
+      // A click here isn't a drop on the page.
+      <div
+        class="keep"
+        class.none={desk.dummy.keep(number) == 0}
+        role="presentation"
+        on.click={event.stop_propagation()}
+      >
+        <dt><label for="keep-{number}">"Keep"</label></dt>
+        <dd><KeepField page={number}/></dd>
       </div>
     </dl>
   </article>

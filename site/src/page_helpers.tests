@@ -92,3 +92,13 @@ pub fn book_ad(tab: BrowserTab, name: Str) {
   tab.type("Advertiser", name)
   tab.press("enter")
 }
+
+pub fn set_keep(tab: BrowserTab, page: Int, text: Str) {
+  tab.type("Keep for news on page {page}", text)
+  tab.press("enter")
+}
+
+// What pages 1 to 8 keep.
+pub fn keeps(tab: BrowserTab) -> Text {
+  List.filled_by(8, i => tab.value("Keep for news on page {i + 1}")).join(" ")
+}

@@ -3,7 +3,7 @@ import ./booking { Booking }
 import ./dummy { Dummy, Place }
 import ./grid { AdSize }
 import ./helpers { add, at, older_save }
-import ./page_helpers { ad, drag_to, hold_over, open_with_older, place, totals }
+import ./page_helpers { ad, drag_to, hold_over, open_with_older, place, set_keep, totals }
 import ./proofreading { expect_form, expect_pages, open_with, saved_ads }
 
 with test_tabs
@@ -24,7 +24,9 @@ fn words(tab: BrowserTab, selector: Str) -> Text { tab.texts(css(selector)).join
 fn expect_just_the_dummy(tab: BrowserTab) {
   expect_pages(tab, saved_ads(tab))
   expect words(tab, "body") == words(tab, ".masthead, .sides")
-  for mark in [".gather", ".landing", ".cutout", ".lifted", ".penciled", ".struck", ".quote"] {
+  for mark in [
+    ".gather", ".landing", ".cutout", ".lifted", ".dimmed", ".penciled", ".struck", ".quote",
+  ] {
     expect not tab.is_visible(css(mark))
   }
 }
@@ -74,6 +76,22 @@ test "the widest totals and a long slip still print on one sheet" {
   print(tab, paper: paper)
   expect tab.is_visible("100 ads still on the slip")
   expect not tab.overflows_horizontally(css("html, .masthead, .totals div"))
+  expect tab.bounding_box(css(".desk")).height <= F64(paper.height)
+}
+
+test "the printed dummy shows each figure above 0, and not one that's still being typed" {
+  paper = each(Paper.letter, Paper.a4)
+  tab = open_tab("/")
+  set_keep(tab, 7, "46")
+  set_keep(tab, 2, "5")
+  tab.type("Keep for news on page 2", "99")
+  print(tab, paper: paper)
+  expect tab.texts(css(":is(#page-1, #page-2, #page-7) dl")) == [
+    "Ads 10 News, col. in. 50",
+    "Ads 8 News, col. in. 52 Keep 5",
+    "Ads 14 News, col. in. 46 Keep 46",
+  ]
+  expect not tab.is_visible(css("input")) and not tab.overflows_horizontally(css("html, .page dl"))
   expect tab.bounding_box(css(".desk")).height <= F64(paper.height)
 }
 

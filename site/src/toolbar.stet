@@ -5,12 +5,10 @@ import widgets/menus
 
 import ./booking { sold_for_choices }
 import ./desk
-import ./dummy { Dummy }
 import ./hand
 import ./help { Help }
 import ./pick
 import ./run_sheet { RunSheet }
-import ./sample
 import ./wording
 
 pub view Toolbar() {
@@ -78,18 +76,12 @@ view StartOverMenu() {
   <menus.Menu class="small">
     view label() { "Start over" }
     <menus.MenuItem on.click={desk.clear_pages()}>"Put every ad back on the slip"</menus.MenuItem>
-    <menus.MenuItem
-      on.click={replace_week(Dummy(), "This is a new week. Book its first ad on the slip.")}
-    >
-      "Begin a week with no bookings"
-    </menus.MenuItem>
-    <menus.MenuItem on.click={replace_week(sample.week(), "This is the sample week.")}>
-      "Bring back the sample week"
-    </menus.MenuItem>
+    <menus.MenuItem on.click={replace_week(:blank)}>"Begin a week with no bookings"</menus.MenuItem>
+    <menus.MenuItem on.click={replace_week(:sample)}>"Bring back the sample week"</menus.MenuItem>
   </menus.Menu>
 }
 
-action replace_week(week: Dummy, summary: Text) {
+action replace_week(week: desk.NewWeek) {
   skip if running
 
   is_agreed = desk.latest().ads.is_empty()
@@ -100,7 +92,7 @@ action replace_week(week: Dummy, summary: Text) {
       decline: "Keep this week",
       is_destructive: true,
     )
-  if is_agreed { desk.start_over(week, summary) }
+  if is_agreed { desk.start_over(week) }
 }
 
 fn note() -> Text {

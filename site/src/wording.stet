@@ -79,6 +79,11 @@ pub fn resold(before: Dummy, after: Dummy, id: AdId, sold_for: SoldFor) -> Text 
   text
 }
 
+pub fn keep_refused(dummy: Dummy, page: PageNumber) -> Text {
+  "Keep has to be a whole number from 0 to the page's news, which is {news.news_inches(dummy, page)}."
+    + " Page {page} still keeps {dummy.keep(page)}."
+}
+
 pub fn gathered(before: Dummy, after: Dummy, side: Side) -> Text {
   var moves = List<Text>()
   for id, ad in after.ads {
