@@ -57,7 +57,14 @@ pub fn Week.dummy(self) -> Dummy {
     drop = inside_margin(drawn)
     (size, place) = (drop.size, at(drop.page, drop.left, drop.top))
     sold_for = sold else SoldFor.anywhere
-    _ = add(edit dummy, size.columns, size.inches, place, ink: drop.ink, sold_for: sold_for) catch _ {
+    _ = add(
+      edit dummy,
+      size.columns,
+      size.inches,
+      place,
+      ink: drop.ink,
+      sold_for: sold_for,
+    ) catch _ {
       continue
     }
   }
@@ -110,3 +117,17 @@ pub const older_save = `{"ads":[[1,{"booking":{"advertiser":"Al's","size":{"colu
   + `"ink":"color","trade":"shop","slogan":""},"place":{"page":{"page":2,"left":0,"top":9}}}],`
   + `[2,{"booking":{"advertiser":"VFW Bingo","size":{"columns":1,"inches":2},`
   + `"ink":"black","trade":"shop","slogan":""},"place":"slip"}]],"next_id":3}`
+
+// Pages 1 and 3 each keep 48, and seven ads wait, of which Auction and Realty won't fit.
+pub fn promised_week() -> Dummy {
+  var dummy = Dummy()
+  for page in [1, 3] { dummy.set_keep(page, 48) }
+  _ = add(edit dummy, 2, 4, :slip, ink: :color, name: "Diner")
+  _ = add(edit dummy, 3, 6, :slip, ink: :color, sold_for: :right_hand, name: "Motors")
+  _ = add(edit dummy, 5, 6, :slip, ink: :color, sold_for: :page(8), name: "Market")
+  _ = add(edit dummy, 5, 7, :slip, sold_for: :page(8), name: "Auction")
+  _ = add(edit dummy, 5, 2, :slip, sold_for: :page(1), name: "Bank")
+  _ = add(edit dummy, 5, 3, :slip, sold_for: :page(3), name: "Realty")
+  _ = add(edit dummy, 1, 4, :slip, name: "Books")
+  dummy
+}

@@ -1,5 +1,7 @@
 // Placing ads as an editor would on squared paper, with none of the program's own rules.
+import ./booking { Ink }
 import ./dummy { Ad, Place }
+import ./grid { AdSize, Spot }
 import ./helpers { at, cells, page_of }
 
 pub fn fits(ads: [Ad], index: Int, place: Place) -> Bool {
@@ -59,4 +61,61 @@ fn arrange(ads: [Ad], movers: [Int], places: [Place], keeps: [Int]) -> List<Ad>?
   }
 
   none
+}
+
+pub fn place_slip(ads: [Ad], keeps: [Int]) -> List<Ad> {
+  var placed = ads.list()
+  for group in ["one page", "right-hand", "the rest"] {
+    for ink in [Ink.color, :black] {
+      for columns in reverse 1..=5 {
+        for inches in reverse 1..=12 {
+          for index, ad in ads {
+            is_next = (ad.booking.ink, ad.booking.size) == (ink, AdSize { columns, inches })
+            if is_next and ad.place == :slip and group_of(ad) == group {
+              placed[index].place = choose(placed, index, keeps)
+            }
+          }
+        }
+      }
+    }
+  }
+
+  placed
+}
+
+fn group_of(ad: Ad) -> Str {
+  match [1, 2, 3, 4, 5, 6, 7, 8].count(page => is_sold_for(ad, page)) {
+    1 => "one page"
+    4 => "right-hand"
+    else => "the rest"
+  }
+}
+
+// Each preference narrows the choice, unless it would leave none.
+fn choose(ads: [Ad], index: Int, keeps: [Int]) -> Place {
+  var choices = List<(Int, Ad)>()
+  for page in 1..=8 {
+    place = corners(page).first_where(corner => fits(ads, index, corner)) else continue
+    if dropped(ads, index, place, keeps) is some(after) { choices.push((page, after[index])) }
+  }
+
+  in_color = ads.filter(ad => ad.booking.ink == :color).filter_map(page_of)
+  if ads[index].booking.ink == :color {
+    prefer(edit choices, (page, _) => in_color.has(page) or in_color.has(9 - page))
+  }
+
+  prefer(edit choices, (page, _) => page != 1)
+  prefer(edit choices, (_, ad) => {
+    filled = ads.flat_map(cells) + cells(ad)
+    cells(ad).all(cell => cell.top == 11 or filled.has(Spot { ..cell, top: cell.top + 1 }))
+  })
+
+  most = choices.map(((page, _)) => news(ads, page) - keeps[page - 1]).max()
+  prefer(edit choices, (page, _) => news(ads, page) - keeps[page - 1] == most)
+  choices.last()?.1.place else :slip
+}
+
+fn prefer(edit choices: List<(Int, Ad)>, is_better: fn(Int, Ad) -> Bool) {
+  better = choices.filter(((page, ad)) => is_better(page, ad))
+  if not better.is_empty() { choices = better }
 }
