@@ -68,7 +68,7 @@ dialog h2 { padding-bottom: 0.4rem; border-bottom: 3px double; font: bold 1.4rem
 [role="tooltip"] { overflow-wrap: anywhere; }
 
 /* Toasts go at the foot of the slip, and a press reaches any ad that's under one. */
-.toasts { --toasts-inset: auto auto 3.5rem 1.25rem; width: 15rem; }
+.toasts { --toasts-inset: auto auto 6rem 1.25rem; width: 15rem; }
 .toasts, .toast { pointer-events: none; }
 .toast { border-left: 4px solid var(--refused); font-family: var(--serif); font-size: 0.95rem; }
 .toast button { pointer-events: auto; }

@@ -9,6 +9,7 @@ import ./dummy { AdId, Dummy, Place, Refusal }
 import ./gathering
 import ./grid { PageNumber }
 import ./hand
+import ./placing
 import ./press { Side }
 import ./sample
 import ./wording
@@ -91,6 +92,13 @@ pub fn set_keep(page: PageNumber, inches: Int) {
 pub fn gather(side: Side) {
   gathered = (gathering.gather(latest(), side) catch _ { none }) else return
   save(gathered, wording.gathered(@dummy, gathered, side))
+}
+
+// She's told even if nothing would fit.
+pub fn place_slip() {
+  placed = placing.place_slip(latest())
+  summary = wording.slip_placed(@dummy, placed)
+  if placed == @dummy { @report = summary } else { save(placed, summary) }
 }
 
 pub fn clear_pages() {

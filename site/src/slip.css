@@ -55,8 +55,9 @@ li { margin: 0; --ring-offset: -3px; }
 .ink.in-color { border-radius: 2px; background: var(--stamp); color: white; }
 .sold { grid-column: span 2; font: bold 0.8rem/1.35 var(--narrow); color: var(--pen); }
 
-.book { flex: none; margin: auto 0.9rem 0.9rem; border: 1px solid var(--ink); background: #fff8; }
-.book:hover { background: white; }
+.place-all, .book { flex: none; margin: 0 0.9rem 0.9rem; border: 1px solid var(--ink); background: #fff8; }
+.place-all { margin-block: auto 0.4rem; }
+.place-all:enabled:hover, .book:hover { background: white; }
 
 .nothing { padding: 2.5rem 1.5rem; font: italic 1rem/1.3 var(--serif); text-align: center; }
 
@@ -78,7 +79,7 @@ li { margin: 0; --ring-offset: -3px; }
     top: auto;
     bottom: 0;
     display: grid;
-    grid-template: 2.5rem 4rem / 1fr auto;
+    grid-template: 2.5rem 4rem / minmax(0, 1fr) auto 4.75rem;
     padding: 0;
     border-top: 1px solid var(--ink);
     background: var(--canary);
@@ -90,8 +91,9 @@ li { margin: 0; --ring-offset: -3px; }
   li { flex: none; border-right: 1px solid #d8c879; }
   .line { padding-block: 0; border: 0; }
   .entry { column-gap: 0.5rem; }
-  .book { grid-area: 1 / 2; height: 1.9rem; min-height: 0; margin: auto 0.5rem; padding: 0 0.5rem; }
-  .nothing { align-items: center; gap: 1rem; padding: 0 0.9rem; text-align: left; }
+  .place-all { grid-area: 2 / 3; height: auto; margin: 0.25rem 0.5rem 0.5rem 0.25rem; padding: 0 0.25rem; white-space: normal; }
+  .book { grid-area: 1 / 2 / 2 / 4; height: 1.9rem; min-height: 0; margin: auto 0.5rem; padding: 0 0.5rem; }
+  .nothing { align-items: center; gap: 0.75rem; padding: 0 0 0 0.9rem; font-size: 0.875rem; text-align: left; }
   .nothing b { flex: none; margin: 0; font-size: 0.9rem; }
 }
 

@@ -40,6 +40,16 @@ pub view Slip() {
       <p class="nothing"><b>"All placed"</b>" The dummy is ready for the newsroom."</p>
     }
     <button
+      class="place-all"
+      disabled={@waiting == 0}
+      on.click={
+        hand.let_go()
+        desk.place_slip()
+      }
+    >
+      "Place the slip"
+    </button>
+    <button
       class="book"
       on.click={
         hand.let_go()

@@ -94,6 +94,19 @@ pub fn gathered(before: Dummy, after: Dummy, side: Side) -> Text {
   "Moved {summary}.{color_change(side, before, after)}"
 }
 
+pub fn slip_placed(before: Dummy, after: Dummy) -> Text {
+  left_over = after.ads.count((_, ad) => ad.place == :slip)
+  placed = before.ads.count((_, ad) => ad.place == :slip) - left_over
+  var text = "Placed {placed.with_noun("ad", "ads")}."
+  if left_over > 0 { text += " {left_over} won't fit." }
+
+  were_color = press.color_pages(before)
+  var turned = press.color_pages(after).filter(page => not were_color.has(page))
+  last = turned.pop() else return text
+  extra = press.color_charge(after) - press.color_charge(before)
+  "{text} Pages {turned.map(page => "{page}").join(", ")} and {last} turn color: +${extra}."
+}
+
 fn color_change(side: Side, before: Dummy, after: Dummy) -> Text {
   pages = "Pages {side.low} and {side.high}"
   match (press.is_color(before, side), press.is_color(after, side)) {

@@ -1,5 +1,6 @@
 import ./gathering
 import ./helpers { add, at }
+import ./placing
 
 test "a move's outcome gives the room left, and each side whose color changes" {
   var dummy = Dummy()
@@ -38,4 +39,13 @@ test "a refusal says what the ad was sold for" {
   expect outcome(dummy, back, at(7, 4, 11)) == "Someone was sold for page 8."
   expect returned(dummy, right, :sold_for(:right_hand), at(3, 0, 0))
     == "Someone was sold for a right-hand page. It's back on page 3."
+}
+
+test "placing the slip counts both kinds of ad, and names just the pages that turn color" {
+  var dummy = Dummy()
+  _ = add(edit dummy, 5, 12, at(8, 0, 0), ink: :color)
+  _ = add(edit dummy, 1, 1, :slip, ink: :color, sold_for: :page(6))
+  _ = add(edit dummy, 1, 1, :slip, sold_for: :page(8))
+  expect slip_placed(dummy, placing.place_slip(dummy))
+    == "Placed 1 ad. 1 won't fit. Pages 3 and 6 turn color: +$240."
 }
