@@ -27,10 +27,18 @@ test "a blank week has no bookings, and the sample can be brought back" {
   expect news_by_page(tab) == sample_news and tab.is_visible("10 to place")
 }
 
-test "the help lists the keys" {
+test "the help explains the promises and Place the slip, and lists the keys" {
   tab = open_tab("/")
   tab.click("How it works")
   expect tab.has_text(css("dialog"), "A column left")
+  expect tab.texts(css("dialog p b")) == ["Sold for", "Keep", "Place the slip"]
   tab.click("Close")
   expect tab.count(css("dialog")) == 0
+}
+
+test "the help opens at its beginning, though it's too long for the window" {
+  tab = open_tab("/")
+  tab.resize(1366, 600)
+  tab.click("How it works")
+  expect tab.bounding_box(css("dialog h2")).y > 0.0
 }
