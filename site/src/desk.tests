@@ -1,7 +1,8 @@
 import json
 import test_tabs { BrowserTab, css, open_tab, role, wait }
 import ./page_helpers {
-  ad, book_ad, hold_over, news_by_page, open_with_save, place, sample_news, status,
+  ad, book_ad, hold_over, keeps, news_by_page, open_with_save, place, sample_news, type_keep,
+  status,
 }
 
 with test_tabs
@@ -109,6 +110,9 @@ test "an unreadable save is left alone until the next move, and is then set asid
     good.replace(`"page":7,"left":1`, `"page":7,"left":2`),  // Two ads overlap.
     good.replace(`"page":3,"left":3`, `"page":3,"left":4`),  // One crosses the margin.
     good.replace(`"page":3`, `"page":9`),
+    // It's on page 2.
+    good.replace(`are in","sold_for":"anywhere"`, `are in","sold_for":{"page":8}`),
+    good.replace(`"keeps":[0,0,0`, `"keeps":[0,0,55`),  // Page 3 has 54 for news.
   )
   tab = open_with_save(damaged)
   tab.reload()
@@ -235,4 +239,20 @@ test "an Undo that couldn't be saved is saved with the next change" {
   place(tab, "Ives", 3)
   tab.reload()
   expect tab.count(ad("County Fair")) == 0 and news_by_page(tab) == "50 52 52 54 60 56 46 30"
+}
+
+test "a tab that missed a figure obeys it, and one that missed an ad doesn't keep too much" {
+  elsewhere = open_tab("/", browser: "elsewhere")
+  place(elsewhere, "Ridgeway", 5)
+  type_keep(elsewhere, 5, "42")
+  tab = open_tab("/")
+  tab.store(:unsent, "dummy", elsewhere.stored(:unsent, "dummy"), is_heard: false)
+  match each("drop", "keep", "place") {
+    "drop" => place(tab, "Ives", 5)
+    "keep" => type_keep(tab, 5, "50")
+    else => tab.click("Place the slip")
+  }
+
+  tab.reload()
+  expect tab.texts(css("#page-5 .news-inches")) == ["42"] and keeps(tab) == "0 0 0 0 42 0 0 0"
 }

@@ -1,14 +1,15 @@
 // Gestures are drawn at random, and each is made both on the page and on a plain list of the ads.
 import random
-import test_tabs { BrowserTab, css, open_tab, wait }
-import ./booking { Booking, Ink }
+import test_tabs { BrowserTab, css, open_tab, role, wait }
+import ./booking { Booking, Ink, sold_for_choices }
 import ./dummy { Ad, Place }
 import ./grid { AdSize, Spot }
-import ./helpers { at, cells }
-import ./page_helpers { ad, drag_to, hold_over, point_on }
+import ./helpers { at, cells, page_of }
+import ./page_helpers { ad, drag_to, hold_over, keeps, point_on, type_keep }
 import ./plain
 import ./proofreading { expect_form, saved_ads }
 import ./sample
+import ./wording
 
 with test_tabs
 
@@ -21,17 +22,20 @@ type Gesture =
   | gather
   | book
   | cancel
+  | sell
+  | keep
+  | place_slip
   | undo
   | redo
   | reload
 
 // A run has all of these, in a random order.
-const gestures: List<Gesture> = [:drag_to_slip, :call_off, :cancel, :reload]
+const gestures: List<Gesture> = [:drag_to_slip, :call_off, :cancel, :place_slip, :reload]
   + [Gesture.drag, :click, :keys].flat_map(move => List.filled(6, move))
-  + [Gesture.gather, :book, :undo, :redo].flat_map(other => List.filled(3, other))
+  + [Gesture.gather, :book, :sell, :keep, :undo, :redo].flat_map(other => List.filled(3, other))
 
 test "after each gesture, the form shows every booking once, and adds up" {
-  set_time_limit(240s)
+  set_time_limit(480s)
   var rng = random.new(each(1..=4))
   var order = copy gestures
   rng.shuffle(edit order)
@@ -40,22 +44,25 @@ test "after each gesture, the form shows every booking once, and adds up" {
     editor.make(gesture)
     expect saved_ads(editor.tab) == editor.ads
     expect_form(editor.tab, editor.ads)
+    expect keeps(editor.tab) == editor.keeps.map(inches => "{inches}").join(" ")
 
     // Any toast goes away, and the next press isn't taken for a double one.
     wait(10s)
-    expect editor.tab.count(css(".cutout, .landing, .penciled, .struck, .quote, .lifted")) == 0
+    marks = css(".cutout, .landing, .penciled, .struck, .quote, .lifted, .dimmed")
+    expect editor.tab.count(marks) == 0
   }
 
   expect editor.good_drops >= 5 and editor.bad_drops >= 3
 }
 
-// She keeps her own list of the ads, and its versions for Undo and Redo.
+// She keeps her own list of the ads and the figures, and their versions for Undo and Redo.
 type Editor {
   tab: BrowserTab,
   rng: random.Rng,
   ads: List<Ad>,
-  earlier: List<List<Ad>> = [],
-  later: List<List<Ad>> = [],
+  keeps: [Int; 8] = [0; 8],
+  earlier: List<(List<Ad>, [Int; 8])> = [],
+  later: List<(List<Ad>, [Int; 8])> = [],
   new_bookings: Int = 0,
   good_drops: Int = 0,
   bad_drops: Int = 0,
@@ -84,6 +91,12 @@ fn Editor.make(edit self, gesture: Gesture) {
       @tab.press_in(ad(@name(index)), "enter")
       @tab.click("Cancel booking")
       @change(@ads[..index] + @ads[index + 1..])
+    }
+    :sell => @sell(index)
+    :keep => @keep(cell.page)
+    :place_slip => {
+      @tab.click("Place the slip")
+      @change(plain.place_slip(@ads, @keeps))
     }
     :undo => @undo()
     :redo => @redo()
@@ -122,7 +135,7 @@ fn Editor.click(edit self, index: Int, cell: Spot) {
   choices = plain.corners(cell.page).filter(
     place => plain.fits(@ads, index, place) and cells(Ad { ..@ads[index], place }).has(cell)
   )
-  if choices.is_empty() {
+  if choices.all(place => plain.dropped(@ads, index, place, @keeps) is none) {
     @bad_drops += 1
     return
   }
@@ -151,11 +164,11 @@ fn Editor.move_by_keys(edit self, index: Int, page: Int) {
 }
 
 fn Editor.gather(edit self) {
-  offered = [1, 2, 3, 4].filter(page => plain.gather(@ads, page) is not none)
+  offered = [1, 2, 3, 4].filter(page => plain.gather(@ads, page, keeps: @keeps) is not none)
   expect @tab.texts(css(".fold:has(.gather) h2 b")) == offered.map(page => "{page} + {9 - page}")
   page = @rng.choice(offered) else return
   @tab.click(css("#side-{page} .gather"))
-  @change(plain.gather(@ads, page) else panic("it was offered"))
+  @change(plain.gather(@ads, page, keeps: @keeps) else panic("it was offered"))
 }
 
 fn Editor.book(edit self) {
@@ -175,35 +188,68 @@ fn Editor.book(edit self) {
   @change(@ads + [Ad { booking, place: :slip }])
 }
 
+fn Editor.sell(edit self, index: Int) {
+  sold_for = sold_for_choices[@rng.below(10)]
+  @tab.press_in(ad(@name(index)), "enter")
+  @tab.click("Sold for")
+  @tab.click(wording.choice(sold_for))
+  var sold = copy @ads
+  sold[index].booking.sold_for = sold_for
+  if page_of(sold[index]) is some(page) and not plain.is_sold_for(sold[index], page) {
+    sold[index].place = :slip
+  }
+
+  @change(sold)
+}
+
+// The figure is near the page's news, so that it's sometimes refused, and otherwise matters.
+fn Editor.keep(edit self, page: Int) {
+  news = plain.news(@ads, page)
+  inches = news + 2 - @rng.below(10)
+  type_keep(@tab, page, "{inches}")
+  if 0 <= inches <= news and inches != @keeps[page - 1] {
+    @begin_step()
+    @keeps[page - 1] = inches
+  }
+}
+
+// If the pointer has been resting on it, a button's tooltip has the same words.
+fn button(label: Str) -> Text { role(:button, label) }
+
 fn Editor.undo(edit self) {
-  expect @tab.is_disabled("Undo") == @earlier.is_empty()
+  expect @tab.is_disabled(button("Undo")) == @earlier.is_empty()
   version = @earlier.pop() else return
-  @tab.click("Undo")
-  @later.push(replace(edit @ads, version))
+  @tab.click(button("Undo"))
+  @later.push((@ads, @keeps))
+  (@ads, @keeps) = version
 }
 
 fn Editor.redo(edit self) {
-  expect @tab.is_disabled("Redo") == @later.is_empty()
+  expect @tab.is_disabled(button("Redo")) == @later.is_empty()
   if @later.is_empty() { @undo() }
   version = @later.pop() else return
-  @tab.click("Redo")
-  @earlier.push(replace(edit @ads, version))
+  @tab.click(button("Redo"))
+  @earlier.push((@ads, @keeps))
+  (@ads, @keeps) = version
 }
 
 fn Editor.drop(edit self, index: Int, place: Place) {
-  if not plain.fits(@ads, index, place) {
+  moved = plain.dropped(@ads, index, place, @keeps) else {
     @bad_drops += 1
     return
   }
 
   @good_drops += 1
-  var moved = copy @ads
-  moved[index].place = place
   @change(moved)
 }
 
 fn Editor.change(edit self, take changed: List<Ad>) {
   if changed == @ads { return }
-  @earlier.push(replace(edit @ads, changed))
+  @begin_step()
+  @ads = changed
+}
+
+fn Editor.begin_step(edit self) {
+  @earlier.push((@ads, @keeps))
   @later.clear()
 }

@@ -2,7 +2,7 @@ import test_tabs { BrowserTab, css, open_tab, wait }
 import ./dummy { Dummy }
 import ./helpers { add, at }
 import ./page_helpers {
-  ad, book_as, drag_to, drawn_on, has_toast, keeps, news_by_page, place, sample_news, set_keep,
+  ad, book_as, drag_to, drawn_on, has_toast, keeps, news_by_page, place, sample_news, type_keep,
   status,
 }
 import ./proofreading { open_with }
@@ -11,7 +11,7 @@ with test_tabs
 
 test "a page takes ads until it has just the news that it keeps" {
   tab = open_with(Dummy())
-  set_keep(tab, 3, "48")
+  type_keep(tab, 3, "48")
   expect status(tab) == "Page 3 keeps 48 for news."
   book_as(tab, "Dunn Feed", 3, 4)
   book_as(tab, "Ives Piano", 1, 1)
@@ -34,19 +34,19 @@ test "a page takes ads until it has just the news that it keeps" {
 
   for text in ["49", "−1", "-1", "12.5", "many", "", "9".repeat(30)] {
     wait(10s)
-    set_keep(tab, 3, text)
+    type_keep(tab, 3, text)
     expect keeps(tab) == "0 0 48 0 0 0 0 0"
     expect has_toast(tab, "from 0 to the page's news, which is 48. Page 3 still keeps 48.")
   }
 
-  set_keep(tab, 3, " 47 ")
+  type_keep(tab, 3, " 47 ")
   drag_to(tab, "Ives", 3, 4.5, 11.5)
   expect news_by_page(tab) == "60 60 47 60 60 60 60 60"
 }
 
 test "a figure is one step of Undo, even from its field, and an unchanged one is none" {
   tab = open_tab("/")
-  for text in ["00", "61", "40", "040"] { set_keep(tab, 5, text) }
+  for text in ["00", "61", "40", "040"] { type_keep(tab, 5, text) }
   tab.press("ctrl+z")
   expect keeps(tab) == "0 0 0 0 0 0 0 0" and tab.is_disabled("Undo")
   tab.press("ctrl+shift+z")
@@ -75,11 +75,11 @@ test "with an ad picked up, a click on Keep isn't a drop, and its digits don't c
 
 test "the figures outlast the ads, until the sample week is brought back" {
   tab = open_tab("/")
-  set_keep(tab, 3, "48")
+  type_keep(tab, 3, "48")
   for control in ["Start over", "Put every ad back on the slip"] { tab.click(control) }
   expect keeps(tab) == "0 0 48 0 0 0 0 0"
   for control in ["Start over", "Begin a week with no bookings"] { tab.click(control) }
-  set_keep(open_tab("/"), 1, "60")
+  type_keep(open_tab("/"), 1, "60")
   tab.click("Replace it")
   expect keeps(tab) == "60 0 48 0 0 0 0 0" and tab.count(css(".ad")) == 0
   for control in ["Start over", "Bring back the sample week"] { tab.click(control) }
@@ -94,17 +94,17 @@ test "Gather is offered only where the sold positions and the figures allow" {
   _ = add(edit dummy, 5, 6, at(8, 0, 6), ink: :color, sold_for: :page(8), name: "Hovland Market")
   tab = open_with(dummy)
   expect offers(tab) == ["2 + 7"]
-  set_keep(tab, 1, "60")
-  set_keep(tab, 8, "25")
+  type_keep(tab, 1, "60")
+  type_keep(tab, 8, "25")
   expect offers(tab).is_empty()
-  set_keep(tab, 8, "24")
+  type_keep(tab, 8, "24")
   tab.click(css("#side-2 .gather"))
   expect drawn_on(tab, 8, ad("Al")) == "0 3 2 3"
 }
 
 test "the totals fit their page in any window" {
   tab = open_tab("/")
-  set_keep(tab, 7, "46")
+  type_keep(tab, 7, "46")
   for (width, height) in [
     (320, 640), (360, 740), (740, 600), (992, 700), (1180, 700), (1280, 720), (1440, 900),
   ] {

@@ -2,7 +2,8 @@
 import test_tabs { css, open_tab, wait }
 import ./helpers { older_save }
 import ./page_helpers {
-  ad, book_ad, news_by_page, open_with_older, open_with_save, place, sample_news, status, totals,
+  ad, book_ad, keeps, news_by_page, open_with_older, open_with_save, place, sample_news, status,
+  totals,
 }
 
 with test_tabs
@@ -125,4 +126,11 @@ test "a save that has no ids left can't be read, and is kept when she books an a
   expect news == sample_news
   expect note == "The saved dummy couldn't be read, so this is the sample week."
   expect tab.is_visible("11 to place") and tab.stored(:unsent, "dummy.unread") == spent
+}
+
+test "a save from before positions and Keep has every ad sold for anywhere, and nothing kept" {
+  tab = if each(true, false) { open_with_older(older_save) } else { open_with_save(older_save) }
+  expect news_by_page(tab) == "60 54 60 60 60 60 60 60" and keeps(tab) == "0 0 0 0 0 0 0 0"
+  expect tab.texts(css("#slip li")) == ["VFW Bingo 1 col × 2 in Black"]
+  expect tab.attribute(ad("Al"), "aria-label") == "Al's, 2 col × 3 in, color, on page 2"
 }

@@ -93,7 +93,7 @@ pub fn book_ad(tab: BrowserTab, name: Str) {
   tab.press("enter")
 }
 
-pub fn set_keep(tab: BrowserTab, page: Int, text: Str) {
+pub fn type_keep(tab: BrowserTab, page: Int, text: Str) {
   tab.type("Keep for news on page {page}", text)
   tab.press("enter")
 }

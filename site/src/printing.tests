@@ -2,8 +2,8 @@ import test_tabs { BrowserTab, css, open_tab }
 import ./booking { Booking }
 import ./dummy { Dummy, Place }
 import ./grid { AdSize }
-import ./helpers { add, at, older_save }
-import ./page_helpers { ad, drag_to, hold_over, open_with_older, place, set_keep, totals }
+import ./helpers { add, at, older_save, promised_week }
+import ./page_helpers { ad, drag_to, hold_over, keeps, open_with_older, place, type_keep, totals }
 import ./proofreading { expect_form, expect_pages, open_with, saved_ads }
 
 with test_tabs
@@ -82,8 +82,8 @@ test "the widest totals and a long slip still print on one sheet" {
 test "the printed dummy shows each figure above 0, and not one that's still being typed" {
   paper = each(Paper.letter, Paper.a4)
   tab = open_tab("/")
-  set_keep(tab, 7, "46")
-  set_keep(tab, 2, "5")
+  type_keep(tab, 7, "46")
+  type_keep(tab, 2, "5")
   tab.type("Keep for news on page 2", "99")
   print(tab, paper: paper)
   expect tab.texts(css(":is(#page-1, #page-2, #page-7) dl")) == [
@@ -215,4 +215,32 @@ test "on the printed run sheet, only a name wraps, even if she turns the paper u
     for row in 1..=3 { expect is_one_line(tab, row) }
     expect not tab.overflows_horizontally(css("html, dialog, .entries, td"))
   }
+}
+
+test "a placed week keeps its promises through a reload, and prints them" {
+  paper = each(Paper.letter, Paper.a4)
+  tab = open_with(promised_week())
+  tab.click("Place the slip")
+  tab.reload()
+  expect keeps(tab) == "48 0 48 0 0 0 0 0"
+  print(tab, paper: paper)
+  expect_just_the_dummy(tab)
+  expect tab.bounding_box(css(".desk")).height <= F64(paper.height)
+  expect words(tab, ":is(#page-1, #page-3) .keep") == "Keep 48 Keep 48"
+  expect words(tab, ".placed:has(.pin) b") == "Bank Market Motors"
+  expect tab.is_visible(css(".pin")) and tab.is_visible("2 ads still on the slip")
+
+  tab.set_printing(false)
+  tab.click("Run sheet")
+  print(tab, paper: paper)
+  expect rows(tab) == [
+    "Bank 1 col 1–5, 10 in down 5 col × 2 in 10 Black Page 1",
+    "Diner 2 col 1–2, 8 in down 2 col × 4 in 8 Color",
+    "Books 6 col 1, 8 in down 1 col × 4 in 4 Black",
+    "Motors 7 col 3–5, 6 in down 3 col × 6 in 18 Color Right-hand",
+    "Market 8 col 1–5, 6 in down 5 col × 6 in 30 Color Page 8",
+    "Auction still on the slip 5 col × 7 in 35 Black Page 8",
+    "Realty still on the slip 5 col × 3 in 15 Black Page 3",
+  ]
+  for row in 0..7 { expect is_one_line(tab, row) }
 }

@@ -2,7 +2,7 @@
 // none of the program's own rules.
 import json
 import test_tabs { BoundingBox, BrowserTab, css }
-import ./booking { Booking, Ink }
+import ./booking { Booking, Ink, SoldFor }
 import ./dummy { Ad, Dummy }
 import ./grid { AdSize, Spot }
 import ./helpers { at, cells, page_of }
@@ -92,6 +92,7 @@ fn drawn_ads(tab: BrowserTab) -> List<Ad> {
   grids = boxes(tab, ".grid")
   names = tab.texts(css(".placed .artwork b"))
   in_color = boxes(tab, ".placed .artwork.in-color")
+  pinned = boxes(tab, ".placed .artwork:has(.pin)")
   var ads = List<Ad>()
   for index, box in boxes(tab, ".placed .artwork") {
     under = grids.find_where(grid => grid.overlaps(box)) else panic("an ad is drawn off the pages")
@@ -100,7 +101,8 @@ fn drawn_ads(tab: BrowserTab) -> List<Ad> {
     size = AdSize { columns: ruled(box.width, column), inches: ruled(box.height, inch) }
     ink: Ink = if in_color.has(box) { :color } else { :black }
     place = at(pages[under], ruled(box.x - grid.x, column), ruled(box.y - grid.y, inch))
-    ads.push(Ad { booking: Booking { advertiser: names[index], size, ink }, place })
+    sold_for: SoldFor = if pinned.has(box) { :page(pages[under]) } else { :anywhere }
+    ads.push(Ad { booking: Booking { advertiser: names[index], size, ink, sold_for }, place })
   }
 
   ads
@@ -121,11 +123,19 @@ fn ruled(pixels: F64, unit: F64) -> Int {
 fn line(booking: Booking) -> Text {
   name = booking.advertiser.words().list().join(" ")
   ink = if booking.ink == :color { "Color" } else { "Black" }
-  "{name} {booking.size.columns} col × {booking.size.inches} in {ink}"
+  sale = match booking.sold_for {
+    :anywhere => ""
+    :right_hand => " Sold for a right-hand page"
+    :page(page) => " Sold for page {page}"
+  }
+
+  "{name} {booking.size.columns} col × {booking.size.inches} in {ink}{sale}"
 }
 
+// A pin shows that an ad has a sold position, but not which.
 fn entry(ad: Ad) -> Text {
-  "{line(Booking { ..ad.booking, advertiser: "" })} {json.encode(ad.place)}"
+  shape = line(Booking { ..ad.booking, advertiser: "", sold_for: :anywhere })
+  "{shape} {json.encode(ad.place)} {ad.booking.sold_for != :anywhere}"
 }
 
 // On a page, a name may break after a hyphen, or be shortened.

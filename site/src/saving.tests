@@ -95,6 +95,8 @@ const errands: List<List<Text>> = [
   [css("#side-4 .gather")],
   [ad("Millers"), "Back to the slip"],
   [ad("Millers"), "Cancel booking"],
+  [ad("Millers"), "Sold for", "Page 2, Town"],
+  ["Place the slip"],
   ["Start over", "Put every ad back on the slip"],
   ["Start over", "Begin a week with no bookings"],
   ["Start over", "Bring back the sample week"],
