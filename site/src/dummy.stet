@@ -222,7 +222,8 @@ pub spec fn is_clear(dummy: Dummy, id: AdId, block: Block) -> Bool {
     and every other_id, other in dummy.ads { other_id == id or not other.is_in_the_way_of(block) }
 }
 
-// This calls none of the code that it judges, so that one slip can't change both.
+// So that one slip can't change both, this judges the margin and an overlap without the code's own
+// tests. `allows` and `news_around` are held to the rules by other claims.
 spec fn is_true_of(reason: Refusal, dummy: Dummy, id: AdId, place: Place) -> Bool {
   ad = dummy.ads.get(id) else return reason == :not_booked
   :page(spot) = place else return false

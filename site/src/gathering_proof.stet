@@ -1,6 +1,7 @@
 // What it means to gather a side, and the proof that the search overlooks no way to do it.
 import ./dummy { AdId, Dummy, has_same_terms, is_good_drop, is_same_apart_from }
 import ./grid { Spot }
+import ./news_proof { more_ads_leave_less_news }
 import ./press { Side, is_color, puts_color_on }
 
 pub spec fn paid_sides(dummy: Dummy, side: Side) -> [Side] {
@@ -45,7 +46,7 @@ pub spec fn lists_each_once(ids: [AdId], side: Side, dummy: Dummy) -> Bool {
   are_distinct(ids) and every id: AdId { ids.has(id) == puts_color_on(dummy, id, side) }
 }
 
-spec fn are_distinct(ids: [AdId]) -> Bool {
+pub spec fn are_distinct(ids: [AdId]) -> Bool {
   every later in 0..ids.size {
     every earlier in 0..later { ids[earlier] != ids[later] }
   }
@@ -104,12 +105,17 @@ pub proof fn gathering_is_moving_the_list(ids: [AdId], side: Side, before: Dummy
   }
 }
 
-// The ads that are waiting aren't on these sides, so they can't be in the first one's way.
+// The ads that are waiting aren't on these sides, so they can't be in the first one's way, and
+// moving them there only takes more news.
 pub proof fn each_way_begins_with_a_free_spot(ids: [AdId], sides: [Side], before: Dummy) {
   require ids.size > 0 and is_waiting(ids, sides, before)
   claim every after: Dummy {
     if has_moved(ids, sides, before, after) {
       after.ads.get(ids[0])?.place is some(:page(spot)) and is_room(before, ids[0], sides, spot)
+    }
+  } by {
+    if has_moved(ids, sides, before, after) and after.ads.get(ids[0])?.place is some(:page(spot)) {
+      more_ads_leave_less_news(before, after, ids[0], spot.page)
     }
   }
 }

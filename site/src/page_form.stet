@@ -11,7 +11,12 @@ import ./press
 import ./wording
 
 pub view PageForm(number: PageNumber) {
-  <article class="page" class.dimmed={hand.rules_out(number)} id="page-{number}" aria-label="Page {number}">
+  <article
+    class="page"
+    class.dimmed={hand.rules_out(number)}
+    id="page-{number}"
+    aria-label="Page {number}"
+  >
     <h3><span class="sr-only">"Page "</span><b>"{number}"</b>" {wording.section(number)}"</h3>
     <Stamp number={number}/>
     <div class="grid" id="grid-{number}">
