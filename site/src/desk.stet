@@ -135,7 +135,8 @@ pub fn latest() -> Dummy {
   @dummy
 }
 
-// Returns none if another tab has canceled the ad, or begun a week in which its id is another ad's.
+// Returns none if another tab has canceled the ad, changed what it's sold for, or begun a week in
+// which its id is another ad's.
 fn latest_with(id: AdId) -> Dummy? {
   seen = copy @dummy
   now = latest()

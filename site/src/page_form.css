@@ -63,7 +63,7 @@ dl { display: flex; container-type: inline-size; gap: 0; margin: 0.4rem -1px 0; 
 dl div { display: flex; align-items: center; justify-content: space-between; gap: 0.1rem; padding: 0 0.2rem; }
 dl div + div { border-left: 1px solid var(--ink); }
 .for-news { flex: 1; background: var(--highlight); }
-dt, label { font: var(--label); line-height: 0.95; text-transform: uppercase; color: var(--pencil); }
+dt, label { font: var(--label); line-height: 0.95; text-transform: uppercase; text-wrap: balance; color: var(--pencil); }
 dd { min-width: 2ch; margin: 0; font: 0.9rem/1.4rem var(--typewriter); text-align: right; color: var(--pen); }
 .news-inches { font-size: 1.05rem; font-weight: bold; }
 
