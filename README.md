@@ -14,18 +14,19 @@ A page is 5 columns by 12 inches. Pages 1 to 4 run along the top and 5 to 8 back
 
 - **Move an ad** by dragging it, or click or tap it and then its new place on a page, or Back to the slip. A finger rests on an ad to drag it. From the keyboard, Enter picks it up, 1 to 8 choose a page, the arrows move it, and Enter puts it down. Escape leaves it where it was, and Delete sends it to the slip.
 - **Ads snap to the rules.** One that hangs over the margin by less than a column or an inch is pulled in, and one that's further out is refused.
-- **An ad is sold for** anywhere, a right-hand page (1, 3, 5 or 7) or one page. Any other page is dimmed while you hold the ad, and refuses it, with this reason before any other. You choose when you book it, or later with the ad picked up. If the change rules out its page, it goes to the slip. The slip, the tooltip and the run sheet give a sold position, and on a page the ad has a pin.
-- **Keep** is the column inches that a page keeps for news: a whole number from 0 to its present news. A drop that would leave less is refused, with this reason after any other. The figures outlast clearing the pages and beginning a week with no bookings. The sample week has none.
+- **An ad is sold for** anywhere, a right-hand page (1, 3, 5 or 7) or one page. Any other page is dimmed while you hold the ad, and refuses it, with this reason before any other. You choose when you book it, or later with the ad picked up, by the Sold for button or the S key. A change puts the ad down, and sends it to the slip if its page is ruled out. The slip, the tooltip and the run sheet give a sold position, and on a page the ad has a pin.
+- **Keep** is the column inches that a page keeps for news: a whole number from 0 to its present news. Enter or leaving the field sets it, and Escape takes back what you typed. Anything else, even a blank, is refused. A drop that would leave less news is refused, with this reason after any other. A click on Keep isn't a drop. The figures outlast clearing the pages and beginning a week with no bookings. Bringing back the sample week clears them, and asks first only if there are bookings.
 - **While you hold a color ad,** each side says what it would add to the charge, or save, unless both of its pages are dimmed.
-- **Place the slip** takes the waiting ads one at a time: those sold for one page, then right-hand ones, then the rest, and within each group color before black, then wider, then deeper, then earlier on the slip. On each page it considers the lowest free spot that's nearest the outside edge. Of the pages that would take the ad, it prefers a side that's color by then (for a color ad), then any but the front, then a spot with no open space directly under the ad, then the most news beyond the Keep, then the higher number. An ad that no page takes stays on the slip.
+- **Place the slip** takes the waiting ads one at a time: those sold for one page, then right-hand ones, then the rest, and within each group color before black, then wider, then deeper, then earlier on the slip. On each page it considers the lowest free spot that's nearest the outside edge. Of the pages that would take the ad, it prefers a side that's color by then (for a color ad), then any but the front, then a spot with no open space directly under the ad, then the most news beyond the Keep, then the higher number. An ad that no page takes stays on the slip. It never goes back on a choice, so you may find an arrangement that fits more ads or costs less.
 - **Gather** moves a side's color ads to sides that are already paid for, using the front page last. It's offered when it finds room for them all, where room is a spot that would take the drop, so it obeys sold positions and Keep. It never shifts other ads, and with three or more to move it gives up after 480 retries, so you may find a saving that it doesn't. It says nothing when it gives up, and just makes no offer.
-- **An ad's words** break only at a space or a hyphen. Its name comes first, with its size if it's at least 2 inches deep, columns first, as "2×3". Its slogan and picture are each whole or left out. A name that doesn't fit is set smaller, down to about 7 points on paper, and then shortened with "…". Its tooltip and the run sheet keep it whole.
+- **An ad's words** break only at a space or a hyphen. Its name comes first, with its size if it's at least 2 inches deep, columns first, as "2×3". Its slogan and picture are each whole or left out. A name that doesn't fit is set smaller, down to about 7 points on paper, and then shortened with "…". Its tooltip and the run sheet keep it whole. In an ad that's 1 inch deep, a pin takes some of the name's room.
 - **Book an ad** on the slip. To cancel a booking, click the ad and then Cancel booking.
-- **The run sheet** lists every booking and its position. It can be printed, and so can the dummy, which takes one sheet of letter or A4 and says how many ads are still on the slip, if any. On the printed run sheet, only a name may wrap. Printing leaves a held ad where it was.
+- **The run sheet** lists every booking and its position, and under Sold for is blank for an ad that can go anywhere. It can be printed, and so can the dummy, which takes one sheet of letter or A4, shows each Keep above 0, and says how many ads are still on the slip, if any. On the printed run sheet, only a name may wrap. Printing leaves a held ad where it was.
 
 The dummy is saved in this browser, and a change that was saved two seconds before a crash outlasts it. After a crash the page may show an earlier week for a moment, and then says that it has brought your changes back. They replace anything that's done in that moment. Undo lasts until the page is reloaded, or another tab changes the dummy. The browser asks before you leave work that isn't saved, or a booking that you're typing.
 
 - **A week that an older version of the page saved** opens as you left it, and your first change moves it to where older versions don't look. A tab that still has an older version then shows the sample week, and should be reloaded. What's saved there afterward doesn't reach the dummy, and an open tab of this version says so.
+- **The version just before positions and Keep** saves in the same place as this one, and doesn't know them. A change in a tab that still has it resets them all to Anywhere and 0, so reload such tabs after the update.
 - **If the browser's storage is full,** you can go on working. A warning appears, and the note above the pages begins "Not saved" until a change is saved. If another tab saves meanwhile, its dummy is the one that's kept. This tab then can't save until it's reloaded, and says so, and you have to redo its changes.
 - **If the save can't be read,** or breaks a rule, the page says so and opens the sample week. Your next change copies the old text to the storage key `dummy.unread`, in Stet's `:unsent` area, from which only a programmer can recover it. If it's damaged while the page is open, your week stays, and is marked "Not saved" until your next change.
 
@@ -41,8 +42,11 @@ These are proved, for every dummy:
 | Rule | Where, in site/src |
 |-|-|
 | No ad overlaps another or crosses the margin, so no space is sold twice. | grid, dummy |
-| A move to a page succeeds exactly when the ad fits there. A refused move changes nothing and gives a true reason, and a good one moves only that ad. | dummy |
-| Moving ads, clearing the pages and gathering never lose or add a booking, or change its size or ink. Booking or canceling an ad leaves the others alone. | dummy, gathering |
+| No ad is on a page that it wasn't sold for, and no page has less news than it keeps. | booking, dummy, news |
+| A move to a page succeeds exactly when the ad was sold for it, fits there, and leaves the news that it keeps. With Anywhere and a Keep of 0, fitting is enough. A refused move changes nothing and gives a true reason, with the sold position first and Keep last. A good one moves only that ad. | dummy, news_proof |
+| A page's Keep can be set to just the numbers from 0 to its news, which changes nothing else. Booking, canceling, moving, clearing the pages, gathering, placing the slip and beginning a week with no bookings leave the figures. | dummy, gathering, placing |
+| Changing what an ad is sold for sends it to the slip exactly when its page is ruled out, and changes nothing else. | dummy |
+| Moving ads, clearing the pages, gathering and placing the slip never lose or add a booking, or change its size, ink or sold position. Booking or canceling an ad leaves the others alone. | dummy, gathering, placing |
 | A side counts as color exactly when either of its pages holds a color ad. Both of its pages then print in color, and it's charged for once. | press |
 | The list of color pages has just the pages that hold a color ad and their partners, once each and in order. The charge is for just those pages. | press |
 | A side's quote for a color ad is what the charge changes by, wherever on that side the ad lands. It doesn't say that there's room. | press |
@@ -50,22 +54,26 @@ These are proved, for every dummy:
 | The paper's ad inches are the booked sizes of the ads on its pages, and its news inches are the rest of its 480. The ads' share is rounded to the nearest percent. | news, news_proof |
 | The search for an ad's free spots on a page finds all of them, and no others. | aiming |
 | When Gather finds a way, just that side turns black and the charge falls by $240. Only that side's color ads move, and none goes to the slip. | gathering |
-| Gather frees a side that has one or two color ads exactly when they fit on the other color sides, around the ads that are there. With more, the same holds unless it gives up. | gathering, gathering_proof |
+| Gather frees a side that has one or two color ads exactly when they fit on the other color sides, around the ads that are there, on pages that they were sold for and within each Keep. With more, the same holds unless it gives up. | gathering, gathering_proof |
 | However many ads there are, Gather gives up only after it has met one with no room. It always frees a side if each of its color ads would have room, wherever the others went. | gathering, gathering_proof |
-| Booking an ad or moving one on the dummy, Gather, and working out the stamps, the quotes and the figures never panic. That Gather has enough stack is only tested, on the fullest side. | dummy, gathering, press, news |
+| Place the slip never moves a placed ad, and no page would take an ad that it leaves waiting. | placing, placing_proof |
+| It turns a side color only for an ad that no side in color by then would take. When it's done, each side that it turned has a color ad that fits on no side that was color before. | placing, placing_proof |
+| Booking an ad or moving one on the dummy, changing its position, setting a Keep, Place the slip, Gather, and working out the stamps, the quotes and the figures never panic. That Gather has enough stack is only tested, on the fullest side. | dummy, placing, gathering, press, news |
 
 Every booking is on one page or on the slip, because its type has room for just one place.
 
-The proofs stop at those files' answers, and say nothing about the handlers that call them or about what's drawn. Apart from the last row, they don't cover a call that panics.
+The proofs stop at those files' answers, and say nothing about the handlers that call them or about what's drawn. Apart from the last row, they don't cover a call that panics. Those about Place the slip also rely on claims of Stet's library that are assumed, and not proved.
 
-A save is checked at run time, as it's read, for ads that overlap, cross the margin or have an impossible size or page, and for a `next_id` that can go no higher.
+A save is checked at run time, as it's read, for ads that overlap, cross the margin or have an impossible size or page, for an ad on a page that it wasn't sold for, for a Keep that's below 0 or above its page's news, and for a `next_id` that can go no higher.
 
 These are only tested:
 
-- **What's drawn.** proofreading.tests measures the ads on the screen. It checks that each booking shows once, at its size and in its ink, and that the stamps, the penciled depths and the totals agree with those ads. That's done during random use, for every size of ad, and on paper.
-- **How an ad's words are set.** test/lettering.mjs measures each letter of awkward names in every size of ad, in two windows and on paper. The fitting goes by a table of the widths of Times and Arial Narrow, and was measured with their Liberation twins. It takes letters of other scripts to be wide, so it may shorten such a name early.
+- **What's drawn.** proofreading.tests measures the ads on the screen. It checks that each booking shows once, at its size, in its ink and with a pin if it has a sold position, and that the stamps, the penciled depths and the totals agree with those ads. That's done during random use, for every size of ad, and on paper.
+- **How an ad's words are set.** test/lettering.mjs measures each letter of awkward names in every size of ad, with a pin and without, in two windows and on paper. The fitting goes by a table of the widths of Times and Arial Narrow, and was measured with their Liberation twins. It takes letters of other scripts to be wide, so it may shorten such a name early.
 - **What a gesture does.** gestures.tests makes four fixed runs of random drags, clicks, keys and buttons, and proofreads the page against a plain list after each one. Touch is only tested by examples, and keeping the outline in sight only with a small ad.
 - **Which way Gather chooses,** and that it goes on trying after it has met an ad with no room, when there are three or more. It's compared with a plain version that tries every arrangement.
+- **The order in which Place the slip takes the ads, and which spot it chooses,** beyond the rule about color. It's compared with a plain version. test/speed.mjs checks that six kinds of week with sixty ads each take under a second.
+- **Which pages are dimmed,** which sides give a quote, and reading what's typed in Keep.
 - **Printing** the dummy and the run sheet. The tests turn on the print styles, so they cover neither the Print buttons nor where the run sheet breaks between sheets.
 - **Saving,** full storage, unreadable saves, Undo, and two tabs at once. saving.tests draws runs of these, and checks that no saved booking is lost unasked, and that a tab says when it has unsaved work.
 - **Crashes, and older saves.** test/crash.mjs kills a real Chromium two seconds after a booking, and after the first change to an older save. For the other buttons, saving.tests undoes the storage that a crash can. A power cut hasn't been tried.
@@ -73,7 +81,7 @@ These are only tested:
 
 ## The code
 
-The rules are in grid, booking, dummy, press, news, gathering, aiming, wording, typesetting and ad_layout, which have no vars or views. desk holds the saved dummy, and hand holds the ad that's being moved, which drag, pick and keys steer. An ad keeps its place until a drop succeeds, so a bad drop has nothing to undo. Most other files are views, each beside its style sheet.
+The rules are in grid, booking, dummy, press, news, gathering, placing, aiming, wording, typesetting and ad_layout, which have no vars or views. desk holds the saved dummy, and hand holds the ad that's being moved, which drag, pick and keys steer. An ad keeps its place until a drop succeeds, so a bad drop has nothing to undo. Most other files are views, each beside its style sheet.
 
 It uses Stet's look, icons, dialog, menus, toasts, tooltips, shortcuts, extra/undo, extra/data_table and extra/sortable/dragging. These parts were left:
 
