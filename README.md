@@ -18,7 +18,7 @@ A page is 5 columns by 12 inches. Pages 1 to 4 run along the top and 5 to 8 back
 - **Keep** is the column inches that a page keeps for news: a whole number from 0 to its present news. Enter or leaving the field sets it, and Escape takes back what you typed. Anything else, even a blank, is refused. A drop that would leave less news is refused, with this reason after any other. A click on Keep isn't a drop. The figures outlast clearing the pages and beginning a week with no bookings. Bringing back the sample week clears them, and asks first only if there are bookings.
 - **While you hold a color ad,** each side says what it would add to the charge, or save, unless both of its pages are dimmed.
 - **Place the slip** takes the waiting ads one at a time: those sold for one page, then right-hand ones, then the rest, and within each group color before black, then wider, then deeper, then earlier on the slip. On each page it considers the lowest free spot that's nearest the outside edge. Of the pages that would take the ad, it prefers a side that's color by then (for a color ad), then any but the front, then a spot with no open space directly under the ad, then the most news beyond the Keep, then the higher number. An ad that no page takes stays on the slip. It never goes back on a choice, so you may find an arrangement that fits more ads or costs less.
-- **Gather** moves a side's color ads to sides that are already paid for, using the front page last. It's offered when it finds room for them all, where room is a spot that would take the drop, so it obeys sold positions and Keep. It never shifts other ads, and with three or more to move it gives up after 480 retries, so you may find a saving that it doesn't. It says nothing when it gives up, and just makes no offer.
+- **Gather** moves a side's color ads to sides that are already paid for, using the front page last. It's offered when it finds room for them all, where room is a spot that would take the drop, so it obeys sold positions and Keep. It never shifts other ads, and with three or more to move it gives up after 480 retries, so you may find a saving that it doesn't, more often when the Keep figures are tight. It says nothing when it gives up, and just makes no offer.
 - **An ad's words** break only at a space or a hyphen. Its name comes first, with its size if it's at least 2 inches deep, columns first, as "2×3". Its slogan and picture are each whole or left out. A name that doesn't fit is set smaller, down to about 7 points on paper, and then shortened with "…". Its tooltip and the run sheet keep it whole. In an ad that's 1 inch deep, a pin takes some of the name's room.
 - **Book an ad** on the slip. To cancel a booking, click the ad and then Cancel booking.
 - **The run sheet** lists every booking and its position, and under Sold for is blank for an ad that can go anywhere. It can be printed, and so can the dummy, which takes one sheet of letter or A4, shows each Keep above 0, and says how many ads are still on the slip, if any. On the printed run sheet, only a name may wrap. Printing leaves a held ad where it was.

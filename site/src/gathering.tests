@@ -111,7 +111,27 @@ test "Gather leaves each page what it keeps, counting all the ads that it moves"
 test "Gather agrees with the plain version about sold positions and Keep" (week: Week) {
   dummy = week.dummy()
   for side in Side.all {
-    expect gather(dummy, side)?.ads.values()
-      == plain.gather(dummy.ads.values(), side.low, keeps: dummy.keeps)
+    ads = dummy.ads.values()
+    after = gather(dummy, side) catch _ {
+      // It may give up on three ads or more, where the plain version could take years.
+      color_pages = ads.filter(ad => ad.booking.ink == :color).filter_map(page_of)
+      expect color_pages.count(page => page == side.low or page == side.high) >= 3
+      continue
+    }
+
+    expect after?.ads.values() == plain.gather(ads, side.low, keeps: dummy.keeps)
   }
+}
+
+test "Gather gives up on three ads when Keep lets in only two, and moves them once it lets in all" {
+  var dummy = Dummy()
+  for place in [at(1, 0, 0), at(1, 1, 0), at(1, 0, 1), at(7, 0, 0)] {
+    _ = add(edit dummy, 1, 1, place, ink: :color)
+  }
+
+  dummy.set_keep(2, 59)
+  dummy.set_keep(7, 58)
+  expect gather(dummy, :outer_front) fails TooManyWays {}
+  dummy.set_keep(7, 57)
+  expect gather(dummy, :outer_front)?.ads.values().filter_map(page_of) == [7, 7, 2, 7]
 }
