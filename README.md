@@ -21,9 +21,11 @@ A page is 5 columns by 12 inches. Pages 1 to 4 run along the top and 5 to 8 back
 - **Gather** moves a side's color ads to sides that are already paid for, using the front page last. It's offered when it finds room for them all, where room is a spot that would take the drop, so it obeys sold positions and Keep. It never shifts other ads, and with three or more to move it gives up after 480 retries, so you may find a saving that it doesn't, more often when the Keep figures are tight. It says nothing when it gives up, and just makes no offer.
 - **An ad's words** break only at a space or a hyphen. Its name comes first, with its size if it's at least 2 inches deep, columns first, as "2×3". Its slogan and picture are each whole or left out. A name that doesn't fit is set smaller, down to about 7 points on paper, and then shortened with "…". Its tooltip and the run sheet keep it whole. In an ad that's 1 inch deep, a pin takes some of the name's room.
 - **Book an ad** on the slip. To cancel a booking, click the ad and then Cancel booking.
+- **Change booking,** or the C key, puts a picked ad down where it was and opens its details in the booking form. A placed ad grows or shrinks from its bottom outside corner, and one on the slip keeps its turn. A change is one step of Undo, and closing the form or saving it as it was is none. A blank name can't be saved.
+- **A changed ad that its page won't take** goes to the slip with its new details, as it does when Sold for rules its page out. That happens if it would cross the margin, overlap another ad or leave less news than the page keeps. The form warns you and says why before you save, and so does the note afterward. No other spot is tried, and no other ad is shifted. The ticket left this open: the change isn't refused, since the advertiser has ordered it either way.
 - **The run sheet** lists every booking and its position, and under Sold for is blank for an ad that can go anywhere. It can be printed, and so can the dummy, which takes one sheet of letter or A4, shows each Keep above 0, and says how many ads are still on the slip, if any. On the printed run sheet, only a name may wrap. Printing leaves a held ad where it was.
 
-The dummy is saved in this browser, and a change that was saved two seconds before a crash outlasts it. After a crash the page may show an earlier week for a moment, and then says that it has brought your changes back. They replace anything that's done in that moment. Undo lasts until the page is reloaded, or another tab changes the dummy. The browser asks before you leave work that isn't saved, or a booking that you're typing.
+The dummy is saved in this browser, and a change that was saved two seconds before a crash outlasts it. After a crash the page may show an earlier week for a moment, and then says that it has brought your changes back. They replace anything that's done in that moment. Undo lasts until the page is reloaded, or another tab changes the dummy. The browser asks before you leave work that isn't saved, a booking that you're typing, or one that you've altered in the form. If another tab changes or cancels a booking while you have it in the form, the form says so, and can't be saved.
 
 - **A week that an older version of the page saved** opens as you left it, and your first change moves it to where older versions don't look. A tab that still has an older version then shows the sample week, and should be reloaded. What's saved there afterward doesn't reach the dummy, and an open tab of this version says so.
 - **The version just before positions and Keep** saves in the same place as this one, and doesn't know them. A change in a tab that still has it resets them all to Anywhere and 0, so reload such tabs after the update.
@@ -36,6 +38,7 @@ These must always hold:
 
 - No ad is ever on a page that it wasn't sold for, and no page ever has less news than it keeps. A save that breaks either rule can't be read, and one from before these rules opens with Anywhere and 0 throughout.
 - Place the slip never moves a placed ad, and leaves one waiting only if no page would take it. It turns a side color only for an ad that no side already in color would take.
+- Changing a booking never adds or loses one, and leaves every other ad as it was. Changing only an ad's name, slogan, trade or ink never moves it.
 
 These are proved, for every dummy:
 
