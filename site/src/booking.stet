@@ -1,4 +1,4 @@
-// What an advertiser has ordered. Once it's made, only what it's sold for can change.
+// What an advertiser has ordered.
 import json { Json }
 import ./grid { AdSize, PageNumber }
 

@@ -195,6 +195,44 @@ pub fn Dummy.sell_for(edit self, id: AdId, sold_for: SoldFor) {
   }
 }
 
+// Gives an ad new details. If its page won't take it then, it goes to the slip, and this returns
+// why.
+pub fn Dummy.rebook(edit self, id: AdId, booking: Booking) -> ignorable Refusal? {
+  // No booking is added or lost, and each keeps its turn.
+  claim @ads.keys() == (old @ads).keys()
+  claim is_same_apart_from(id, self, old self) and @keeps == old @keeps
+  claim if (old @ads).has(id) { @ads.get(id)?.booking == booking } else { result == :not_booked }
+  claim if (old @ads).get(id)?.place == :slip { @ads.get(id)?.place == :slip and result is none }
+
+  // A placed ad keeps its corner exactly when the page has room for that, and she's told why if
+  // not.
+  claim every spot: Spot {
+    block = Block { spot, size: booking.size }
+    if (old @ads).get(id)?.block() is some(was) and has_same_corner(block, was) {
+      (result is none) == can_stay(old self, id, was, block, booking.sold_for)
+        and @ads.get(id)?.place == (if result is none { Place.page(spot) } else { :slip })
+        and if result is some(reason) { is_true_of(reason, self, id, :page(spot)) }
+    }
+  }
+
+  // New words or ink never move an ad, and one that's no wider or deeper never loses its page for
+  // lack of room.
+  claim if (old @ads).get(id) is some(was) and was.booking.sold_for == booking.sold_for {
+    (size, old_size) = (booking.size, was.booking.size)
+    (if size == old_size { @ads.get(id)?.place == was.place })
+      and if size.columns <= old_size.columns and size.inches <= old_size.inches {
+        @ads.get(id)?.block()?.spot.page == was.block()?.spot.page
+      }
+  }
+
+  claim never panics
+
+  block = (@ads.get(id) else return :not_booked).block()
+  @ads[id] = Ad { booking, place: :slip }
+  @move(id, :page((try block).spot_at_size(booking.size))) catch refusal { return refusal }
+  none
+}
+
 pub fn Dummy.clear_pages(edit self) {
   claim every _, ad in @ads { ad.place == :slip }
   claim has_same_terms(self, old self)
@@ -215,6 +253,25 @@ pub spec fn is_good_drop(dummy: Dummy, id: AdId, place: Place) -> Bool {
 spec fn news_after(dummy: Dummy, ad: Ad, page: PageNumber) -> Int {
   is_there = ad.place is :page(spot) and spot.page == page
   news_around(dummy.ads, page) - if is_there { 0 } else { ad.booking.size.area() }
+}
+
+// The same foot, and the same left edge on pages 2, 4, 6 and 8, or right edge on the others.
+spec fn has_same_corner(a: Block, b: Block) -> Bool {
+  a.spot.page == b.spot.page
+    and a.spot.top + a.size.inches == b.spot.top + b.size.inches
+    and if a.spot.page is 2 | 4 | 6 | 8 {
+      a.spot.left == b.spot.left
+    } else {
+      a.spot.left + a.size.columns == b.spot.left + b.size.columns
+    }
+}
+
+// The room that the ad took up before is its own to use again.
+spec fn can_stay(dummy: Dummy, id: AdId, was: Block, block: Block, sold_for: SoldFor) -> Bool {
+  page = was.spot.page
+  sold_for.allows(page)
+    and is_clear(dummy, id, block)
+    and news_around(dummy.ads, page) + was.size.area() - block.size.area() >= dummy.keeps[page - 1]
 }
 
 pub spec fn is_clear(dummy: Dummy, id: AdId, block: Block) -> Bool {

@@ -1,4 +1,5 @@
-import ./helpers { Drop, add, at, dummy_after }
+import ./helpers { Drop, Week, add, at, dummy_after }
+import ./plain
 
 test "an ad goes from the slip to a page, to another page, and back" {
   var dummy = Dummy()
@@ -110,5 +111,53 @@ test "a save in which a page keeps more than its news, or less than none, isn't 
   expect json.try_decode<Dummy>(saved) == dummy
   for figure in ["49", "-1", "12.5", "48,0", "9223372036854775807"] {
     expect json.try_decode<Dummy>(saved.replace("48", figure)) is none
+  }
+}
+
+fn sized(columns: grid.Columns, inches: grid.Inches, sold_for: SoldFor = :anywhere) -> Booking {
+  Booking { advertiser: "Someone", size: AdSize { columns, inches }, ink: :black, sold_for }
+}
+
+test "a changed ad keeps its foot, and the edge that's nearer the outside of its page" {
+  page = each(1..=8)
+  var dummy = Dummy()
+  id = add(edit dummy, 2, 3, at(page, 1, 4))
+  is_left_hand = [2, 4, 6, 8].has(page)
+  dummy.rebook(id, sized(3, 7))
+  expect dummy.ads.get(id)?.place == at(page, if is_left_hand { 1 } else { 0 }, 0)
+  dummy.rebook(id, sized(1, 1))
+  expect dummy.ads.get(id)?.place == at(page, if is_left_hand { 1 } else { 2 }, 6)
+}
+
+test "a changed ad that its page won't take goes to the slip, for the reason that a drop would get" {
+  (booking, reason) = each<(Booking, Refusal?)>(
+    (sized(5, 3, sold_for: :right_hand), Refusal.sold_for(:right_hand)),
+    (sized(5, 3), Refusal.crosses_margin),
+    (sized(2, 8), Refusal.crosses_margin),
+    (sized(4, 3), Refusal.overlaps(1)),
+    (sized(2, 5), Refusal.too_little_news(2, 49)),
+    (sized(3, 3, sold_for: :page(2)), none),
+  )
+  var dummy = Dummy()
+  _ = add(edit dummy, 1, 1, at(2, 4, 6))
+  id = add(edit dummy, 2, 3, at(2, 1, 4))
+  dummy.set_keep(2, 50)
+  expect dummy.rebook(id, booking) == reason
+  expect dummy.ads.get(id)
+    == Ad { booking, place: if reason is none { at(2, 1, 4) } else { :slip } }
+}
+
+test "changing an ad that isn't booked doesn't book it" {
+  var dummy = Dummy()
+  expect dummy.rebook(1, sized(1, 1)) == :not_booked and dummy == Dummy()
+}
+
+test "changing a booking agrees with a plain version" (week: Week, size: AdSize, sold: SoldFor?) {
+  before = week.dummy()
+  for index, id in before.ads.keys() {
+    booking = Booking { advertiser: "Changed", size, ink: :color, sold_for: sold else :anywhere }
+    var after = copy before
+    after.rebook(id, booking)
+    expect after.ads.values() == plain.rebooked(before.ads.values(), index, booking, before.keeps)
   }
 }

@@ -45,6 +45,16 @@ pub fn Block.overlaps(self, other: Block) -> Bool {
     and other.spot.top < @spot.top + @size.inches
 }
 
+// Where a block begins once it has grown or shrunk from its bottom outside corner. The outside is
+// the left of an even page, and the right of an odd one.
+pub fn Block.spot_at_size(self, size: AdSize) -> Spot {
+  Spot {
+    page: @spot.page,
+    left: if @spot.page % 2 == 0 { @spot.left } else { @spot.left + @size.columns - size.columns },
+    top: @spot.top + @size.inches - size.inches,
+  }
+}
+
 pub spec fn is_on_grid(cell: Spot) -> Bool { 0 <= cell.left < 5 and 0 <= cell.top < 12 }
 
 pub proof fn inside_means_every_cell_is_on_the_grid(block: Block, cell: Spot) {

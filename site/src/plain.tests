@@ -1,5 +1,5 @@
 // Placing ads as an editor would on squared paper, with none of the program's own rules.
-import ./booking { Ink }
+import ./booking { Booking, Ink }
 import ./dummy { Ad, Place }
 import ./grid { AdSize, Spot }
 import ./helpers { at, cells, page_of }
@@ -32,6 +32,24 @@ pub fn dropped(ads: [Ad], index: Int, place: Place, keeps: [Int]) -> List<Ad>? {
   moved[index].place = place
   page = page_of(moved[index]) else return moved
   if is_sold_for(ads[index], page) and news(moved, page) >= keeps[page - 1] { moved } else { none }
+}
+
+// The ads after a booking is changed. The ad's cell that's nearest the page's bottom outside corner
+// stays the same, or else it goes to the slip.
+pub fn rebooked(ads: [Ad], index: Int, booking: Booking, keeps: [Int]) -> List<Ad> {
+  var changed = ads.list()
+  changed[index] = Ad { booking, place: :slip }
+  page = page_of(ads[index]) else return changed
+  corner = corner_cell(ads[index], page)
+  place = corners(page).first_where(
+    each => fits(changed, index, each) and corner_cell(Ad { booking, place: each }, page) == corner
+  )
+  dropped(changed, index, place else Place.slip, keeps) else changed
+}
+
+fn corner_cell(ad: Ad, page: Int) -> Place? {
+  own = cells(ad).map(cell => Place.page(cell))
+  corners(page).first_where(cell => own.has(cell))
 }
 
 // A page's cells, from its bottom outside corner.
