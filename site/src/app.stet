@@ -1,6 +1,7 @@
 import widgets/dialog
 import widgets/toasts
 import widgets/tooltips
+import ./booking_form { BookingForm }
 import ./drag { DraggedAd }
 import ./keys
 import ./masthead { Masthead }
@@ -30,6 +31,9 @@ view Page() {
       <Toolbar/>
       <Sides/>
     </main>
+    if pick.changing is not none {
+      <BookingForm original={pick.changing} on.close={pick.close_booking()}/>
+    }
     <DraggedAd/>
     <dialog.ConfirmDialog/>
     <toasts.ToastList/>

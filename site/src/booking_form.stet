@@ -1,4 +1,4 @@
-// The form for a new booking, with a sketch of the ad beside it.
+// The form for a new booking or a change to one, with a sketch of the ad beside it.
 import router
 import widgets/dialog
 
@@ -6,17 +6,24 @@ import ./artwork { Artwork }
 import ./booking { Booking, Ink, Trade, sold_for_choices }
 import ./desk
 import ./grid { AdSize, Columns, Inches, page_columns, page_inches }
+import ./pick { Original }
 import ./wording
 
-pub view BookingForm(on.close) {
-  var advertiser = ""
-  var slogan = ""
-  var trade = Trade.shop
-  var columns: Columns = 2
-  var inches: Inches = 4
-  var ink = Ink.black
-  var sold_for_index = 0
+const blank = Booking { advertiser: "", size: AdSize { columns: 2, inches: 4 }, ink: :black }
 
+// With no `original`, the form books a new ad.
+pub view BookingForm(original: Original? = none, on.close) {
+  live start = original?.booking else blank
+  var advertiser = @start.advertiser
+  var slogan = @start.slogan
+  var trade = @start.trade
+  var columns: Columns = @start.size.columns
+  var inches: Inches = @start.size.inches
+  var ink = @start.ink
+  var sold_for_index: Int = sold_for_choices.find(@start.sold_for) else panic("each is a choice")
+
+  live is_new = original is none
+  live title = if @is_new { "Book an ad" } else { "Change a booking" }
   live draft = Booking {
     advertiser: @advertiser.trim(),
     slogan: @slogan.trim(),
@@ -27,21 +34,32 @@ pub view BookingForm(on.close) {
   }
 
   task guard_typing {
-    run while not @advertiser.is_blank() or not @slogan.is_blank()
+    run while @is_new and (not @advertiser.is_blank() or not @slogan.is_blank())
 
     await router.ask_before_leaving("Leave without booking this ad?")
   }
 
+  task guard_changes {
+    run while not @is_new and @draft != @start
+
+    await router.ask_before_leaving("Leave without saving these changes?")
+  }
+
   fn submit() {
-    id = desk.book(@draft)
-    Window.scroll_into_view("ad-{id}")
+    if original is some(was) {
+      desk.rebook(was.id, @draft)
+    } else {
+      id = desk.book(@draft)
+      Window.scroll_into_view("ad-{id}")
+    }
+
     on.close()
   }
 
   // This kind of dialog ignores a stray click outside it, which would lose what's been typed.
-  <dialog.AlertDialog aria-label="Book an ad" class="booking-form" on.close={on.close()}>
+  <dialog.AlertDialog aria-label={@title} class="booking-form" on.close={on.close()}>
     <form on.submit={submit()}>
-      <h2>"Book an ad"</h2>
+      <h2>{@title}</h2>
       <div class="fields">
         <label class="long">
           "Advertiser" <input maxlength="40" autocomplete="off" value={edit @advertiser}/>
@@ -85,7 +103,9 @@ pub view BookingForm(on.close) {
       <Sketch booking={@draft}/>
       <footer>
         <button type="button" on.click={on.close()}>"Close"</button>
-        <button class="primary" disabled={@advertiser.is_blank()}>"Add to the slip"</button>
+        <button class="primary" disabled={@advertiser.is_blank()}>
+          if @is_new { "Add to the slip" } else { "Save changes" }
+        </button>
       </footer>
     </form>
   </dialog.AlertDialog>

@@ -83,6 +83,12 @@ pub fn sell_for(id: AdId, sold_for: SoldFor) {
   save(changed, wording.resold(@dummy, changed, id, sold_for))
 }
 
+pub fn rebook(id: AdId, booking: Booking) {
+  var changed = latest_with(id) else return
+  refusal = changed.rebook(id, booking)
+  save(changed, wording.rebooked(@dummy, changed, id, refusal))
+}
+
 pub fn set_keep(page: PageNumber, inches: Int) {
   var changed = latest()
   changed.set_keep(page, inches)
@@ -135,8 +141,8 @@ pub fn latest() -> Dummy {
   @dummy
 }
 
-// Returns none if another tab has canceled the ad, changed what it's sold for, or begun a week in
-// which its id is another ad's.
+// Returns none if another tab has canceled the ad, changed its booking, or begun a week in which
+// its id is another ad's.
 fn latest_with(id: AdId) -> Dummy? {
   seen = copy @dummy
   now = latest()

@@ -12,6 +12,7 @@ pub type Action =
   | redo
   | let_go
   | to_slip
+  | change_booking
   | choose_sold_for
   | to_page(PageNumber)
   | nudge(columns: Int, inches: Int)
@@ -32,6 +33,7 @@ const while_picked: List<Command<Action>> = [
   Command { id: :nudge(0, 1), label: "An inch down", keys: "down" },
   Command { id: :to_slip, label: "Back to the slip", keys: "delete" },
   Command { id: :to_slip, label: "Back to the slip", keys: "backspace" },
+  Command { id: :change_booking, label: "Change its booking", keys: "c" },
   Command { id: :choose_sold_for, label: "Change what it's sold for", keys: "s" },
 ]
 
@@ -69,6 +71,7 @@ pub fn run(chosen: Action) {
     :redo => desk.step_forward()
     :let_go => if drag.is_under_way { drag.cancel() } else { hand.let_go() }
     :to_slip => pick.return_to_slip()
+    :change_booking => pick.open_booking()
     :choose_sold_for => menus.open_menu("sold-for")
     :to_page(page) => pick.aim_at_page(page)
     :nudge(columns, inches) => pick.nudge(columns, inches)

@@ -109,7 +109,7 @@ test "on a phone, taps change a position, and the buttons fit in their row" {
   tab.resize(each(320, 360), 740)
   tab.tap(ad("Millers"))
   boxes = tab.bounding_boxes(css("#toolbar button"))
-  expect boxes.size == 4 and boxes.all(box => box.y == boxes[0].y and box.x >= 0.0)
+  expect boxes.size == 5 and boxes.all(box => box.y == boxes[0].y and box.x >= 0.0)
   tab.tap("Sold for")
   tab.tap("Page 2, Town")
   expect tab.texts(css("#slip .sold")) == ["Sold for page 2"] and tab.is_visible("11 to place")

@@ -79,6 +79,23 @@ pub fn resold(before: Dummy, after: Dummy, id: AdId, sold_for: SoldFor) -> Text 
   text
 }
 
+// `refusal` says why the ad couldn't stay on its page.
+pub fn rebooked(before: Dummy, after: Dummy, id: AdId, refusal: Refusal?) -> Text {
+  var text = "{name(after, id)} is changed"
+  if refusal is some(reason) {
+    text += ", and is back on the slip: it {problem(after, reason)}"
+  } else if after.ads.get(id)?.block() is some(block) {
+    page = block.spot.page
+    text += ": page {page}, {position(block)}, leaves {news.news_inches(after, page)} for news"
+  } else {
+    text += ", and is still on the slip"
+  }
+
+  text += "."
+  for side in Side.all { text += color_change(side, before, after) }
+  text
+}
+
 pub fn keep_refused(dummy: Dummy, page: PageNumber) -> Text {
   "Keep has to be a whole number from 0 to the page's news, which is {news.news_inches(dummy, page)}."
     + " Page {page} still keeps {dummy.keep(page)}."

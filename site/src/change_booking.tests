@@ -1,0 +1,194 @@
+import test_tabs { BrowserTab, css, open_tab, wait }
+import ./page_helpers { ad, drawn_on, news_by_page, sample_news, status, totals }
+import ./proofreading { expect_form, saved_ads }
+import ./sample
+
+with test_tabs
+
+fn open_form(tab: BrowserTab, name: Str) {
+  wait(1s)  // Otherwise this could be taken for a double press.
+  tab.click(ad(name))
+  tab.click("Change booking")
+}
+
+fn set_size(tab: BrowserTab, columns: Int, inches: Int) {
+  tab.type("Columns wide", "{columns}")
+  tab.type("Inches deep", "{inches}")
+}
+
+fn change(tab: BrowserTab, name: Str, field: Str, text: Str) {
+  open_form(tab, name)
+  tab.type(field, text)
+  tab.click("Save changes")
+}
+
+fn resize(tab: BrowserTab, name: Str, columns: Int, inches: Int) {
+  open_form(tab, name)
+  set_size(tab, columns, inches)
+  tab.click("Save changes")
+}
+
+fn details(tab: BrowserTab) -> Text {
+  typed = [tab.value("Advertiser"), tab.value("Slogan (optional)")]
+  chosen = tab.texts(css("dialog option:checked"))
+  "{typed.join(" | ")} | {chosen.join(" | ")}"
+}
+
+test "an ad on a left-hand page grows up and to the right, in one step of Undo" {
+  tab = open_tab("/")
+  open_form(tab, "Lindqvist")
+  expect tab.texts(css("dialog h2, dialog button")) == ["Change a booking", "Close", "Save changes"]
+  expect details(tab) == "Lindqvist Hardware | Shovels are in | 2 | 4 | Black | Hardware | Anywhere"
+  set_size(tab, 3, 5)
+  tab.click("Save changes")
+  expect drawn_on(tab, 2, ad("Lindqvist")) == "0 7 3 5"
+  expect status(tab)
+    == "Lindqvist Hardware is changed: page 2, col 1–3, 7 in down, leaves 45 for news."
+  expect news_by_page(tab) == "50 45 54 54 60 56 46 30" and totals(tab).starts_with("85 ")
+  tab.click("Undo")
+  expect drawn_on(tab, 2, ad("Lindqvist")) == "0 8 2 4" and tab.is_disabled("Undo")
+  tab.click("Redo")
+  expect drawn_on(tab, 2, ad("Lindqvist")) == "0 7 3 5"
+}
+
+test "an ad on a right-hand page keeps its right edge, and the change is saved" {
+  tab = open_tab("/")
+  resize(tab, "Okafor", 3, 4)
+  expect drawn_on(tab, 3, ad("Okafor")) == "2 8 3 4"
+  expect news_by_page(tab) == "50 52 48 54 60 56 46 30"
+  resize(tab, "Okafor", 1, 2)
+  for _ in 0..2 {
+    expect drawn_on(tab, 3, ad("Okafor")) == "4 10 1 2"
+    expect news_by_page(tab) == "50 52 58 54 60 56 46 30"
+    tab.click("Run sheet")
+    expect tab.texts(css("tbody tr")).filter(row => row.starts_with("Okafor"))
+      == ["Okafor Dental 3 col 5, 10 in down 1 col × 2 in 2 Black"]
+    tab.reload()
+  }
+}
+
+test "a change of ink leaves the ad in place, and the stamps and the charge follow" {
+  tab = open_tab("/")
+  change(tab, "Sal", "Ink", "Color")
+  expect drawn_on(tab, 7, ad("Sal")) == "1 10 1 2"
+  expect status(tab)
+    == "Sal the Barber is changed: page 7, col 2, 10 in down, leaves 46 for news."
+      + " Pages 2 and 7 turn color: +$240."
+  expect tab.texts(css("#page-2 .stamp")) == ["Color with page 7"]
+  expect totals(tab).ends_with("$720 3 sides")
+  change(tab, "Petal", "Ink", "Black")
+  expect status(tab).ends_with(" Pages 4 and 5 turn black: −$240.")
+  expect totals(tab) == "78 16% | 402 | 1, 2, 7, 8 | $480 2 sides"
+}
+
+test "the keys alone change an ad on the slip, which keeps its turn" {
+  tab = open_tab("/")
+  var lines = tab.texts(css("#slip li"))
+  tab.press_in(ad("Attic"), "enter")
+  tab.press("c")
+  expect tab.is_focused("Advertiser") and tab.value("Advertiser") == "Attic Books"
+  tab.type("Advertiser", "Attic Books & Maps")
+  for key in "tab tab down tab up up tab down tab tab tab tab enter".words() { tab.press(key) }
+  lines[6] = "Attic Books & Maps 2 col × 2 in Color"
+  expect tab.texts(css("#slip li")) == lines and lines.size == 10
+  expect status(tab) == "Attic Books & Maps is changed, and is still on the slip."
+  expect totals(tab).ends_with("$480 2 sides") and tab.is_focused(ad("Attic"))
+}
+
+test "the form shows a sold position, and a change keeps it" {
+  tab = open_tab("/")
+  for control in [ad("Hovland"), "Sold for", "Page 8, Back"] { tab.click(control) }
+  open_form(tab, "Hovland")
+  expect details(tab).ends_with("5 | 6 | Color | Grocer | Page 8, Back")
+  set_size(tab, 3, 4)
+  tab.type("Slogan (optional)", "Cider is in")
+  tab.click("Save changes")
+  expect drawn_on(tab, 8, ad("Hovland")) == "0 8 3 4"
+  expect tab.attribute(ad("Hovland"), "aria-label")
+    == "Hovland Market, 3 col × 4 in, color, sold for page 8, on page 8"
+  expect tab.texts(css(".placed:has(.pin)")) == ["Hovland Market Cider is in 3×4"]
+  expect news_by_page(tab) == "50 52 54 54 60 56 46 48"
+}
+
+test "saving the form as it was, or closing it, changes nothing" {
+  tab = open_tab("/")
+  open_form(tab, "Town Clerk")
+  tab.click("Save changes")
+  open_form(tab, "Town Clerk")
+  tab.type("Ink", "Color")
+  tab.click("Close")
+  open_form(tab, "Town Clerk")
+  expect details(tab) == "Town Clerk | Dog tags due | 2 | 2 | Black | Public notice | Anywhere"
+  tab.type("Advertiser", each("", "  "))
+  tab.press("enter")
+  expect tab.is_disabled("Save changes")
+  tab.click("Close")
+  expect_form(tab, sample.week().ads.values())
+  expect tab.is_disabled("Undo") and tab.stored(:unsent, "dummy") is none
+  expect tab.is_focused(ad("Town Clerk"))
+  tab.click("Book an ad")
+  expect tab.texts(css("dialog h2, dialog button")) == ["Book an ad", "Close", "Add to the slip"]
+  expect details(tab) == " |  | 2 | 4 | Black | Shop | Anywhere"
+}
+
+test "she's asked before she leaves the page, only once she has altered something" {
+  (field, text) = each(
+    ("Advertiser", ""),
+    ("Slogan (optional)", ""),
+    ("Columns wide", "3"),
+    ("Inches deep", "3"),
+    ("Ink", "Color"),
+    ("Trade", "Bank"),
+    ("Sold for", "Page 6, Records"),
+  )
+  tab = open_tab("/")
+  open_form(tab, "Town Clerk")
+  tab.reload()
+  expect tab.browser_messages().is_empty()
+  open_form(tab, "Town Clerk")
+  tab.type(field, text)
+  tab.reload()
+  expect tab.browser_messages() == ["Leave site?"]
+}
+
+test "a change is made where the ad is, and not where it was being aimed" {
+  tab = open_tab("/")
+  tab.press_in(ad("Okafor"), "enter")
+  for key in ["5", "c"] { tab.press(key) }
+  tab.type("Trade", "Bank")
+  tab.click("Save changes")
+  var ads = sample.week().ads.values()
+  ads[2].booking.trade = :bank
+  expect saved_ads(tab) == ads and tab.count(css(".landing")) == 0
+  tab.reload()
+  expect tab.browser_messages().is_empty()
+}
+
+test "C needs a picked ad, and the dummy's keys don't act behind the form" {
+  tab = open_tab("/")
+  change(tab, "Okafor", "Inches deep", "4")
+  tab.press("c")
+  tab.press("enter")
+  tab.press("ctrl+c")
+  expect tab.count(css("dialog")) == 0
+  for key in ["c", "5", "delete", "ctrl+z", "escape"] { tab.press(key) }
+  expect news_by_page(tab) == "50 52 52 54 60 56 46 30" and tab.count(css("dialog")) == 0
+}
+
+test "on a phone, taps change a booking, and the buttons hold their labels" {
+  width = each(320, 360, 414)
+  tab = open_tab("/")
+  tab.resize(width, 740)
+  tab.tap(ad("Millers"))
+  toolbar = tab.bounding_box(css("#toolbar"))
+  for box in tab.bounding_boxes(css("#toolbar button")) {
+    expect 0.0 <= box.x and box.x + box.width <= F64(width)
+    expect box.y + box.height <= toolbar.y + toolbar.height
+  }
+
+  expect not tab.overflows_horizontally(css("html, #toolbar button"))
+  tab.tap("Change booking")
+  tab.type("Inches deep", "3")
+  tab.tap("Save changes")
+  expect drawn_on(tab, 1, ad("Millers")) == "0 9 5 3"
+}
