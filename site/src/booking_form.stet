@@ -101,6 +101,9 @@ pub view BookingForm(original: Original? = none, on.close) {
         </label>
       </div>
       <Sketch booking={@draft}/>
+      if original is some(was) {
+        <p class="warning" role="status">{wording.warning(desk.dummy, was.id, @draft)}</p>
+      }
       <footer>
         <button type="button" on.click={on.close()}>"Close"</button>
         <button class="primary" disabled={@advertiser.is_blank()}>

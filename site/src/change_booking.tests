@@ -1,5 +1,5 @@
 import test_tabs { BrowserTab, css, open_tab, wait }
-import ./page_helpers { ad, drawn_on, news_by_page, sample_news, status, totals }
+import ./page_helpers { ad, drawn_on, news_by_page, sample_news, status, totals, type_keep }
 import ./proofreading { expect_form, saved_ads }
 import ./sample
 
@@ -191,4 +191,38 @@ test "on a phone, taps change a booking, and the buttons hold their labels" {
   tab.type("Inches deep", "3")
   tab.tap("Save changes")
   expect drawn_on(tab, 1, ad("Millers")) == "0 9 5 3"
+}
+
+fn warning(tab: BrowserTab) -> Text { tab.texts(css("dialog .warning")).join("") }
+
+test "a change that the page won't take sends the ad to the slip, and she's warned first" {
+  (field, text, problem) = each(
+    ("Columns wide", "4", "would overlap Sal the Barber"),
+    ("Inches deep", "6", "would leave 40 for news, and page 7 keeps 43"),
+    ("Sold for", "Page 2, Town", "was sold for page 2"),
+  )
+  tab = open_tab("/")
+  type_keep(tab, 7, "43")
+  open_form(tab, "Dunn")
+  tab.type("Inches deep", "5")
+  expect warning(tab) == ""
+  tab.type(field, text)
+  expect warning(tab) == "Saving sends this ad back to the slip, since it {problem}."
+  tab.click("Save changes")
+  expect status(tab) == "Dunn Feed & Seed is changed, and is back on the slip: it {problem}."
+  expect news_by_page(tab) == "50 52 54 54 60 56 58 30" and tab.is_visible("11 to place")
+  expect tab.is_focused(ad("Dunn"))
+  tab.press("ctrl+z")
+  expect saved_ads(tab) == sample.week().ads.values()
+}
+
+test "a color ad that outgrows the margin takes its color to the slip" {
+  tab = open_tab("/")
+  tab.press_in(ad("Petal"), "enter")
+  for key in ["up", "enter"] { tab.press(key) }
+  change(tab, "Petal", "Inches deep", "12")
+  expect status(tab)
+    == "Petal & Stem is changed, and is back on the slip: it would cross the margin."
+      + " Pages 4 and 5 turn black: −$240."
+  expect tab.texts(css("#slip li"))[0] == "Petal & Stem 2 col × 12 in Color"
 }

@@ -1,5 +1,5 @@
 // The sentences that tell the editor what a move does.
-import ./booking { SoldFor }
+import ./booking { Booking, SoldFor }
 import ./dummy { AdId, Dummy, Place, Refusal }
 import ./grid { Block, PageNumber }
 import ./news
@@ -77,6 +77,12 @@ pub fn resold(before: Dummy, after: Dummy, id: AdId, sold_for: SoldFor) -> Text 
   text += if has_moved { ", so it's back on the slip." } else { "." }
   for side in Side.all { text += color_change(side, before, after) }
   text
+}
+
+// This is empty unless the change would cost the ad its page.
+pub fn warning(take dummy: Dummy, id: AdId, booking: Booking) -> Text {
+  reason = dummy.rebook(id, booking) else return ""
+  "Saving sends this ad back to the slip, since it {problem(dummy, reason)}."
 }
 
 // `refusal` says why the ad couldn't stay on its page.
