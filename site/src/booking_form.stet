@@ -23,6 +23,7 @@ pub view BookingForm(original: Original? = none, on.close) {
   var sold_for_index: Int = sold_for_choices.find(@start.sold_for) else panic("each is a choice")
 
   live is_new = original is none
+  live is_stale = original is some(was) and desk.dummy.ads.get(was.id)?.booking != was.booking
   live title = if @is_new { "Book an ad" } else { "Change a booking" }
   live draft = Booking {
     advertiser: @advertiser.trim(),
@@ -47,7 +48,7 @@ pub view BookingForm(original: Original? = none, on.close) {
 
   fn submit() {
     if original is some(was) {
-      desk.rebook(was.id, @draft)
+      if not desk.rebook(was.id, was.booking, @draft) { return }
     } else {
       id = desk.book(@draft)
       Window.scroll_into_view("ad-{id}")
@@ -102,11 +103,17 @@ pub view BookingForm(original: Original? = none, on.close) {
       </div>
       <Sketch booking={@draft}/>
       if original is some(was) {
-        <p class="warning" role="status">{wording.warning(desk.dummy, was.id, @draft)}</p>
+        <p class="warning" role="status">
+          if @is_stale {
+            "Another tab has changed or canceled this booking. Note your changes, and then close the form."
+          } else {
+            {wording.warning(desk.dummy, was.id, @draft)}
+          }
+        </p>
       }
       <footer>
         <button type="button" on.click={on.close()}>"Close"</button>
-        <button class="primary" disabled={@advertiser.is_blank()}>
+        <button class="primary" disabled={@advertiser.is_blank() or @is_stale}>
           if @is_new { "Add to the slip" } else { "Save changes" }
         </button>
       </footer>

@@ -1,5 +1,5 @@
 import test_tabs { BrowserTab, css, open_tab, wait }
-import ./page_helpers { ad, drawn_on, news_by_page, sample_news, status, totals, type_keep }
+import ./page_helpers { ad, book_ad, drawn_on, news_by_page, place, status, totals, type_keep }
 import ./proofreading { expect_form, saved_ads }
 import ./sample
 
@@ -225,4 +225,57 @@ test "a color ad that outgrows the margin takes its color to the slip" {
     == "Petal & Stem is changed, and is back on the slip: it would cross the margin."
       + " Pages 4 and 5 turn black: −$240."
   expect tab.texts(css("#slip li"))[0] == "Petal & Stem 2 col × 12 in Color"
+}
+
+// Gives a tab the week that another has saved. One that's asleep doesn't hear of it.
+fn pass_on(from: BrowserTab, to: BrowserTab, is_heard: Bool) {
+  to.store(:unsent, "dummy", from.stored(:unsent, "dummy"), is_heard: is_heard)
+}
+
+test "the form outlasts another tab's work, and changes the ad where it is by then" {
+  (tab, other) = (open_tab("/"), open_tab("/", browser: "elsewhere"))
+  open_form(tab, "Okafor")
+  set_size(tab, 3, 4)
+  place(other, "Okafor", 5)
+  place(other, "Ives", 3)
+  pass_on(other, tab, each(true, false))
+  tab.click("Save changes")
+  tab.reload()
+  expect news_by_page(tab) == "50 52 58 54 48 56 46 30"
+}
+
+test "the form isn't saved over a booking that another tab has changed, canceled or replaced" {
+  (tab, other) = (open_tab("/"), open_tab("/", browser: "elsewhere"))
+  open_form(tab, "Millers")
+  tab.type("Slogan (optional)", "Free checking")
+  match each("change", "cancel", "replace") {
+    "change" => change(other, "Millers", "Ink", "Color")
+    "cancel" => for control in [ad("Millers"), "Cancel booking"] { other.click(control) }
+    else => {
+      for control in ["Start over", "Begin a week with no bookings", "Replace it"] {
+        other.click(control)
+      }
+
+      book_ad(other, "County Fair")
+    }
+  }
+
+  is_heard = each(true, false)
+  pass_on(other, tab, is_heard)
+  if not is_heard { tab.click("Save changes") }
+  expect warning(tab).starts_with("Another tab has changed or canceled this booking.")
+  expect tab.is_disabled("Save changes") and tab.value("Slogan (optional)") == "Free checking"
+  tab.click("Close")
+  expect tab.count(css("dialog")) == 0 and saved_ads(tab) == saved_ads(other)
+}
+
+test "a change that can't be saved is still made, and she's told" {
+  tab = open_tab("/")
+  tab.set_storage_full(true)
+  change(tab, "Okafor", "Inches deep", "4")
+  expect status(tab).starts_with("Not saved. Okafor Dental is changed")
+  tab.set_storage_full(false)
+  change(tab, "Okafor", "Columns wide", "3")
+  tab.reload()
+  expect news_by_page(tab) == "50 52 48 54 60 56 46 30"
 }

@@ -83,10 +83,13 @@ pub fn sell_for(id: AdId, sold_for: SoldFor) {
   save(changed, wording.resold(@dummy, changed, id, sold_for))
 }
 
-pub fn rebook(id: AdId, booking: Booking) {
-  var changed = latest_with(id) else return
+// Returns false if the ad's booking is no longer `was`, since saving would erase another tab's work.
+pub fn rebook(id: AdId, was: Booking, booking: Booking) -> Bool {
+  var changed = latest()
+  if changed.ads.get(id)?.booking != was { return false }
   refusal = changed.rebook(id, booking)
   save(changed, wording.rebooked(@dummy, changed, id, refusal))
+  true
 }
 
 pub fn set_keep(page: PageNumber, inches: Int) {
