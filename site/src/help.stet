@@ -18,6 +18,11 @@ pub view Help(on.close) {
       "free. Gather moves a side's color ads to sides that you're already paying for."
     </p>
     <p>
+      <b>"Change booking"</b>", with an ad picked up, opens its details for you to alter. On a page "
+      "it grows or shrinks from its bottom outside corner. If the page won't take it then, the form "
+      "warns you, and saving sends it back to the slip."
+    </p>
+    <p>
       <b>"Sold for"</b>" holds an ad to one page, or to the right-hand pages, and gives it a pin. "
       "Other pages are dimmed while you hold it, and refuse it. Choose when you book the ad, or "
       "pick it up and press Sold for."

@@ -27,11 +27,12 @@ test "a blank week has no bookings, and the sample can be brought back" {
   expect news_by_page(tab) == sample_news and tab.is_visible("10 to place")
 }
 
-test "the help explains the promises and Place the slip, and lists the keys" {
+test "the help explains Change booking, the promises and Place the slip, and lists the keys" {
   tab = open_tab("/")
   tab.click("How it works")
   expect tab.has_text(css("dialog"), "A column left")
-  expect tab.texts(css("dialog p b")) == ["Sold for", "Keep", "Place the slip"]
+  expect tab.has_text(css("dialog"), "Change its booking")
+  expect tab.texts(css("dialog p b")) == ["Change booking", "Sold for", "Keep", "Place the slip"]
   tab.click("Close")
   expect tab.count(css("dialog")) == 0
 }
