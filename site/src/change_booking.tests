@@ -279,3 +279,14 @@ test "a change that can't be saved is still made, and she's told" {
   tab.reload()
   expect news_by_page(tab) == "50 52 48 54 60 56 46 30"
 }
+
+test "a stray click outside the form neither closes it nor lets Undo act behind it" {
+  tab = open_tab("/")
+  change(tab, "Okafor", "Inches deep", "4")
+  open_form(tab, "Okafor")
+  tab.point_at(css("dialog"), -50.0, 50.0)
+  tab.pointer_down()
+  tab.pointer_up()
+  tab.press("ctrl+z")
+  expect tab.is_visible("Change a booking") and saved_ads(tab)[2].booking.size.inches == 4
+}

@@ -22,6 +22,7 @@ type Gesture =
   | gather
   | book
   | cancel
+  | rebook
   | sell
   | keep
   | place_slip
@@ -32,7 +33,9 @@ type Gesture =
 // A run has all of these, in a random order.
 const gestures: List<Gesture> = [:drag_to_slip, :call_off, :cancel, :place_slip, :reload]
   + [Gesture.drag, :click, :keys].flat_map(move => List.filled(6, move))
-  + [Gesture.gather, :book, :sell, :keep, :undo, :redo].flat_map(other => List.filled(3, other))
+  + [Gesture.gather, :book, :rebook, :sell, :keep, :undo, :redo].flat_map(
+    other => List.filled(3, other)
+  )
 
 test "after each gesture, the form shows every booking once, and adds up" {
   set_time_limit(480s)
@@ -92,6 +95,7 @@ fn Editor.make(edit self, gesture: Gesture) {
       @tab.click("Cancel booking")
       @change(@ads[..index] + @ads[index + 1..])
     }
+    :rebook => @rebook(index)
     :sell => @sell(index)
     :keep => @keep(cell.page)
     :place_slip => {
@@ -172,6 +176,23 @@ fn Editor.gather(edit self) {
 }
 
 fn Editor.book(edit self) {
+  @tab.click("Book an ad")
+  booking = @fill_in()
+  @tab.click("Add to the slip")
+  @change(@ads + [Ad { booking, place: :slip }])
+}
+
+fn Editor.rebook(edit self, index: Int) {
+  was = copy @ads[index].booking
+  @tab.press_in(ad(@name(index)), "enter")
+  @tab.click("Change booking")
+  booking = Booking { ..@fill_in(), trade: was.trade, slogan: was.slogan, sold_for: was.sold_for }
+  @tab.click("Save changes")
+  @change(plain.rebooked(@ads, index, booking, @keeps))
+}
+
+// Gives the open form a new name, and any size and ink.
+fn Editor.fill_in(edit self) -> Booking {
   @new_bookings += 1
   booking = Booking {
     advertiser: "Stall {@new_bookings}",
@@ -179,13 +200,11 @@ fn Editor.book(edit self) {
     ink: Ink.all[@rng.below(2)],
   }
 
-  @tab.click("Book an ad")
   @tab.type("Advertiser", booking.advertiser)
   @tab.type("Columns wide", "{booking.size.columns}")
   @tab.type("Inches deep", "{booking.size.inches}")
   @tab.type("Ink", booking.ink.label)
-  @tab.click("Add to the slip")
-  @change(@ads + [Ad { booking, place: :slip }])
+  booking
 }
 
 fn Editor.sell(edit self, index: Int) {

@@ -95,12 +95,17 @@ const errands: List<List<Text>> = [
   [css("#side-4 .gather")],
   [ad("Millers"), "Back to the slip"],
   [ad("Millers"), "Cancel booking"],
+  [ad("Millers"), "Change booking", "Inches deep", "Save changes"],
   [ad("Millers"), "Sold for", "Page 2, Town"],
   ["Place the slip"],
   ["Start over", "Put every ad back on the slip"],
   ["Start over", "Begin a week with no bookings"],
   ["Start over", "Bring back the sample week"],
 ]
+
+fn operate(tab: BrowserTab, control: Str) {
+  if control == "Inches deep" { tab.type(control, "3") } else { tab.press_in(control, "enter") }
+}
 
 test "whatever a sleeping tab last saw, none of its controls loses a later booking unasked" {
   tab = open_with(each(Dummy(), sample.week()))
@@ -112,7 +117,7 @@ test "whatever a sleeping tab last saw, none of its controls loses a later booki
   tab.store(:unsent, "dummy", json.encode(later), is_heard: false)
   for control in errands[each(0..errands.size)] {
     if tab.count(control) == 0 or tab.is_disabled(control) { break }
-    tab.press_in(control, "enter")
+    operate(tab, control)
   }
 
   is_canceled = status(tab).starts_with("Millers Savings Bank is canceled")
@@ -129,7 +134,7 @@ test "whatever she last did, a crash doesn't undo it" {
   for name in ["Stall", "Booth"] { book_ad(tab, name) }
   tab.press("ctrl+z")
   before = tab.texts(css(".ad, .page dl"))
-  for control in errands[each(0..errands.size)] { tab.press_in(control, "enter") }
+  for control in errands[each(0..errands.size)] { operate(tab, control) }
   if tab.is_visible("Replace it") { tab.click("Replace it") }
   after = tab.texts(css(".ad, .page dl"))
   expect after != before
