@@ -49,6 +49,9 @@ These are proved, for every dummy:
 | A move to a page succeeds exactly when the ad was sold for it, fits there, and leaves the news that it keeps. With Anywhere and a Keep of 0, fitting is enough. A refused move changes nothing and gives a true reason, with the sold position first and Keep last. A good one moves only that ad. | dummy, news_proof |
 | A page's Keep can be set to just the numbers from 0 to its news, which changes nothing else. Booking, canceling, moving, clearing the pages, gathering, placing the slip and beginning a week with no bookings leave the figures. | dummy, gathering, placing |
 | Changing what an ad is sold for sends it to the slip exactly when its page is ruled out, and changes nothing else. | dummy |
+| Changing a booking gives that ad just the new details. It never adds or loses one, and leaves their order, every other ad and each Keep as they were. An ad on the slip stays there. | dummy |
+| A changed ad that's on a page keeps its foot and its outside edge exactly when it's still sold for that page, fits there, and leaves the news that it keeps. Otherwise it goes to the slip, with a true reason. | dummy |
+| Changing only an ad's name, slogan, trade or ink never moves it, and a change that leaves it no wider, no deeper and sold for the same never costs it its page. | dummy |
 | Moving ads, clearing the pages, gathering and placing the slip never lose or add a booking, or change its size, ink or sold position. Booking or canceling an ad leaves the others alone. | dummy, gathering, placing |
 | A side counts as color exactly when either of its pages holds a color ad. Both of its pages then print in color, and it's charged for once. | press |
 | The list of color pages has just the pages that hold a color ad and their partners, once each and in order. The charge is for just those pages. | press |
@@ -61,7 +64,7 @@ These are proved, for every dummy:
 | However many ads there are, Gather gives up only after it has met one with no room. It always frees a side if each of its color ads would have room, wherever the others went. | gathering, gathering_proof |
 | Place the slip never moves a placed ad, and no page would take an ad that it leaves waiting. | placing, placing_proof |
 | It turns a side color only for an ad that no side in color by then would take. When it's done, each side that it turned has a color ad that fits on no side that was color before. | placing, placing_proof |
-| Booking an ad or moving one on the dummy, changing its position, setting a Keep, Place the slip, Gather, and working out the stamps, the quotes and the figures never panic. That Gather has enough stack is only tested, on the fullest side. | dummy, placing, gathering, press, news |
+| Booking an ad or moving one on the dummy, changing its booking or its position, setting a Keep, Place the slip, Gather, and working out the stamps, the quotes and the figures never panic. That Gather has enough stack is only tested, on the fullest side. | dummy, placing, gathering, press, news |
 
 Every booking is on one page or on the slip, because its type has room for just one place.
 
@@ -76,6 +79,7 @@ These are only tested:
 - **What a gesture does.** gestures.tests makes four fixed runs of random drags, clicks, keys and buttons, and proofreads the page against a plain list after each one. Touch is only tested by examples, and keeping the outline in sight only with a small ad.
 - **Which way Gather chooses,** and that it goes on trying after it has met an ad with no room, when there are three or more. It's compared with a plain version that tries every arrangement.
 - **The order in which Place the slip takes the ads, and which spot it chooses,** beyond the rule about color. It's compared with a plain version. test/speed.mjs checks that six kinds of week with sixty ads each take under a second.
+- **The form for changing a booking:** that it shows the ad's details and saves what's typed, its warnings, that a blank name is refused, that saving it as it was adds no step, and when the browser asks before you leave.
 - **Which pages are dimmed,** which sides give a quote, and reading what's typed in Keep.
 - **Printing** the dummy and the run sheet. The tests turn on the print styles, so they cover neither the Print buttons nor where the run sheet breaks between sheets.
 - **Saving,** full storage, unreadable saves, Undo, and two tabs at once. saving.tests draws runs of these, and checks that no saved booking is lost unasked, and that a tab says when it has unsaved work.
