@@ -83,7 +83,7 @@ pub fn sell_for(id: AdId, sold_for: SoldFor) {
   save(changed, wording.resold(@dummy, changed, id, sold_for))
 }
 
-// Returns false if the ad's booking is no longer `was`, since saving would erase another tab's work.
+// Returns false if the ad's booking is no longer `was`, so that another tab's work isn't erased.
 pub fn rebook(id: AdId, was: Booking, booking: Booking) -> Bool {
   var changed = latest()
   if changed.ads.get(id)?.booking != was { return false }

@@ -18,8 +18,8 @@ pub view Help(on.close) {
       "free. Gather moves a side's color ads to sides that you're already paying for."
     </p>
     <p>
-      <b>"Change booking"</b>", with an ad picked up, opens its details for you to alter. On a page "
-      "it grows or shrinks from its bottom outside corner. If the page won't take it then, the form "
+      <b>"Change booking"</b>" opens a picked ad's details for you to alter. On a page, the ad "
+      "grows or shrinks from its bottom outside corner. If the page won't take it then, the form "
       "warns you, and saving sends it back to the slip."
     </p>
     <p>
