@@ -40,35 +40,36 @@ These must always hold:
 - Place the slip never moves a placed ad, and leaves one waiting only if no page would take it. It turns a side color only for an ad that no side already in color would take.
 - Changing a booking never adds or loses one, and leaves every other ad as it was. Changing only an ad's name, slogan, trade or ink never moves it.
 
-These are proved, for every dummy:
+These are proved, for every dummy. The proofs cover what's worked out once the page knows what you asked for. They don't cover which ad and spot a drag, a click or a key chooses, what's drawn, the words of the notes, saving, or Undo.
 
 | Rule | Where, in site/src |
 |-|-|
 | No ad overlaps another or crosses the margin, so no space is sold twice. | grid, dummy |
 | No ad is on a page that it wasn't sold for, and no page has less news than it keeps. | booking, dummy, news |
-| A move to a page succeeds exactly when the ad was sold for it, fits there, and leaves the news that it keeps. With Anywhere and a Keep of 0, fitting is enough. A refused move changes nothing and gives a true reason, with the sold position first and Keep last. A good one moves only that ad. | dummy, news_proof |
-| A page's Keep can be set to just the numbers from 0 to its news, which changes nothing else. Booking, canceling, moving, clearing the pages, gathering, placing the slip and beginning a week with no bookings leave the figures. | dummy, gathering, placing |
+| A move to a page succeeds exactly when the ad was sold for it, fits there, and leaves the news that the page keeps. With Anywhere and a Keep of 0, fitting is enough. A refused move changes nothing, and a good one moves only that ad. | dummy, news_proof |
+| The reason that's found for refusing a move is true, with the sold position first and Keep last. That the move passes this reason on to you is only tested. | dummy |
+| A page's Keep can be set to just the numbers from 0 to its news, which changes nothing else. Booking, canceling, moving, clearing the pages, gathering, placing the slip and beginning a week with no bookings leave each Keep as it was. | dummy, gathering, placing |
 | Changing what an ad is sold for sends it to the slip exactly when its page is ruled out, and changes nothing else. | dummy |
 | Changing a booking gives that ad just the new details. It never adds or loses one, and leaves their order, every other ad and each Keep as they were. An ad on the slip stays there. | dummy |
-| A changed ad that's on a page keeps its foot and its outside edge exactly when it's still sold for that page, fits there, and leaves the news that it keeps. Otherwise it goes to the slip, with a true reason. | dummy |
-| Changing only an ad's name, slogan, trade or ink never moves it, and a change that leaves it no wider, no deeper and sold for the same never costs it its page. | dummy |
+| A changed ad stays on its page, with the same foot and outside edge, if it's still sold for that page, fits there, and leaves the news that the page keeps. Otherwise it goes to the slip, with a true reason. | dummy |
+| Changing only an ad's name, slogan, trade or ink never moves it. A change that makes it no wider and no deeper, and keeps its sold position, never costs it its page. | dummy |
 | Moving ads, clearing the pages, gathering and placing the slip never lose or add a booking, or change its size, ink or sold position. Booking or canceling an ad leaves the others alone. | dummy, gathering, placing |
 | A side counts as color exactly when either of its pages holds a color ad. Both of its pages then print in color, and it's charged for once. | press |
 | The list of color pages has just the pages that hold a color ad and their partners, once each and in order. The charge is for just those pages. | press |
-| A side's quote for a color ad is what the charge changes by, wherever on that side the ad lands. It doesn't say that there's room. | press |
+| For a held color ad, the amount that a side would add or save is just what the charge changes by, wherever on that side the ad lands. That doesn't mean that there's room. | press |
 | A page's room for news is the number of column inches that no ad covers, and its ad inches are the rest. | news, news_proof |
 | The paper's ad inches are the booked sizes of the ads on its pages, and its news inches are the rest of its 480. The ads' share is rounded to the nearest percent. | news, news_proof |
-| The search for an ad's free spots on a page finds all of them, and no others. | aiming |
+| When Gather and Place the slip look for room on a page, they find every spot that would take the ad, and no others. | aiming |
 | When Gather finds a way, just that side turns black and the charge falls by $240. Only that side's color ads move, and none goes to the slip. | gathering |
-| Gather frees a side that has one or two color ads exactly when they fit on the other color sides, around the ads that are there, on pages that they were sold for and within each Keep. With more, the same holds unless it gives up. | gathering, gathering_proof |
-| However many ads there are, Gather gives up only after it has met one with no room. It always frees a side if each of its color ads would have room, wherever the others went. | gathering, gathering_proof |
+| If a side has one or two color ads, Gather finds a way whenever the other color sides would take them, around the ads that are there and obeying sold positions and Keep. | gathering, gathering_proof |
+| With three or more, Gather may give up though there's a way, but only after it has tried an arrangement that left one of them no room. So it always finds a way if each would have room wherever the others went. How long it keeps trying isn't proved. | gathering, gathering_proof |
 | Place the slip never moves a placed ad, and no page would take an ad that it leaves waiting. | placing, placing_proof |
-| It turns a side color only for an ad that no side in color by then would take. When it's done, each side that it turned has a color ad that fits on no side that was color before. | placing, placing_proof |
-| Booking an ad or moving one on the dummy, changing its booking or its position, setting a Keep, Place the slip, Gather, and working out the stamps, the quotes and the figures never panic. That Gather has enough stack is only tested, on the fullest side. | dummy, placing, gathering, press, news |
+| Place the slip turns a side color only for an ad that no side already in color would take. When it's done, each side that it turned has a color ad that fits on no side that was color before you pressed it. Another arrangement may still cost less. | placing, placing_proof |
+| None of these stops with an internal error: booking or moving an ad, changing its booking or sold position, setting a Keep, Place the slip, Gather, and working out the stamps, charges and figures. That Gather's search doesn't go too deep for the browser is only tested, on the fullest side. | dummy, placing, gathering, press, news |
 
 Every booking is on one page or on the slip, because its type has room for just one place.
 
-The proofs stop at those files' answers, and say nothing about the handlers that call them or about what's drawn. Apart from the last row, they don't cover a call that panics. Those about Place the slip also rely on claims of Stet's library that are assumed, and not proved.
+Only the last row rules out an internal error (a panic), and only for the jobs that it lists. The proofs about Place the slip also assume that some unproved code in Stet's library works as it says.
 
 A save is checked at run time, as it's read, for ads that overlap, cross the margin or have an impossible size or page, for an ad on a page that it wasn't sold for, for a Keep that's below 0 or above its page's news, and for a `next_id` that can go no higher.
 
@@ -80,7 +81,7 @@ These are only tested:
 - **Which way Gather chooses,** and that it goes on trying after it has met an ad with no room, when there are three or more. It's compared with a plain version that tries every arrangement.
 - **The order in which Place the slip takes the ads, and which spot it chooses,** beyond the rule about color. It's compared with a plain version. test/speed.mjs checks that six kinds of week with sixty ads each take under a second.
 - **The form for changing a booking:** that it shows the ad's details and saves what's typed, its warnings, that a blank name is refused, that saving it as it was adds no step, and when the browser asks before you leave.
-- **Which pages are dimmed,** which sides give a quote, and reading what's typed in Keep.
+- **Which pages are dimmed,** which sides say what a held ad would cost, and reading what's typed in Keep.
 - **Printing** the dummy and the run sheet. The tests turn on the print styles, so they cover neither the Print buttons nor where the run sheet breaks between sheets.
 - **Saving,** full storage, unreadable saves, Undo, and two tabs at once. saving.tests draws runs of these, and checks that no saved booking is lost unasked, and that a tab says when it has unsaved work.
 - **Crashes, and older saves.** test/crash.mjs kills a real Chromium two seconds after a booking, and after the first change to an older save. For the other buttons, saving.tests undoes the storage that a crash can. A power cut hasn't been tried.
