@@ -36,3 +36,53 @@ README.md names the first four. I saw each of these happen.
 - **Paper and size.** As a PDF, the dummy takes one sheet, and a run sheet of 60 ads has every row whole across four. With 240 color ads and no way to gather, a change took under half a second.
 
 I didn't try another browser, a real phone or printer, or a tab that still runs an older version.
+
+## 2027-01-08, a second review, at 921f84d
+
+I looked where the review above didn't: a fingertip's taps, a pen, the browser's own settings, tabs with older versions, and the gaps in Place the slip. It was all in Chromium, with touch and the pen emulated. I found three bugs, and none loses a booking. The code hasn't changed, so the bug above is still open.
+
+### Bug 1: a tap on free space just above an ad is refused as an overlap
+
+**Input.** Open the sample week on a 390 × 844 touch screen. Tap Bluebird Diner on the slip. Then tap page 2 in the middle of the empty inch directly above Lindqvist Hardware, at (240, 404). That ad's top edge is at 413.
+
+**Right answer.** Bluebird Diner is stacked on it, at col 1–2, 4 in down. README.md says to "click or tap it and then its new place", and a mouse click on that part of the page does put it there.
+
+**What it did.** It said "Bluebird Diner would overlap Lindqvist Hardware, so it's back on the slip." The same tap was refused for a 1 × 2 and a 2 × 2 ad, at 360, 390, 820 and 1180 px wide, with a touch 1, 12 or 20 px in radius. A tap half an inch higher usually works.
+
+A gap of one inch can hardly be filled by tapping at all. Put Four Paws Vet on page 2 at col 1–2, 4 in down, book a 2 × 1 ad, and tap it into the gap above Lindqvist Hardware. Of 16 taps spread down the gap, 15 didn't place it. Dragging it there works.
+
+### Bug 2: with the browser's font size at Large, the printed dummy breaks across two sheets
+
+**Input.** Set Chromium's font size to Large, which is 20 px. Open the sample week, and print the dummy on letter or A4. I printed to a PDF.
+
+**Right answer.** One sheet, with each ad in its place. README.md says that the dummy "takes one sheet of letter or A4", and it does at 16 px.
+
+**What it did.** It took two sheets, cut through pages 5 to 8. On letter, those pages have no ads on the first sheet, so the back page looks empty. Their four ads are on the second sheet, out of place, and Hovland Market covers page 8's totals. It also takes two sheets of A4 at 17 px, and two of letter at 18 px.
+
+### Bug 3: a drag by finger ignores the Keep that she has just typed
+
+**Input.** Open the sample week on an 1180 × 820 touch screen. Tap page 5's Keep and type 55. With no Enter, rest a finger on Ridgeway Motors and drag it to the middle of page 5.
+
+**Right answer.** Page 5 keeps 55, and the drop is refused. README.md says that leaving the field sets Keep, and that no page ever has less news than it keeps. That's what happens if she drags with a mouse, or taps the ad and then the page.
+
+**What it did.** The drop was accepted, and page 5 showed News 42 beside Keep 55, with no warning. At her next tap, on the masthead, her 55 was refused: "Page 5 still keeps 0." So the ad stays and the Keep is lost. It's the same at 390 px.
+
+### For the owner to decide
+
+I saw each of these happen. README.md's rule for Place the slip allows the first.
+
+- **Place the slip can fill the front page when it needn't.** In the sample week, choose "Put every ad back on the slip", and then Place the slip. The front page is left with 24 inches of news, and pages 2 to 7 with 45 or more each. With Hovland Market put on page 5 first, it leaves the front all 60, for the same $240. "How it works" says that it "spares the front page".
+- **A pen has to rest on an ad before it drags,** as a finger does. A stroke that starts at once does nothing, and README.md mentions only the finger.
+- **A Keep that's being typed isn't counted as work.** A reload drops it without asking. And if she picks up an ad, types a Keep and clicks a spot for the ad, the Keep is set but the ad stays on the slip, though the note had just offered that spot.
+- **The run sheet has almost no room on a phone that's held sideways.** In a window 340 px tall it shows one row at a time, and at 300 px not even that.
+
+### What held
+
+- **Older versions,** built from d97a911 and b299683 with today's toolchain, in a tab beside this one. Both weeks opened as they were left, and the warning about the older tab came. The version just before Keep said "Not saved" and reset nothing, which is safer than README.md says.
+- **Interrupted gestures:** Undo, a right click, a second finger and a canceled touch during a drag, and closing the Sold for menu by a click or a tap on a page.
+- **Keys:** Undo and Redo after their button has gone or been disabled, the number pad, shifted digits and Caps Lock.
+- **Paper and the run sheet:** printing with an ad in hand and a toast showing, 150 rows printed from a scrolled list, and sorting names with accents and small letters.
+- **Dark mode and high contrast** are both readable.
+- **Place the slip's cost.** With three Keeps and a large right-hand ad, it spent $240 more than it had to. The note gave the charge, and Gather then offered it back.
+
+I didn't try another browser, or a real phone, pen or printer. I didn't repeat the random runs of the proved rules.
