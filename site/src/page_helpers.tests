@@ -102,3 +102,9 @@ pub fn type_keep(tab: BrowserTab, page: Int, text: Str) {
 pub fn keeps(tab: BrowserTab) -> Text {
   List.filled_by(8, i => tab.value("Keep for news on page {i + 1}")).join(" ")
 }
+
+// Moves the mouse to a point of the window.
+pub fn point_in_window(tab: BrowserTab, x: F64, y: F64) {
+  body = tab.bounding_box(css("body"))
+  tab.point_at(css("body"), x - body.x, y - body.y)
+}

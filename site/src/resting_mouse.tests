@@ -1,0 +1,47 @@
+// A mouse that's lying still has no say in where the keys put an ad.
+import test_tabs { BrowserTab, css, open_tab }
+import ./page_helpers { ad, drawn_on, point_in_window, point_on, status, totals }
+
+with test_tabs
+
+fn open_window(width: Int, height: Int) -> BrowserTab {
+  tab = open_tab("/")
+  tab.resize(width, height)
+  tab
+}
+
+fn press_all(tab: BrowserTab, keys: Str) {
+  for key in keys.words() { tab.press(key) }
+}
+
+test "opening the Sold for menu over a resting mouse leaves the aim as it was" {
+  tab = open_window(1440, 900)
+  point_on(tab, 3, 2.5, 1.0)
+  press_all(tab, "tab enter 5 s escape enter")
+  expect drawn_on(tab, 5, ad("Bluebird")) == "3 8 2 4" and totals(tab).ends_with("$480 2 sides")
+  point_on(tab, 2, 3.5, 3.0)
+  tab.focus(ad("Petal"))
+  press_all(tab, "enter s escape enter")
+  expect drawn_on(tab, 4, ad("Petal")) == "0 9 2 3"
+}
+
+test "the keys can scroll the pages out from under a resting mouse" {
+  tab = open_window(900, 600)
+  tab.press("tab")
+  point_in_window(tab, 540.0, 485.0)
+  press_all(tab, "enter 1 5 enter")
+  expect tab.count(css("#page-5 .ad")) == 1 and drawn_on(tab, 5, ad("Bluebird")) == "3 8 2 4"
+}
+
+test "a mouse that really moves takes over the aim, and gives it up as it leaves the pages" {
+  tab = open_window(1440, 900)
+  if each(true, false) { point_on(tab, 3, 2.5, 1.0) }
+  press_all(tab, "tab enter 5")
+  point_on(tab, 6, 1.0, 1.0)
+  tab.hover(css("h1"))
+  expect status(tab).starts_with("Click or tap a place") and tab.count(css(".landing")) == 0
+  tab.press("5")
+  point_on(tab, 6, 1.0, 1.0)
+  tab.press("enter")
+  expect drawn_on(tab, 6, ad("Bluebird")) == "0 0 2 4"
+}
