@@ -1,11 +1,12 @@
 // A mouse that's lying still has no say in where the keys put an ad.
+import random
 import test_tabs { BrowserTab, css, open_tab }
 import ./page_helpers { ad, drawn_on, point_in_window, point_on, status, totals }
 
 with test_tabs
 
-fn open_window(width: Int, height: Int) -> BrowserTab {
-  tab = open_tab("/")
+fn open_window(width: Int, height: Int, browser: Str = "tab") -> BrowserTab {
+  tab = open_tab("/", browser: browser)
   tab.resize(width, height)
   tab
 }
@@ -44,4 +45,26 @@ test "a mouse that really moves takes over the aim, and gives it up as it leaves
   point_on(tab, 6, 1.0, 1.0)
   tab.press("enter")
   expect drawn_on(tab, 6, ad("Bluebird")) == "0 0 2 4"
+}
+
+// Some browsers report a move, to where the mouse already is, when the page changes under it.
+test "wherever the mouse lies, each key does what it does with no mouse" {
+  set_time_limit(240s)
+  (width, height) = each((1440, 900), (900, 600), (1280, 400), (500, 700))
+  var rng = random.new(width)
+  (tab, keys_only) = (open_window(width, height), open_window(width, height, browser: "elsewhere"))
+  for name in ["Bluebird", "Petal", "Ives", "Okafor"] {
+    (x, y) = (F64(width * (30 + rng.below(65)) / 100), F64(height * (25 + rng.below(55)) / 100))
+    point_in_window(tab, x, y)
+    var steps = ["1", "5", "8", "up", "left", "s escape", "s down escape"]
+    rng.shuffle(edit steps)
+    for both in [tab, keys_only] { both.focus(ad(name)) }
+    for key in "enter {steps.join(" ")} enter".words() {
+      for both in [tab, keys_only] { both.press(key) }
+      if rng.below(3) == 0 { point_in_window(tab, x, y) }
+      expect status(tab) == status(keys_only)
+    }
+
+    expect tab.stored(:unsent, "dummy") == keys_only.stored(:unsent, "dummy")
+  }
 }
