@@ -5,6 +5,7 @@ import ./booking_form { BookingForm }
 import ./drag { DraggedAd }
 import ./keys
 import ./masthead { Masthead }
+import ./mouse
 import ./pick
 import ./press { Side }
 import ./sheet_side { SheetSide }
@@ -23,6 +24,7 @@ view Page() {
   <div
     class="desk light"
     on.keydown={keys.press(event)}
+    on.pointermove={mouse.note_move(event)}
     on.touchmove={if drag.is_under_way { event.prevent_default() }}
   >
     <Slip/>
@@ -42,11 +44,13 @@ view Page() {
 }
 
 view Sides() {
+  live is_aiming = pick.picked is not none
+
   <div
     class="sides"
     role="presentation"
-    on.pointermove={if not event.touch { pick.aim_at_pointer(event) }}
-    on.pointerleave={if not event.touch { pick.aim_at_pointer(event) }}
+    on.pointermove={if @is_aiming and mouse.has_moved(event) { pick.aim_at_pointer(event) }}
+    on.pointerleave={if @is_aiming and mouse.has_moved_away(event) { pick.aim_at_pointer(event) }}
     on.click={
       pick.aim_at_pointer(event)
       pick.put_down()
