@@ -108,3 +108,17 @@ pub fn point_in_window(tab: BrowserTab, x: F64, y: F64) {
   body = tab.bounding_box(css("body"))
   tab.point_at(css("body"), x - body.x, y - body.y)
 }
+
+pub fn open_touch_screen(width: Int, height: Int, browser: Str = "tab") -> BrowserTab {
+  tab = open_blank_tab(browser: browser)
+  tab.add_touch_screen()
+  tab.resize(width, height)
+  tab.visit("/")
+  tab
+}
+
+// Puts a finger on a point of a page, in columns and inches.
+pub fn touch_on(tab: BrowserTab, page: Int, x: F64, y: F64) {
+  grid = tab.bounding_box(css("#grid-{page}"))
+  tab.finger_down(css("#grid-{page}"), x * grid.width / 5.0, y * grid.height / 12.0)
+}

@@ -1,0 +1,47 @@
+import test_tabs { BrowserTab, css, wait }
+import ./page_helpers {
+  ad, drag_to, drawn_on, has_toast, news_by_page, open_touch_screen, sample_news, totals, touch_on,
+}
+
+with test_tabs
+
+// The waits keep one tap from being taken with the last for a double one.
+fn tap_into(tab: BrowserTab, name: Str, page: Int, x: F64, y: F64) {
+  wait(1s)
+  tab.tap(ad(name))
+  wait(1s)
+  touch_on(tab, page, x, y)
+  tab.finger_up()
+}
+
+test "a tap just above or beside an ad stacks the one in hand there, and a tap on it is refused" {
+  (width, height) = each((390, 844), (1180, 820))
+  tab = open_touch_screen(width, height)
+  tap_into(tab, "Bluebird", 2, 1.0, 7.5)
+  expect news_by_page(tab) == "50 44 54 54 60 56 46 30"
+  expect drawn_on(tab, 2, ad("Bluebird")) == "0 4 2 4" and totals(tab).ends_with("$720 3 sides")
+  tab.tap("Undo")
+  tap_into(tab, "Bluebird", 2, 2.25, 10.0)
+  expect drawn_on(tab, 2, ad("Bluebird")) == "2 8 2 4"
+  tab.tap("Undo")
+  tap_into(tab, "Bluebird", 2, 1.0, 10.0)
+  expect has_toast(
+    tab,
+    "Bluebird Diner would overlap Lindqvist Hardware, so it's back on the slip.",
+  )
+  expect news_by_page(tab) == sample_news
+}
+
+test "a tap fills a gap of one inch" {
+  tab = open_touch_screen(390, 844)
+  drag_to(tab, "Four Paws", 2, 1.0, 5.5)
+  expect drawn_on(tab, 2, ad("Four Paws")) == "0 4 2 3"
+  tab.press_in(ad("Ives"), "enter")
+  tab.press("c")
+  tab.type("Columns wide", "2")
+  tab.type("Inches deep", "1")
+  tab.click("Save changes")
+  tap_into(tab, "Ives", 2, 1.0, 7.5)
+  expect news_by_page(tab) == "50 44 54 54 60 56 46 30"
+    and drawn_on(tab, 2, ad("Ives")) == "0 7 2 1"
+}
