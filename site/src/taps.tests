@@ -45,3 +45,22 @@ test "a tap fills a gap of one inch" {
   expect news_by_page(tab) == "50 44 54 54 60 56 46 30"
     and drawn_on(tab, 2, ad("Ives")) == "0 7 2 1"
 }
+
+test "a finger that rests just above an ad lifts it only if she has nothing in hand" {
+  has_ad = each(true, false)
+  tab = open_touch_screen(390, 844)
+  if has_ad { tab.tap(ad("Bluebird")) }
+  wait(1s)
+  touch_on(tab, 2, 1.0, 7.75)
+  wait(1s)
+  expect tab.count(css(".lifted")) == if has_ad { 0 } else { 1 }
+}
+
+test "a double tap puts the ad down, and doesn't pick it up again" {
+  tab = open_touch_screen(1180, 820)
+  tap_into(tab, "Bluebird", 5, 2.0, 6.0)
+  touch_on(tab, 5, 2.0, 6.0)
+  tab.finger_up()
+  expect drawn_on(tab, 5, ad("Bluebird")) == "1 4 2 4"
+    and tab.count(css("[aria-pressed=true]")) == 0
+}

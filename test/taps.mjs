@@ -1,0 +1,108 @@
+#!/usr/bin/env node
+// With an ad in hand, taps the pages on both sides of every control's edges, and checks that each
+// tap does what a click there does. A page test's finger has no width to choose, and is too slow.
+import assert from "node:assert/strict"
+import { setTimeout as sleep } from "node:timers/promises"
+import { withBrowser } from "./support/chromium.mjs"
+
+setTimeout(() => assert.fail("Chromium stopped answering"), 480_000).unref()
+
+// Where the window is scrolled, pages pass under the toolbar's buttons and the slip's.
+const windows = [
+  { width: 390, height: 844, scroll: 0 },
+  { width: 390, height: 700, scroll: 250 },
+  { width: 1180, height: 820, scroll: 0 },
+]
+
+// The next four run in the page.
+async function pickUp(scroll) {
+  const frame = () => new Promise(resolve => requestAnimationFrame(() => setTimeout(resolve)))
+  document.querySelector("[aria-label^=Crumb]").click()
+  await frame()
+  scrollTo(0, scroll)
+  await frame()
+}
+
+function pointsNearEdges() {
+  const byControl = [...document.querySelectorAll("button, .keep")].map(control => {
+    const { left, right, top, bottom } = control.getBoundingClientRect()
+    const [x, y] = [(left + right) / 2, (top + bottom) / 2]
+    return [-3, 3, 10].flatMap(gap => [[left - gap, y], [right + gap, y], [x, top - gap], [x, bottom + gap]])
+  })
+  return byControl[0]
+    .flatMap((_, edge) => byControl.map(points => points[edge]))
+    .map(([x, y]) => ({ x: Math.round(x), y: Math.round(y) }))
+    .filter(({ x, y }) => document.elementFromPoint(x, y)?.closest(".page"))
+}
+
+async function outcome() {
+  await new Promise(resolve => requestAnimationFrame(() => setTimeout(resolve)))
+  const all = (selector, read) => [...document.querySelectorAll(selector)].map(read).join(" | ")
+  return {
+    placed: all(".placed", area => `${area.querySelector(".ad").ariaLabel} ${area.style.cssText}`),
+    waiting: all(".waiting", count => count.innerText),
+    inHand: all(".ad[aria-pressed=true]", ad => ad.ariaLabel),
+    opened: all("dialog, [aria-expanded=true]", element => element.className),
+    keep: all("input:focus", field => field.id),
+  }
+}
+
+// Brings back the sample week, with nothing in hand or open.
+async function reset() {
+  const buttons = ["dialog footer button", "#sold-for[aria-expanded=true]", ".ad[aria-pressed=true]",
+    "[aria-label=Undo]", ".toast button"]
+  document.activeElement.blur()
+  for (const selector of buttons) {
+    document.querySelector(selector)?.click()
+    await new Promise(resolve => setTimeout(resolve))
+  }
+}
+
+async function tap(tab, point) {
+  const fingertip = { ...point, radiusX: 16, radiusY: 16 }
+  await tab.send("Input.dispatchTouchEvent", { type: "touchStart", touchPoints: [fingertip] })
+  await tab.send("Input.dispatchTouchEvent", { type: "touchEnd", touchPoints: [] })
+}
+
+async function click(tab, point) {
+  for (const type of ["mousePressed", "mouseReleased"]) {
+    await tab.send("Input.dispatchMouseEvent", { type, ...point, button: "left", clickCount: 1 })
+  }
+}
+
+async function outcomesOf(press, tab, points, scroll) {
+  const outcomes = []
+  for (const [i, point] of points.entries()) {
+    // Two quick presses in one place would be taken for a double one.
+    if (i === 0 || Math.hypot(point.x - points[i - 1].x, point.y - points[i - 1].y) < 50) await sleep(600)
+    await tab.run(pickUp, scroll)
+    await press(tab, point)
+    outcomes.push(await tab.run(outcome))
+    await tab.run(reset)
+  }
+  return outcomes
+}
+
+const problems = []
+for (const { width, height, scroll } of windows) {
+  await withBrowser(async browser => {
+    const tab = await browser.open()
+    await tab.send("Emulation.setDeviceMetricsOverride", { width, height, deviceScaleFactor: 1, mobile: true })
+    await tab.send("Emulation.setTouchEmulationEnabled", { enabled: true })
+    await tab.waitFor(".ad")
+    await tab.run(pickUp, scroll)
+    const points = await tab.run(pointsNearEdges)
+    await tab.run(reset)
+
+    const tapped = await outcomesOf(tap, tab, points, scroll)
+    const clicked = await outcomesOf(click, tab, points, scroll)
+    for (const [i, { x, y }] of points.entries()) {
+      const differing = Object.keys(tapped[i]).filter(part => tapped[i][part] !== clicked[i][part])
+      if (differing.length > 0) problems.push(`${width} × ${height}, at (${x}, ${y}): ${differing}`)
+    }
+    const drops = clicked.filter(({ placed }) => placed.includes("Crumb")).length
+    console.log(`${width} × ${height}: ${points.length} points, of which ${drops} took the ad`)
+    assert(drops >= 10 && drops < points.length, "too few of the points test anything")
+  })
+}
+assert(problems.length === 0, `${problems.length} taps differ from a click:\n${problems.join("\n")}`)
