@@ -12,7 +12,7 @@ It's written in Stet, and runs in the browser with no server. Stet's pages are e
 
 A page is 5 columns by 12 inches. Pages 1 to 4 run along the top and 5 to 8 back along the bottom, so each is above or below its partner. The printer charges $240 for each color side.
 
-- **Move an ad** by dragging it, or click or tap it and then its new place on a page, or Back to the slip. A finger or a pen rests on an ad to drag it. From the keyboard, Enter picks it up, 1 to 8 choose a page, the arrows move it, and Enter puts it down. Escape leaves it where it was, and Delete sends it to the slip. The mouse takes over the aim only when you move it or click.
+- **Move an ad** by dragging it, or click or tap it and then its new place on a page, or Back to the slip. A finger or a pen rests on an ad to drag it. With an ad in hand, a tap on a page does what a click at that point does, and with none, a near miss may pick one up. From the keyboard, Enter picks it up, 1 to 8 choose a page, the arrows move it, and Enter puts it down. Escape leaves it where it was, and Delete sends it to the slip. The mouse takes over the aim only when you move it or click.
 - **Ads snap to the rules.** One that hangs over the margin by less than a column or an inch is pulled in, and one that's further out is refused.
 - **An ad is sold for** anywhere, a right-hand page (1, 3, 5 or 7) or one page. Any other page is dimmed while you hold the ad, and refuses it, with this reason before any other. You choose when you book it, or later with the ad picked up, by the Sold for button or the S key. A change puts the ad down, and sends it to the slip if its page is ruled out. The slip, the tooltip and the run sheet give a sold position, and on a page the ad has a pin.
 - **Keep** is the column inches that a page keeps for news: a whole number from 0 to its present news. Enter or leaving the field sets it, and Escape takes back what you typed. Anything else, even a blank, is refused. A drop that would leave less news is refused, with this reason after any other. A click on Keep isn't a drop. The figures outlast clearing the pages and beginning a week with no bookings. Bringing back the sample week clears them, and asks first only if there are bookings.
@@ -78,7 +78,7 @@ These are only tested:
 
 - **What's drawn.** proofreading.tests measures the ads on the screen. It checks that each booking shows once, at its size, in its ink and with a pin if it has a sold position, and that the stamps, the penciled depths and the totals agree with those ads. That's done during random use, for every size of ad, and on paper.
 - **How an ad's words are set.** test/lettering.mjs measures each letter of awkward names in every size of ad, with a pin and without, in two windows and on paper. The fitting goes by a table of the widths of Times and Arial Narrow, and was measured with their Liberation twins. It takes letters of other scripts to be wide, so it may shorten such a name early.
-- **What a gesture does.** gestures.tests makes four fixed runs of random drags, clicks, keys and buttons, and proofreads the page against a plain list after each one. resting_mouse.tests compares the keys under a still mouse with the keys and no mouse. Touch is only tested by examples, and keeping the outline in sight only with a small ad.
+- **What a gesture does.** gestures.tests makes four fixed runs of random drags, clicks, keys and buttons, and proofreads the page against a plain list after each one. resting_mouse.tests compares the keys under a still mouse with the keys and no mouse. test/taps.mjs compares taps with clicks all round every control. A drag by finger is only tested by examples, and keeping the outline in sight only with a small ad.
 - **Which way Gather chooses,** and that it goes on trying after it has met an ad with no room, when there are three or more. It's compared with a plain version that tries every arrangement.
 - **The order in which Place the slip takes the ads, and which spot it chooses,** beyond the rule about color. It's compared with a plain version. test/speed.mjs checks that six kinds of week with sixty ads each take under a second.
 - **The form for changing a booking:** that it shows the ad's details and saves what's typed, its warnings, that a blank name is refused, that saving it as it was adds no step, and when the browser asks before you leave.
@@ -90,7 +90,7 @@ These are only tested:
 
 ## The code
 
-The rules are in grid, booking, dummy, press, news, gathering, placing, aiming, wording, typesetting and ad_layout, which have no vars or views. desk holds the saved dummy, and hand holds the ad that's being moved, which drag, pick and keys steer. An ad keeps its place until a drop succeeds, so a bad drop has nothing to undo. Most other files are views, each beside its style sheet.
+The rules are in grid, booking, dummy, press, news, gathering, placing, aiming, wording, typesetting and ad_layout, which have no vars or views. desk holds the saved dummy, and hand holds the ad that's being moved, which drag, pick and keys steer. mouse and taps sort out what she did from what the browser reports. An ad keeps its place until a drop succeeds, so a bad drop has nothing to undo. Most other files are views, each beside its style sheet.
 
 It uses Stet's look, icons, dialog, menus, toasts, tooltips, shortcuts, extra/undo, extra/data_table and extra/sortable/dragging. These parts were left:
 

@@ -14,15 +14,17 @@ const windows = [
   { width: 1180, height: 820, scroll: 0 },
 ]
 
-// The next four run in the page.
+// The next four functions run in the page.
 async function pickUp(scroll) {
   const frame = () => new Promise(resolve => requestAnimationFrame(() => setTimeout(resolve)))
   document.querySelector("[aria-label^=Crumb]").click()
   await frame()
   scrollTo(0, scroll)
+  window.clicked = new Promise(resolve => addEventListener("click", resolve, { capture: true, once: true }))
   await frame()
 }
 
+// Two sides have every kind of neighbor, and keep this under a minute.
 function pointsNearEdges() {
   const byControl = [...document.querySelectorAll("button, .keep")].map(control => {
     const { left, right, top, bottom } = control.getBoundingClientRect()
@@ -32,10 +34,11 @@ function pointsNearEdges() {
   return byControl[0]
     .flatMap((_, edge) => byControl.map(points => points[edge]))
     .map(([x, y]) => ({ x: Math.round(x), y: Math.round(y) }))
-    .filter(({ x, y }) => document.elementFromPoint(x, y)?.closest(".page"))
+    .filter(({ x, y }) => document.elementFromPoint(x, y)?.closest("#page-1, #page-8, #page-2, #page-7"))
 }
 
 async function outcome() {
+  await window.clicked
   await new Promise(resolve => requestAnimationFrame(() => setTimeout(resolve)))
   const all = (selector, read) => [...document.querySelectorAll(selector)].map(read).join(" | ")
   return {
@@ -70,39 +73,37 @@ async function click(tab, point) {
   }
 }
 
-async function outcomesOf(press, tab, points, scroll) {
+async function outcomesOf(press, { width, height, scroll }) {
   const outcomes = []
-  for (const [i, point] of points.entries()) {
-    // Two quick presses in one place would be taken for a double one.
-    if (i === 0 || Math.hypot(point.x - points[i - 1].x, point.y - points[i - 1].y) < 50) await sleep(600)
-    await tab.run(pickUp, scroll)
-    await press(tab, point)
-    outcomes.push(await tab.run(outcome))
-    await tab.run(reset)
-  }
-  return outcomes
-}
-
-const problems = []
-for (const { width, height, scroll } of windows) {
   await withBrowser(async browser => {
     const tab = await browser.open()
     await tab.send("Emulation.setDeviceMetricsOverride", { width, height, deviceScaleFactor: 1, mobile: true })
     await tab.send("Emulation.setTouchEmulationEnabled", { enabled: true })
     await tab.waitFor(".ad")
     await tab.run(pickUp, scroll)
-    const points = await tab.run(pointsNearEdges)
-    await tab.run(reset)
-
-    const tapped = await outcomesOf(tap, tab, points, scroll)
-    const clicked = await outcomesOf(click, tab, points, scroll)
-    for (const [i, { x, y }] of points.entries()) {
-      const differing = Object.keys(tapped[i]).filter(part => tapped[i][part] !== clicked[i][part])
-      if (differing.length > 0) problems.push(`${width} × ${height}, at (${x}, ${y}): ${differing}`)
+    for (const { x, y } of await tab.run(pointsNearEdges)) {
+      // Two quick presses in one place would be taken for a double one.
+      const last = outcomes.at(-1)
+      if (last && Math.hypot(x - last.x, y - last.y) < 50) await sleep(600)
+      await tab.run(reset)
+      await tab.run(pickUp, scroll)
+      await press(tab, { x, y })
+      outcomes.push({ x, y, ...(await tab.run(outcome)) })
     }
-    const drops = clicked.filter(({ placed }) => placed.includes("Crumb")).length
-    console.log(`${width} × ${height}: ${points.length} points, of which ${drops} took the ad`)
-    assert(drops >= 10 && drops < points.length, "too few of the points test anything")
   })
+  return outcomes
+}
+
+const problems = []
+for (const window of windows) {
+  const name = `${window.width} × ${window.height}`
+  const [tapped, clicked] = await Promise.all([tap, click].map(press => outcomesOf(press, window)))
+  for (const [i, expected] of clicked.entries()) {
+    const differing = Object.keys(expected).filter(part => tapped[i][part] !== expected[part])
+    if (differing.length > 0) problems.push(`${name}, at (${expected.x}, ${expected.y}): ${differing}`)
+  }
+  const drops = clicked.filter(({ placed }) => placed.includes("Crumb")).length
+  console.log(`${name}: ${clicked.length} points, of which ${drops} took the ad`)
+  assert(drops >= 10 && drops < clicked.length, "too few of the points test anything")
 }
 assert(problems.length === 0, `${problems.length} taps differ from a click:\n${problems.join("\n")}`)

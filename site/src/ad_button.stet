@@ -3,6 +3,7 @@ import ./aiming { Grip }
 import ./drag
 import ./dummy { Ad, AdId }
 import ./hand
+import ./measure
 import ./pick
 import ./wording
 
@@ -25,6 +26,13 @@ pub view AdButton(id: AdId, ad: Ad, children: view()) {
     }
   }
 
+  // An ad also hears of a finger that just misses it. With one in hand, she means the space there.
+  fn press(event: PointerEvent) {
+    if pick.picked is none or measure.is_over("#ad-{id}", event.client_x, event.client_y) {
+      drag.begin(id, grip(ad, event), event.handle)
+    }
+  }
+
   <button
     id="ad-{id}"
     class="plain ad"
@@ -34,7 +42,7 @@ pub view AdButton(id: AdId, ad: Ad, children: view()) {
     data-tip-side="top"
     aria-pressed={@is_picked}
     on.click={click(event)}
-    on.pointerdown={drag.begin(id, grip(ad, event), event.handle)}
+    on.pointerdown={press(event)}
   >
     children()
   </button>

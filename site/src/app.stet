@@ -10,6 +10,7 @@ import ./pick
 import ./press { Side }
 import ./sheet_side { SheetSide }
 import ./slip { Slip }
+import ./taps
 import ./toolbar { Toolbar }
 
 // On paper, a held ad would seem to run in two places, and its stamps would be struck out.
@@ -23,6 +24,7 @@ task leave_ad_before_printing {
 view Page() {
   <div
     class="desk light"
+    on.mount={taps.intercept()}
     on.keydown={keys.press(event)}
     on.pointermove={mouse.note_move(event)}
     on.touchmove={if drag.is_under_way { event.prevent_default() }}
@@ -51,10 +53,7 @@ view Sides() {
     role="presentation"
     on.pointermove={if @is_aiming and mouse.has_moved(event) { pick.aim_at_pointer(event) }}
     on.pointerleave={if @is_aiming and mouse.has_moved_away(event) { pick.aim_at_pointer(event) }}
-    on.click={
-      pick.aim_at_pointer(event)
-      pick.put_down()
-    }
+    on.click={pick.put_down_at(event.client_x, event.client_y)}
   >
     for side in Side.all { <SheetSide side={side}/> }
   </div>

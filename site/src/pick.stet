@@ -51,9 +51,16 @@ pub fn close_booking() {
   Window.focus("ad-{original.id}")
 }
 
-pub fn aim_at_pointer(event: PointerEvent) {
+pub fn put_down_at(x: F64, y: F64) {
+  aim_at_point(x, y)
+  put_down()
+}
+
+pub fn aim_at_pointer(event: PointerEvent) { aim_at_point(event.client_x, event.client_y) }
+
+fn aim_at_point(x: F64, y: F64) {
   held = @picked else return
-  point = measure.point_on_page(event.client_x, event.client_y) else return hand.aim(none)
+  point = measure.point_on_page(x, y) else return hand.aim(none)
   spot = aiming.clicked_at(desk.dummy, held.id, point, held.grip) else return
   hand.aim(:page(spot))
 }

@@ -1,0 +1,52 @@
+// A browser gives a tap to the nearest control, and moves its point there too. With an ad in hand,
+// a tap on the pages goes by where the finger came down instead, so it does what a click would.
+import browser
+import ./pick
+
+const keep_field = ".keep :is(label, input)"
+
+data Touch { x: F64, y: F64, under: Element }
+
+// The latest press, if it was by a finger or a pen while an ad was picked up.
+var touch: Touch? = none
+
+// These listeners hear a tap before the control that the browser chose.
+pub fn intercept() {
+  document.on_pointerdown(event => @touch = touch_of(event), capture: true)
+  document.on_mousedown(event => move_focus(event), capture: true)
+  document.on_click(event => click(event), capture: true)
+}
+
+fn touch_of(event: browser.PointerEvent) -> Touch? {
+  if pick.picked is none or event.pointer_type == "mouse" { return none }
+  (x, y) = (event.client_x, event.client_y)
+  Touch { x, y, under: try document.element_from_point(x, y) }
+}
+
+// As a press on blank paper does, this takes the focus out of a Keep field and gives it to no
+// other.
+fn move_focus(event: MouseEvent) {
+  if intercepted(event) is none { return }
+  event.prevent_default()
+  if document.active_element is some(focused) { focused.blur() }
+}
+
+fn click(event: MouseEvent) {
+  tap = intercepted(event) else return
+  @touch = none
+  event.prevent_default()
+  event.stop_propagation()
+  if is_in(tap.under, ".sides") and not is_in(tap.under, ".keep") { pick.put_down_at(tap.x, tap.y) }
+}
+
+// The browser keeps a tap that has nothing to do with the pages, or that's really on a Keep field.
+fn intercepted(event: MouseEvent) -> Touch? {
+  tap = try @touch
+  target = try event.target?.as<Element>()
+  is_by_key = event.detail == 0
+  is_off_pages = not is_in(tap.under, ".sides") and not is_in(target, ".sides")
+  is_for_keep = is_in(tap.under, keep_field) and is_in(target, keep_field)
+  if is_by_key or is_off_pages or is_for_keep { none } else { tap }
+}
+
+fn is_in(element: Element, selector: Str) -> Bool { element.closest(selector) is not none }
