@@ -5,6 +5,7 @@ import ./aiming { Grip }
 import ./desk
 import ./dummy { AdId, Dummy, Place }
 import ./grid { PageNumber }
+import ./keep_field
 import ./wording
 
 pub type Grasp = dragged | picked
@@ -30,7 +31,11 @@ fn after_drop(take changed: Dummy, held: Held) -> Dummy? {
   changed
 }
 
-pub fn hold(id: AdId, grasp: Grasp, grip: Grip) { @held = Held { id, grasp, grip } }
+// A typed Keep is set first, since any change to the dummy makes her let go.
+pub fn hold(id: AdId, grasp: Grasp, grip: Grip) {
+  keep_field.leave()
+  @held = Held { id, grasp, grip }
+}
 
 pub fn aim(place: Place?) {
   if @held is some(held) and held.aim != place { @held = Held { ..held, aim: place } }
@@ -43,6 +48,7 @@ pub fn drop() -> ignorable Bool {
   dropped = @held else return false
   home = @ad?.place else return false
   let_go()
+  keep_field.leave()
   target = dropped.aim else {
     name = wording.name(desk.dummy, dropped.id)
     toasts.show("{name} missed the pages, so it's back on {wording.place(home)}.")

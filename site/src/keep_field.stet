@@ -7,18 +7,27 @@ import ./grid { PageNumber }
 import ./keys
 import ./wording
 
+// What she has typed and not yet entered. Only the field with the focus can have any.
+data Draft { page: PageNumber, text: Text }
+
+var draft: Draft? = none
+
+// The browser leaves the focus in the field when a finger rests on an ad, or a drag ends.
+pub fn leave() {
+  enter()
+  if document.query_selector(".keep input:focus") is some(field) { field.blur() }
+}
+
+fn enter() {
+  typed = @draft.take() else return
+  inches = typed.text.trim().to_int() else return refuse(typed.page)
+  desk.set_keep(typed.page, inches) catch _ { refuse(typed.page) }
+}
+
+fn refuse(page: PageNumber) { toasts.show(wording.keep_refused(desk.dummy, page)) }
+
 pub view KeepField(page: PageNumber) {
-  // What she has typed and not yet entered.
-  var draft: Text? = none
   live keep = desk.dummy.keep(page)
-
-  fn enter(text: Str) {
-    @draft = none
-    inches = text.trim().to_int() else return refuse()
-    desk.set_keep(page, inches) catch _ { refuse() }
-  }
-
-  fn refuse() { toasts.show(wording.keep_refused(desk.dummy, page)) }
 
   fn press(event: KeyEvent) {
     if event.key == "Escape" { @draft = none }
@@ -36,9 +45,9 @@ pub view KeepField(page: PageNumber) {
     inputmode="numeric"
     autocomplete="off"
     class.is-set={@keep > 0}
-    value={@draft else "{@keep}"}
-    on.input={@draft = if value == "{@keep}" { none } else { value }}
-    on.change={enter(value)}
+    value={if @draft is some(draft) and draft.page == page { draft.text } else { "{@keep}" }}
+    on.input={@draft = if value == "{@keep}" { none } else { Draft { page, text: value } }}
+    on.change={enter()}
     on.keydown={press(event)}
     on.focus={select_all(event.handle)}
   />
