@@ -10,6 +10,9 @@ setTimeout(() => assert.fail("Chromium stopped answering"), 480_000).unref()
 const letter = { name: "letter", paperWidth: 8.5, paperHeight: 11 }
 const a4 = { name: "A4", paperWidth: 8.27, paperHeight: 11.69 }
 
+// Chromium won't turn a sheet against the page's wishes, so this one just has the width.
+const upright = { name: "upright letter", paperWidth: 8.5, paperHeight: 8.5 }
+
 const problems = []
 const expect = (holds, problem) => holds || problems.push(problem)
 
@@ -86,5 +89,50 @@ await withBrowser(async browser => {
   const shades = await Promise.all(["tr:hover td", "tr:hover + tr td"].map(cell => style(tab, cell, "background")))
   expect(shades[0] === shades[1], "the row under the mouse is shaded")
 })
+
+// Chromium leaves some marks of the mouse out of a PDF, though the print styles have them.
+async function picture(tab) {
+  await tab.run(() => Promise.allSettled(document.getAnimations().map(each => each.finished)))
+  return (await tab.send("Page.captureScreenshot", { optimizeForSpeed: true })).data
+}
+
+// What's on paper depends on the week alone, and not on her settings, the focus or the mouse.
+async function checkPrintout(tab, name, sizes, papers) {
+  for (const paper of papers) {
+    await setFontSize(tab, 16)
+    const usual = await print(tab, paper)
+    for (const size of sizes) {
+      await setFontSize(tab, size)
+      expect((await print(tab, paper)).drawing === usual.drawing, `${name} on ${paper.name} differs at ${size} px`)
+    }
+  }
+  await setFontSize(tab, 16)
+
+  await tab.send("Emulation.setEmulatedMedia", { media: "print" })
+  await tab.run(() => document.activeElement.blur())
+  const plain = await picture(tab)
+  const parts = await tab.run(() => [...document.querySelectorAll("button, input, [tabindex], tbody tr:nth-child(-n + 3)")]
+    .filter(part => part.checkVisibility() && part.offsetHeight > 0)
+    .map((part, i) => (part.dataset.part = `${part.tagName} ${part.ariaLabel ?? part.id} ${i}`)))
+  assert(parts.length >= 3, `too few parts of ${name} were found`)
+  for (const part of parts) {
+    const selector = `[data-part="${part}"]`
+    await hover(tab, selector)
+    await tab.run(selector => document.querySelector(selector).focus({ focusVisible: true, preventScroll: true }), selector)
+    expect((await picture(tab)) === plain, `${name} shows the focus or the mouse on ${part}`)
+  }
+}
+
+await Promise.all([
+  withBrowser(async browser => {
+    const sizes = Array.from({ length: 16 }, (_, i) => 9 + i)
+    await checkPrintout(await open(browser), "the dummy", sizes, [a4])
+  }),
+  withBrowser(async browser => {
+    const tab = await open(browser)
+    await openRunSheet(tab)
+    await checkPrintout(tab, "the run sheet", [9, 20, 24], [letter, upright])
+  }),
+])
 
 assert(problems.length === 0, `${problems.length} printouts are wrong:\n${problems.join("\n")}`)
