@@ -23,7 +23,7 @@ A page is 5 columns by 12 inches. Pages 1 to 4 run along the top and 5 to 8 back
 - **Book an ad** on the slip. To cancel a booking, click the ad and then Cancel booking.
 - **Change booking,** or the C key, puts a picked ad down where it was and opens its details in the booking form. A placed ad grows or shrinks from its bottom outside corner, and one on the slip keeps its turn. A change is one step of Undo, and closing the form or saving it as it was is none. A blank name can't be saved.
 - **A changed ad that its page won't take** goes to the slip with its new details, as it does when Sold for rules its page out. That happens if it would cross the margin, overlap another ad or leave less news than the page keeps. The form warns you and says why before you save, and so does the note afterward. No other spot is tried, and no other ad is shifted. The ticket left this open: the change isn't refused, since the advertiser has ordered it either way.
-- **The run sheet** lists every booking and its position, and under Sold for is blank for an ad that can go anywhere. It can be printed, and so can the dummy, which takes one sheet of letter or A4, shows each Keep above 0, and says how many ads are still on the slip, if any. On the printed run sheet, only a name may wrap. Printing leaves a held ad where it was.
+- **The run sheet** lists every booking and its position, and under Sold for is blank for an ad that can go anywhere. It can be printed, and so can the dummy, which takes one sheet of letter or A4, shows each Keep above 0, and says how many ads are still on the slip, if any. On the printed run sheet, only a name may wrap. Printing leaves a held ad where it was. Paper shows no focus ring or mark of the mouse, and only the screen follows the browser's font size.
 
 The dummy is saved in this browser, and a change that was saved two seconds before a crash outlasts it. After a crash the page may show an earlier week for a moment, and then says that it has brought your changes back. They replace anything that's done in that moment. Undo lasts until the page is reloaded, or another tab changes the dummy. The browser asks before you leave work that isn't saved, a booking that you're typing, or one that you've altered in the form. If another tab changes or cancels a booking while you have it in the form, the form says so, and can't be saved.
 
@@ -84,7 +84,7 @@ These are only tested:
 - **The order in which Place the slip takes the ads, and which spot it chooses,** beyond the rule about color. It's compared with a plain version. test/speed.mjs checks that six kinds of week with sixty ads each take under a second.
 - **The form for changing a booking:** that it shows the ad's details and saves what's typed, its warnings, that a blank name is refused, that saving it as it was adds no step, and when the browser asks before you leave.
 - **Which pages are dimmed,** which sides say what a held ad would cost, and reading what's typed in Keep. typed_keep.tests checks that a figure with no Enter is set before a drop, for each way of moving an ad.
-- **Printing** the dummy and the run sheet. The tests turn on the print styles, so they cover neither the Print buttons nor where the run sheet breaks between sheets.
+- **Printing** the dummy and the run sheet. Most of the tests turn on the print styles. test/paper.mjs also prints to PDF, at font sizes from 9 to 24 px, and looks for marks of the focus and the mouse. Neither the Print buttons nor where the run sheet breaks between sheets is covered.
 - **Saving,** full storage, unreadable saves, Undo, and two tabs at once. saving.tests draws runs of these, and checks that no saved booking is lost unasked, and that a tab says when it has unsaved work.
 - **Crashes, and older saves.** test/crash.mjs kills a real Chromium two seconds after a booking, and after the first change to an older save. For the other buttons, saving.tests undoes the storage that a crash can. A power cut hasn't been tried.
 - **The words** of the notes and the run sheet.

@@ -89,6 +89,9 @@ dialog h2 { padding-bottom: 0.4rem; border-bottom: 3px double; font: bold 1.4rem
 @page { size: landscape; margin: 0.4in; }
 
 @media print {
+  /* A sheet is the same size whatever type she reads on the screen. */
+  :root { font-size: 16px; }
+  :focus-visible { outline: none; }
   html, body, dialog { background: white; print-color-adjust: exact; }
   .desk { display: block; width: 9.2in; padding: 1px; }
   .form { padding: 0; background: none; box-shadow: none; }

@@ -12,14 +12,17 @@
   -webkit-touch-callout: none;
 }
 
-.ad:hover { background: #fff7; }
+@media screen {
+  .ad:hover { background: #fff7; }
 
-.ad:focus-visible, .ad[aria-pressed="true"] {
-  position: relative;
-  z-index: 2;
-  outline: 2px solid var(--pen);
-  outline-offset: var(--ring-offset, 1px);
+  .ad:focus-visible, .ad[aria-pressed="true"] {
+    position: relative;
+    z-index: 2;
+    outline: 2px solid var(--pen);
+    outline-offset: var(--ring-offset, 1px);
+  }
+
+  .ad[aria-pressed="true"] { outline: 3px dashed var(--pen); background: #fffa; }
 }
 
-.ad[aria-pressed="true"] { outline: 3px dashed var(--pen); background: #fffa; }
 .lifted { opacity: 0.3; }

@@ -8,12 +8,13 @@
 }
 
 @media print {
+  .entries :global(tbody > tr:hover) { --row-background: inherit; }
   .entries :global(td:not(.wrap)) { white-space: nowrap; }
   .entries :global(td.wrap) { min-width: 0; }
   footer { display: none; }
 }
 
-/* This leaves room for the names on paper that's upright. */
-@media print and (width < 55rem) {
+/* This leaves room for the names on paper that's upright. Here a rem would follow her setting. */
+@media print and (width < 880px) {
   .entries :global(:is(th, td)) { padding-inline: 0.35rem; font-size: 0.75rem; line-height: 1.15rem; }
 }
