@@ -1,6 +1,8 @@
 // A booking is saved with all the words that she gave it, or not at all.
 import test_tabs { BrowserTab, css, open_tab }
 import ./page_helpers { ad }
+import ./proofreading { saved_ads }
+import ./sample
 
 with test_tabs
 
@@ -37,4 +39,42 @@ test "a booking can't be changed to have a long slogan" {
   tab.click("Close")
   change_lindqvist(tab)
   expect tab.value("Slogan (optional)") == "Shovels are in"
+}
+
+// Each is one character to her, whatever it takes to store.
+const letters: List<Text> = ["a", "W", "é", "e\u{301}", "Ж", "🍎", "👩‍🌾", "&"]
+
+type Length = Int where 36 <= it <= 44
+type Letter = Int where 0 <= it <= 7
+data Words { length: Length, letter: Letter, has_spaces_around: Bool }
+
+fn Words.text(self) -> Text { "Al's " + letters[@letter].repeat(@length - 5) }
+
+fn give(tab: BrowserTab, field: Str, words: Words) {
+  given = if words.has_spaces_around { " {words.text()}  " } else { words.text() }
+  tab.type(field, "")
+  tab.paste(field, given)
+  expect tab.value(field) == given
+}
+
+test "her words are saved whole, or else she's told which are too long" (
+  name: Words,
+  slogan: Words,
+  is_new: Bool,
+) {
+  tab = open_tab("/")
+  if is_new { tab.click("Book an ad") } else { change_lindqvist(tab) }
+  give(tab, "Advertiser", name)
+  give(tab, "Slogan (optional)", slogan)
+  too_long = [("name", name.length), ("slogan", slogan.length)].filter(((_, length)) => length > 40)
+  expect complaints(tab) == too_long.map(
+    ((kind, length)) => "A {kind} can have 40 characters, and this one has {length}."
+  )
+  tab.press("enter")
+  if too_long.is_empty() {
+    booking = saved_ads(tab)[if is_new { 18 } else { 1 }].booking
+    expect booking.advertiser == name.text() and booking.slogan == slogan.text()
+  } else {
+    expect saved_ads(tab) == sample.week().ads.values() and tab.is_disabled(css("dialog .primary"))
+  }
 }
