@@ -20,9 +20,9 @@ A page is 5 columns by 12 inches. Pages 1 to 4 run along the top and 5 to 8 back
 - **Place the slip** takes the waiting ads one at a time: those sold for one page, then right-hand ones, then the rest, and within each group color before black, then wider, then deeper, then earlier on the slip. On each page it considers the lowest free spot that's nearest the outside edge. Of the pages that would take the ad, it prefers a side that's color by then (for a color ad), then any but the front, then a spot with no open space directly under the ad, then the most news beyond the Keep, then the higher number. An ad that no page takes stays on the slip. It never goes back on a choice, so you may find an arrangement that fits more ads or costs less.
 - **Gather** moves a side's color ads to sides that are already paid for, using the front page last. It's offered when it finds room for them all, where room is a spot that would take the drop, so it obeys sold positions and Keep. It never shifts other ads, and with three or more to move it gives up after 480 retries, so you may find a saving that it doesn't, more often when the Keep figures are tight. It says nothing when it gives up, and just makes no offer.
 - **An ad's words** break only at a space or a hyphen. Its name comes first, with its size if it's at least 2 inches deep, columns first, as "2×3". Its slogan and picture are each whole or left out. A name that doesn't fit is set smaller, down to about 7 points on paper, and then shortened with "…". Its tooltip and the run sheet keep it whole. In an ad that's 1 inch deep, a pin takes some of the name's room.
-- **Book an ad** on the slip. To cancel a booking, click the ad and then Cancel booking.
+- **Book an ad** on the slip. A name can have 40 characters, and so can a slogan. A letter with its accent counts as one, as does an emoji, and spaces at the ends don't count. If either is longer, the form keeps it all, says which it is, and can't be saved until you shorten it. That goes for Change booking too. To cancel a booking, click the ad and then Cancel booking.
 - **Change booking,** or the C key, puts a picked ad down where it was and opens its details in the booking form. A placed ad grows or shrinks from its bottom outside corner, and one on the slip keeps its turn. A change is one step of Undo, and closing the form or saving it as it was is none. A blank name can't be saved.
-- **A changed ad that its page won't take** goes to the slip with its new details, as it does when Sold for rules its page out. That happens if it would cross the margin, overlap another ad or leave less news than the page keeps. The form warns you and says why before you save, and so does the note afterward. No other spot is tried, and no other ad is shifted. The ticket left this open: the change isn't refused, since the advertiser has ordered it either way.
+- **A changed ad that its page won't take** goes to the slip with its new details, as it does when Sold for rules its page out. That happens if it would cross the margin, overlap another ad or leave less news than the page keeps. The form warns you and says why before you save, and so does the note afterward. No other spot is tried, and no other ad is shifted. The change isn't refused, since the advertiser has ordered it either way.
 - **The run sheet** lists every booking and its position, and under Sold for is blank for an ad that can go anywhere. It can be printed, and so can the dummy, which takes one sheet of letter or A4, shows each Keep above 0, and says how many ads are still on the slip, if any. On the printed run sheet, only a name may wrap. Printing leaves a held ad where it was. Paper shows no focus ring or mark of the mouse, and only the screen follows the browser's font size.
 
 The dummy is saved in this browser, and a change that was saved two seconds before a crash outlasts it. After a crash the page may show an earlier week for a moment, and then says that it has brought your changes back. They replace anything that's done in that moment. Undo lasts until the page is reloaded, or another tab changes the dummy. The browser asks before you leave work that isn't saved, a booking that you're typing, or one that you've altered in the form. If another tab changes or cancels a booking while you have it in the form, the form says so, and can't be saved.
@@ -38,6 +38,7 @@ These must always hold:
 
 - An ad goes only where you aimed it, by keys, mouse or finger.
 - No drop is accepted against a Keep that you have typed and the page would have taken.
+- A booking is saved with all the words that you gave it, or not at all.
 - No ad is ever on a page that it wasn't sold for, and no page ever has less news than it keeps. A save that breaks either rule can't be read, and one from before these rules opens with Anywhere and 0 throughout.
 - Place the slip never moves a placed ad, and leaves one waiting only if no page would take it. It turns a side color only for an ad that no side already in color would take.
 - Changing a booking never adds or loses one, and leaves every other ad as it was. Changing only an ad's name, slogan, trade or ink never moves it.
@@ -82,6 +83,7 @@ These are only tested:
 - **What a gesture does.** gestures.tests makes four fixed runs of random drags, clicks, keys and buttons, and proofreads the page against a plain list after each one. resting_mouse.tests compares the keys under a still mouse with the keys and no mouse. test/taps.mjs compares taps with clicks all round every control. A drag by finger is only tested by examples, and keeping the outline in sight only with a small ad.
 - **Which way Gather chooses,** and that it goes on trying after it has met an ad with no room, when there are three or more. It's compared with a plain version that tries every arrangement.
 - **The order in which Place the slip takes the ads, and which spot it chooses,** beyond the rule about color. It's compared with a plain version. test/speed.mjs checks that six kinds of week with sixty ads each take under a second.
+- **The limit on a name and a slogan,** in both forms. long_words.tests draws words on each side of it. A save isn't held to the limit as it's read.
 - **The form for changing a booking:** that it shows the ad's details and saves what's typed, its warnings, that a blank name is refused, that saving it as it was adds no step, and when the browser asks before you leave.
 - **Which pages are dimmed,** which sides say what a held ad would cost, and reading what's typed in Keep. typed_keep.tests checks that a figure with no Enter is set before a drop, for each way of moving an ad.
 - **Printing** the dummy and the run sheet. Most of the tests turn on the print styles. test/paper.mjs also prints to PDF, at font sizes from 9 to 24 px, and looks for marks of the focus and the mouse. Neither the Print buttons nor where the run sheet breaks between sheets is covered.

@@ -1,5 +1,6 @@
 // The form for a new booking or a change to one, with a sketch of the ad beside it.
 import router
+import unicode
 import widgets/dialog
 
 import ./artwork { Artwork }
@@ -8,6 +9,9 @@ import ./desk
 import ./grid { AdSize, Columns, Inches, page_columns, page_inches }
 import ./pick { Original }
 import ./wording
+
+// The limit for a name, and for a slogan.
+const max_characters = 40
 
 const blank = Booking { advertiser: "", size: AdSize { columns: 2, inches: 4 }, ink: :black }
 
@@ -24,6 +28,8 @@ pub view BookingForm(original: Original? = none, on.close) {
 
   live is_new = original is none
   live is_stale = original is some(was) and desk.dummy.ads.get(was.id)?.booking != was.booking
+  live can_save =
+    not (@advertiser.is_blank() or is_too_long(@advertiser) or is_too_long(@slogan) or @is_stale)
   live title = if @is_new { "Book an ad" } else { "Change a booking" }
   live draft = Booking {
     advertiser: @advertiser.trim(),
@@ -62,12 +68,8 @@ pub view BookingForm(original: Original? = none, on.close) {
     <form on.submit={submit()}>
       <h2>{@title}</h2>
       <div class="fields">
-        <label class="long">
-          "Advertiser" <input maxlength="40" autocomplete="off" value={edit @advertiser}/>
-        </label>
-        <label class="long">
-          "Slogan (optional)" <input maxlength="40" autocomplete="off" value={edit @slogan}/>
-        </label>
+        <WordsField label="Advertiser" kind="name" text={edit @advertiser}/>
+        <WordsField label="Slogan (optional)" kind="slogan" text={edit @slogan}/>
         <label>
           "Columns wide"
           <select value={edit @columns}>
@@ -113,12 +115,37 @@ pub view BookingForm(original: Original? = none, on.close) {
       }
       <footer>
         <button type="button" on.click={on.close()}>"Close"</button>
-        <button class="primary" disabled={@advertiser.is_blank() or @is_stale}>
+        <button class="primary" disabled={not @can_save}>
           if @is_new { "Add to the slip" } else { "Save changes" }
         </button>
       </footer>
     </form>
   </dialog.AlertDialog>
+}
+
+// A letter with its accent counts once, and so does an emoji. Spaces at the ends aren't saved.
+fn length(text: Str) -> Int { unicode.grapheme_count(text.trim()) }
+
+fn is_too_long(text: Str) -> Bool { length(text) > max_characters }
+
+// This has no `maxlength`, with which the browser would cut her words and say nothing.
+view WordsField(label: Str, kind: Literal, edit text: Text) {
+  live is_over = is_too_long(@text)
+
+  <label class="long">
+    {label}
+    <input
+      autocomplete="off"
+      aria-invalid={@is_over}
+      aria-describedby={if @is_over { "long-{kind}" } else { none }}
+      value={edit @text}
+    />
+  </label>
+  if @is_over {
+    <p class="warning" id="long-{kind}" role="alert">
+      "A {kind} can have {max_characters} characters, and this one has {length(@text)}."
+    </p>
+  }
 }
 
 view Sketch(booking: Booking) {
