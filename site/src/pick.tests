@@ -119,3 +119,18 @@ test "the keys keep the outline in sight, in each layout and from a page's foot 
     expect_outline_in_sight(tab, height)
   }
 }
+
+test "the mouse doesn't aim at a page that has scrolled behind the toolbar or the slip" {
+  tab = open_tab("/")
+  tab.resize(360, 700)
+  tab.scroll_by(css("#grid-1"), 0.0, tab.bounding_box(css("#grid-1")).y)
+  wait(1s)
+  tab.click(ad("Ives"))
+  cover = each("#toolbar", "#slip")
+  point_on(tab, 8, 2.5, 1.0)
+  expect tab.count(css(".landing")) == 1
+  tab.point_at(css(cover), 60.0, 30.0)
+  expect tab.count(css(".landing")) == 0
+  tab.press("enter")
+  expect news_by_page(tab) == sample_news
+}
