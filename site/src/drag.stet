@@ -59,8 +59,6 @@ task scroll_with_pointer {
 }
 
 fn place_under(x: F64, y: F64, size: AdSize) -> Place? {
-  // Pages can scroll out of sight behind these two.
-  if measure.is_over("#toolbar", x, y) { return none }
   if measure.is_over("#slip", x, y) { return :slip }
   :page(aiming.dragged_to(try measure.point_on_page(x, y), size, @grip))
 }

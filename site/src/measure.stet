@@ -5,6 +5,8 @@ import ./grid { AdSize, PageNumber, page_columns, page_inches }
 
 // A page's margin counts as part of it, so the point may be outside the grid.
 pub fn point_on_page(x: F64, y: F64) -> Point? {
+  // Pages can scroll out of sight behind these two.
+  if is_over("#toolbar", x, y) or is_over("#slip", x, y) { return none }
   for number in 1..=grid.page_count {
     if is_over("#page-{number}", x, y) {
       cell = first_cell(number)

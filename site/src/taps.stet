@@ -23,8 +23,7 @@ fn touch_of(event: browser.PointerEvent) -> Touch? {
   Touch { x, y, under: try document.element_from_point(x, y) }
 }
 
-// As a press on blank paper does, this takes the focus out of a Keep field and gives it to no
-// other.
+// Like a press on blank paper, this leaves nothing with the focus, which sets a typed Keep.
 fn move_focus(event: MouseEvent) {
   if intercepted(event) is none { return }
   event.prevent_default()
