@@ -1,7 +1,7 @@
 // A mouse that's lying still has no say in where the keys put an ad.
 import random
 import test_tabs { BrowserTab, css, open_tab }
-import ./page_helpers { ad, drawn_on, point_in_window, point_on, status, totals }
+import ./page_helpers { ad, drawn_on, hold_over, point_in_window, point_on, status, totals }
 
 with test_tabs
 
@@ -45,6 +45,31 @@ test "a mouse that really moves takes over the aim, and gives it up as it leaves
   point_on(tab, 6, 1.0, 1.0)
   tab.press("enter")
   expect drawn_on(tab, 6, ad("Bluebird")) == "0 0 2 4"
+}
+
+test "the mouse has no say, however it came to lie where it does" {
+  tab = open_window(1440, 900)
+  match each("drag", "menu", "dialog", "reload") {
+    "drag" => {
+      hold_over(tab, "Ives", 2, 2.5, 2.0)
+      point_on(tab, 3, 2.5, 2.0)
+      tab.pointer_up()
+    }
+    "menu" => {
+      tab.click("Start over")
+      point_in_window(tab, 700.0, 200.0)
+      tab.press("escape")
+    }
+    "dialog" => for control in ["Book an ad", "Close"] { tab.click(control) }
+    else => {
+      point_on(tab, 3, 2.5, 2.0)
+      tab.reload()
+    }
+  }
+
+  tab.focus(ad("Bluebird"))
+  press_all(tab, "enter 5 s escape enter")
+  expect tab.count(css("#page-5 .ad")) == 1
 }
 
 // Some browsers report a move, to where the mouse already is, when the page changes under it.
