@@ -15,7 +15,7 @@ A page is 5 columns by 12 inches. Pages 1 to 4 run along the top and 5 to 8 back
 - **Move an ad** by dragging it, or click or tap it and then its new place on a page, or Back to the slip. A finger or a pen rests on an ad to drag it. With an ad in hand, a tap on a page does what a click at that point does, and with none, a near miss may pick one up. From the keyboard, Enter picks it up, 1 to 8 choose a page, the arrows move it, and Enter puts it down. Escape leaves it where it was, and Delete sends it to the slip. The mouse takes over the aim only when you move it or click.
 - **Ads snap to the rules.** One that hangs over the margin by less than a column or an inch is pulled in, and one that's further out is refused.
 - **An ad is sold for** anywhere, a right-hand page (1, 3, 5 or 7) or one page. Any other page is dimmed while you hold the ad, and refuses it, with this reason before any other. You choose when you book it, or later with the ad picked up, by the Sold for button or the S key. A change puts the ad down, and sends it to the slip if its page is ruled out. The slip, the tooltip and the run sheet give a sold position, and on a page the ad has a pin.
-- **Keep** is the column inches that a page keeps for news: a whole number from 0 to its present news. Enter or leaving the field sets it, and Escape takes back what you typed. Taking hold of an ad, by any means, counts as leaving the field, and so does ending a drag. Setting a Keep leaves a picked ad where it was. Anything else, even a blank, is refused. A drop that would leave less news is refused, with this reason after any other. A click on Keep isn't a drop. The figures outlast clearing the pages and beginning a week with no bookings. Bringing back the sample week clears them, and asks first only if there are bookings.
+- **Keep** is the column inches that a page keeps for news: a whole number from 0 to its present news. Enter or leaving the field sets it, and Escape takes back what you typed. Anything but such a number, even a blank, is refused. Taking hold of an ad, by any means, counts as leaving the field, and so does ending a drag. Setting a Keep leaves a picked ad where it was. A drop that would leave less news is refused, with this reason after any other. A click on Keep isn't a drop. The figures outlast clearing the pages and beginning a week with no bookings. Bringing back the sample week clears them, and asks first only if there are bookings.
 - **While you hold a color ad,** each side says what it would add to the charge, or save, unless both of its pages are dimmed.
 - **Place the slip** takes the waiting ads one at a time: those sold for one page, then right-hand ones, then the rest, and within each group color before black, then wider, then deeper, then earlier on the slip. On each page it considers the lowest free spot that's nearest the outside edge. Of the pages that would take the ad, it prefers a side that's color by then (for a color ad), then any but the front, then a spot with no open space directly under the ad, then the most news beyond the Keep, then the higher number. An ad that no page takes stays on the slip. It never goes back on a choice, so you may find an arrangement that fits more ads or costs less.
 - **Gather** moves a side's color ads to sides that are already paid for, using the front page last. It's offered when it finds room for them all, where room is a spot that would take the drop, so it obeys sold positions and Keep. It never shifts other ads, and with three or more to move it gives up after 480 retries, so you may find a saving that it doesn't, more often when the Keep figures are tight. It says nothing when it gives up, and just makes no offer.
@@ -80,7 +80,7 @@ These are only tested:
 
 - **What's drawn.** proofreading.tests measures the ads on the screen. It checks that each booking shows once, at its size, in its ink and with a pin if it has a sold position, and that the stamps, the penciled depths and the totals agree with those ads. That's done during random use, for every size of ad, and on paper.
 - **How an ad's words are set.** test/lettering.mjs measures each letter of awkward names in every size of ad, with a pin and without, in two windows and on paper. The fitting goes by a table of the widths of Times and Arial Narrow, and was measured with their Liberation twins. It takes letters of other scripts to be wide, so it may shorten such a name early.
-- **What a gesture does.** gestures.tests makes four fixed runs of random drags, clicks, keys and buttons, and proofreads the page against a plain list after each one. resting_mouse.tests compares the keys under a still mouse with the keys and no mouse. test/taps.mjs compares taps with clicks all round every control. A drag by finger is only tested by examples, and keeping the outline in sight only with a small ad.
+- **What a gesture does.** gestures.tests makes four fixed runs of random drags, clicks, keys and buttons, and proofreads the page against a plain list after each one. resting_mouse.tests compares the keys under a still mouse with the keys and no mouse. test/taps.mjs compares taps with clicks all round the controls on and beside two sides. A drag by finger is only tested by examples, and keeping the outline in sight only with a small ad.
 - **Which way Gather chooses,** and that it goes on trying after it has met an ad with no room, when there are three or more. It's compared with a plain version that tries every arrangement.
 - **The order in which Place the slip takes the ads, and which spot it chooses,** beyond the rule about color. It's compared with a plain version. test/speed.mjs checks that six kinds of week with sixty ads each take under a second.
 - **The limit on a name and a slogan,** in both forms. long_words.tests draws words on each side of it. A save isn't held to the limit as it's read.

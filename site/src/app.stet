@@ -24,9 +24,11 @@ task leave_ad_before_printing {
 view Page() {
   <div
     class="desk light"
-    on.mount={taps.intercept()}
+    on.mount={
+      mouse.watch()
+      taps.intercept()
+    }
     on.keydown={keys.press(event)}
-    on.pointermove={mouse.note_move(event)}
     on.touchmove={if drag.is_under_way { event.prevent_default() }}
   >
     <Slip/>
@@ -51,8 +53,8 @@ view Sides() {
   <div
     class="sides"
     role="presentation"
-    on.pointermove={if @is_aiming and mouse.has_moved(event) { pick.aim_at_pointer(event) }}
-    on.pointerleave={if @is_aiming and mouse.has_moved_away(event) { pick.aim_at_pointer(event) }}
+    on.pointermove={if @is_aiming and mouse.is_real_move(event) { pick.aim_at_pointer(event) }}
+    on.pointerleave={if @is_aiming and mouse.is_real_leave(event) { pick.aim_at_pointer(event) }}
     on.click={pick.put_down_at(event.client_x, event.client_y)}
   >
     for side in Side.all { <SheetSide side={side}/> }

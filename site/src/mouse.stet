@@ -2,23 +2,28 @@
 // the pages scroll under it.
 import browser
 
-// This is the event and not its position, since reading that takes a page test to Chromium.
+// These are events and not positions, since reading one takes a page test to Chromium.
 var last_move: MouseEvent? = none
+var move_before: MouseEvent? = none
 
-// The whole desk calls this, after the handlers inside it have asked about the same move.
-pub fn note_move(event: PointerEvent) {
-  if not event.touch { @last_move = mouse_event(event) }
+// This hears each move before any handler does, and also those of a drag, which go to the body.
+pub fn watch() {
+  document.on_pointermove(event => note_move(event), capture: true)
 }
 
-pub fn has_moved(event: PointerEvent) -> Bool {
-  not event.touch and on_screen(mouse_event(event)) != on_screen(@last_move)
+fn note_move(event: browser.PointerEvent) {
+  if event.pointer_type != "touch" { @move_before = replace(edit @last_move, event) }
 }
 
-// Even a mouse that has lain still since the page opened may be said to have left something.
-pub fn has_moved_away(event: PointerEvent) -> Bool { @last_move is not none and has_moved(event) }
+pub fn is_real_move(event: PointerEvent) -> Bool { has_moved_since(@move_before, event) }
 
-fn mouse_event(event: PointerEvent) -> MouseEvent? {
-  browser.event_of(event.handle)?.as<MouseEvent>()
+// A leave comes before its move. Even a mouse that has lain still since the page opened gets one.
+pub fn is_real_leave(event: PointerEvent) -> Bool {
+  @last_move is not none and has_moved_since(@last_move, event)
+}
+
+fn has_moved_since(earlier: MouseEvent?, event: PointerEvent) -> Bool {
+  not event.touch and on_screen(browser.event_of(event.handle)?.as<MouseEvent>()) != on_screen(earlier)
 }
 
 // Zooming changes a still mouse's place in the window, but not on the screen.
