@@ -23,7 +23,8 @@ pub fn is_real_leave(event: PointerEvent) -> Bool {
 }
 
 fn has_moved_since(earlier: MouseEvent?, event: PointerEvent) -> Bool {
-  not event.touch and on_screen(browser.event_of(event.handle)?.as<MouseEvent>()) != on_screen(earlier)
+  not event.touch
+    and on_screen(browser.event_of(event.handle)?.as<MouseEvent>()) != on_screen(earlier)
 }
 
 // Zooming changes a still mouse's place in the window, but not on the screen.
