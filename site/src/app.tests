@@ -2,7 +2,7 @@ import json
 import test_tabs { css, open_tab }
 import ./dummy { Dummy }
 import ./helpers { add, at, eleven_ads_for_ten_spots, small_color_ads }
-import ./page_helpers { news_by_page, place, sample_news, status, totals }
+import ./page_helpers { ad, drawn_on, news_by_page, place, sample_news, status, totals }
 import ./proofreading { expect_form, open_with, saved_ads }
 import ./sample
 
@@ -25,10 +25,10 @@ test "a page with a color ad is stamped, and so is its partner" {
 test "an ad is drawn at its place and its booked size" {
   tab = open_tab("/")
   grid = tab.bounding_box(css("#grid-3"))
-  ad = tab.bounding_box(css("#grid-3 .placed"))
+  box = tab.bounding_box(css("#grid-3 .placed"))
   (column, inch) = (grid.width / 5.0, grid.height / 12.0)
-  expect (ad.x - grid.x - 3.0 * column).abs() < 0.5 and (ad.y - grid.y - 9.0 * inch).abs() < 0.5
-  expect (ad.width - 2.0 * column).abs() < 0.5 and (ad.height - 3.0 * inch).abs() < 0.5
+  expect (box.x - grid.x - 3.0 * column).abs() < 0.5 and (box.y - grid.y - 9.0 * inch).abs() < 0.5
+  expect (box.width - 2.0 * column).abs() < 0.5 and (box.height - 3.0 * inch).abs() < 0.5
 }
 
 test "the slip lists the ads that aren't on a page, with their sizes and inks" {
@@ -53,6 +53,17 @@ test "Gather saves what it says, and can be undone" {
   expect news_by_page(tab) == "50 52 54 60 60 56 46 24"
   tab.click("Undo")
   expect news_by_page(tab) == sample_news
+}
+
+test "Gather names both of two ads, and stacks the larger one first" {
+  tab = open_tab("/")
+  place(tab, "Bluebird", 5)
+  tab.click(css("#side-4 .gather"))
+  expect status(tab)
+    == "Moved Petal & Stem to page 8 and Bluebird Diner to page 8. Pages 4 and 5 turn black: −$240."
+  expect drawn_on(tab, 8, ad("Bluebird")) == "0 2 2 4"
+    and drawn_on(tab, 8, ad("Petal")) == "2 3 2 3"
+  expect news_by_page(tab) == "50 52 54 60 60 56 46 16"
 }
 
 test "Gather moves twenty small ads to the back page" {
@@ -96,7 +107,9 @@ test "random use breaks neither the page nor a rule" {
     expect_form(tab, ads)
 
     // Random steps soon start over, and empty pages have no rules to break.
-    if ads.all(ad => ad.place == :slip) { tab.store(:unsent, "dummy", json.encode(sample.week())) }
+    if ads.all(each => each.place == :slip) {
+      tab.store(:unsent, "dummy", json.encode(sample.week()))
+    }
   }
 }
 

@@ -2,7 +2,7 @@ import json
 import test_tabs { BrowserTab, css, open_tab, role, wait }
 import ./page_helpers {
   ad, book_ad, hold_over, keeps, news_by_page, open_with_save, place, sample_news, type_keep,
-  status,
+  status, totals,
 }
 
 with test_tabs
@@ -23,6 +23,22 @@ test "a move can be undone and redone, and a bad drop isn't a step" {
   expect news_by_page(tab) == sample_news and tab.is_disabled("Undo")
   tab.press("ctrl+shift+z")
   expect news_by_page(tab) == "50 44 54 54 60 56 46 30" and tab.is_disabled("Redo")
+}
+
+test "Undo and Redo say so, and a new change leaves nothing to redo" {
+  tab = open_tab("/")
+  tab.press_in(ad("Hovland"), "enter")
+  tab.press("backspace")
+  expect tab.texts(css("#slip li b")).first() == "Hovland Market"
+  expect status(tab) == "Hovland Market to the slip. Pages 1 and 8 turn black: −$240."
+  tab.click("Undo")
+  expect status(tab) == "Undone." and totals(tab).ends_with("$480 2 sides")
+  tab.click("Redo")
+  expect status(tab) == "Redone." and totals(tab).ends_with("$240 1 side")
+  tab.click("Undo")
+  expect tab.is_enabled("Redo")
+  place(tab, "Ives", 5)
+  expect tab.is_disabled("Redo")
 }
 
 test "Undo in the middle of a drag calls the drag off" {

@@ -1,6 +1,6 @@
 // A booking is saved with all the words that she gave it, or not at all.
 import test_tabs { BrowserTab, css, open_tab }
-import ./page_helpers { ad }
+import ./page_helpers { ad, open_with_older, place, status }
 import ./proofreading { saved_ads }
 import ./sample
 
@@ -39,6 +39,22 @@ test "a booking can't be changed to have a long slogan" {
   tab.click("Close")
   change_lindqvist(tab)
   expect tab.value("Slogan (optional)") == "Shovels are in"
+}
+
+test "a long name in an older save opens whole, and is only held to the limit in the form" {
+  name = "Tamarack County Volunteer Fire Department Auxiliary"
+  tab = open_with_older(
+    `{"ads":[[1,{"booking":{"advertiser":"`
+      + name
+      + `","size":{"columns":2,"inches":4},`
+      + `"ink":"black","trade":"shop","slogan":""},"place":"slip"}]],"next_id":2}`
+  )
+  place(tab, "Tamarack", 3)
+  expect status(tab) == "{name} to page 3, col 4–5, 8 in down, leaves 52 for news."
+  tab.press_in(ad("Tamarack"), "enter")
+  tab.click("Change booking")
+  expect complaints(tab) == ["A name can have 40 characters, and this one has 51."]
+  expect tab.is_disabled("Save changes")
 }
 
 // Each is one character to her, whatever it takes to store.

@@ -1,5 +1,7 @@
 import test_tabs { BrowserTab, css, open_tab, wait }
-import ./page_helpers { ad, drawn_on, has_toast, news_by_page, point_on, sample_news, status }
+import ./page_helpers {
+  ad, drawn_on, has_toast, news_by_page, point_on, sample_news, status, totals,
+}
 
 with test_tabs
 
@@ -50,6 +52,28 @@ test "the keys place an ad, stop at the margin, and keep the focus on it" {
   expect news_by_page(tab) == "50 52 54 54 52 56 46 30" and tab.is_focused(ad("Bluebird"))
   for key in ["enter", "delete"] { tab.press(key) }
   expect news_by_page(tab) == sample_news and tab.is_focused(ad("Bluebird"))
+}
+
+test "with no page chosen, an arrow takes an ad from the slip to the front page" {
+  tab = open_tab("/")
+  tab.press_in(ad("Bluebird"), "enter")
+  tab.press("up")
+  expect status(tab) == "Bluebird Diner to page 1, col 4–5, 6 in down, leaves 42 for news."
+  for key in ["up", "enter"] { tab.press(key) }
+  expect drawn_on(tab, 1, ad("Bluebird")) == "3 5 2 4" and totals(tab).ends_with("$480 2 sides")
+}
+
+test "a click on the slip swaps the ad in hand, and Book an ad leaves it where it was" {
+  tab = open_tab("/")
+  tab.click(ad("Bluebird"))
+  tab.click(ad("Ives"))
+  expect tab.texts(css(".ad[aria-pressed=true] b")) == ["Ives Piano"]
+  tab.press("5")
+  tab.click("Book an ad")
+  tab.click("Close")
+  expect tab.count(css("[aria-pressed=true], .landing")) == 0
+  expect tab.is_visible("10 to place") and news_by_page(tab) == sample_news
+  expect tab.is_disabled("Undo")
 }
 
 test "Escape leaves an ad where it was, and the keys then do nothing" {

@@ -134,7 +134,7 @@ class Tab {
   }
 
   async press(key) {
-    const text = key === "Enter" ? "\r" : key
+    const text = { Enter: "\r", Escape: "" }[key] ?? key
     await this.send("Input.dispatchKeyEvent", { type: "keyDown", key, text })
     await this.send("Input.dispatchKeyEvent", { type: "keyUp", key })
   }
