@@ -1,6 +1,6 @@
 // Where the editor means an ad to go. These functions only propose a spot, and the dummy decides.
 import ./dummy { AdId, Dummy, is_clear, is_good_drop }
-import ./grid { AdSize, Block, PageNumber, Spot, page_columns, page_inches }
+import ./grid { AdSize, Block, PageNumber, Spot, has_outside_on_left, page_columns, page_inches }
 
 // A point on a page, in columns and inches from the top left corner of its margin.
 pub data Point { page: PageNumber, x: F64, y: F64 }
@@ -72,7 +72,7 @@ pub fn clear_spots(dummy: Dummy, id: AdId, page: PageNumber) -> List<Spot> {
           == (is_clear_on(page, dummy, id, each) and is_tried_before(each, top, from_outside))
       }
 
-      left = if page % 2 == 0 { from_outside } else { page_columns - 1 - from_outside }
+      left = if has_outside_on_left(page) { from_outside } else { page_columns - 1 - from_outside }
       spot = Spot { page, left, top }
       if dummy.obstacle(id, Block { spot, size }) is none { spots.push(spot) }
     }

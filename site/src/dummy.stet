@@ -320,6 +320,12 @@ pub spec fn is_same_apart_from(id: AdId, a: Dummy, b: Dummy) -> Bool {
   every other: AdId { other == id or a.ads.get(other) == b.ads.get(other) }
 }
 
+pub spec fn are_distinct(ids: [AdId]) -> Bool {
+  every later in 0..ids.size {
+    every earlier in 0..later { ids[earlier] != ids[later] }
+  }
+}
+
 // This is the harm that the rules prevent: an advertiser pays for space that isn't on the page, or
 // that someone else has paid for too.
 pub proof fn no_space_is_sold_twice(dummy: Dummy, id: AdId, other_id: AdId, cell: Spot) {

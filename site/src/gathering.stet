@@ -1,13 +1,13 @@
 // Saving a side's color charge, by moving its color ads to sides that are already paid for.
 import ./aiming
-import ./dummy { Ad, AdId, Dummy }
+import ./dummy { AdId, Dummy }
 import ./gathering_proof {
   being_stuck_is_a_dead_end, is_dead_end, is_stuck, each_way_begins_with_a_free_spot,
   gathering_frees_just_that_side, gathering_is_moving_the_list, has_moved, is_gathered, is_room,
   is_waiting, lists_each_once, the_rest_follow_the_first,
 }
 import ./grid { Spot }
-import ./press { Side, is_color, puts_color_on }
+import ./press { Side, is_color, makes_color, puts_color_on }
 
 // The search runs after every change, so it has to be short. This is enough to try every spot in
 // the paper for the first of two ads.
@@ -65,16 +65,12 @@ pub fn gather(dummy: Dummy, side: Side) -> Dummy? fails TooManyWays {
   after
 }
 
-fn has_to_move(ad: Ad, side: Side) -> Bool {
-  press.is_color_ad_on(ad, side.low) or press.is_color_ad_on(ad, side.high)
-}
-
 // The side's color ads. The large ones are the hardest to fit, so they get the first choice.
 fn largest_first(dummy: Dummy, side: Side) -> List<AdId> {
   claim lists_each_once(result, side, dummy)
   claim result.size == dummy.ads.keys().count(id => puts_color_on(dummy, id, side))
 
-  ids = dummy.ads.keys().filter(id => dummy.ads.get(id) is some(ad) and has_to_move(ad, side))
+  ids = dummy.ads.keys().filter(id => dummy.ads.get(id) is some(ad) and makes_color(ad, side))
   ids.sorted_by(id => -(dummy.ads.get(id)?.booking.size.area() else 0))
 }
 

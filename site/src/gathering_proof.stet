@@ -1,7 +1,7 @@
 // What it means to gather a side, and the proof that the search overlooks no way to do it.
-import ./dummy { AdId, Dummy, has_same_terms, is_good_drop, is_same_apart_from }
+import ./dummy { AdId, Dummy, are_distinct, has_same_terms, is_good_drop, is_same_apart_from }
 import ./grid { Spot }
-import ./news_proof { more_ads_leave_less_news }
+import ./keep_proof { more_ads_leave_less_news }
 import ./press { Side, is_color, puts_color_on }
 
 pub spec fn paid_sides(dummy: Dummy, side: Side) -> [Side] {
@@ -44,12 +44,6 @@ pub spec fn is_dead_end(side: Side, start: Dummy, stuck: Dummy) -> Bool {
 // These are the side's color ads.
 pub spec fn lists_each_once(ids: [AdId], side: Side, dummy: Dummy) -> Bool {
   are_distinct(ids) and every id: AdId { ids.has(id) == puts_color_on(dummy, id, side) }
-}
-
-pub spec fn are_distinct(ids: [AdId]) -> Bool {
-  every later in 0..ids.size {
-    every earlier in 0..later { ids[earlier] != ids[later] }
-  }
 }
 
 spec fn is_on(sides: [Side], dummy: Dummy, id: AdId) -> Bool {

@@ -11,6 +11,10 @@ pub type PageNumber = Int where 1 <= it <= page_count
 pub type Columns = Int where 1 <= it <= page_columns
 pub type Inches = Int where 1 <= it <= page_inches
 
+// A page's outside edge is the one away from the fold: the left of an even page, and the right of
+// an odd one.
+pub fn has_outside_on_left(page: PageNumber) -> Bool { page % 2 == 0 }
+
 pub data AdSize is Json { columns: Columns, inches: Inches }
 
 pub fn AdSize.area(self) -> Int { @columns * @inches }
@@ -45,12 +49,15 @@ pub fn Block.overlaps(self, other: Block) -> Bool {
     and other.spot.top < @spot.top + @size.inches
 }
 
-// Where a block begins once it has grown or shrunk from its bottom outside corner. The outside is
-// the left of an even page, and the right of an odd one.
+// Where a block begins once it has grown or shrunk from its bottom outside corner.
 pub fn Block.spot_at_size(self, size: AdSize) -> Spot {
   Spot {
     page: @spot.page,
-    left: if @spot.page % 2 == 0 { @spot.left } else { @spot.left + @size.columns - size.columns },
+    left: if has_outside_on_left(@spot.page) {
+      @spot.left
+    } else {
+      @spot.left + @size.columns - size.columns
+    },
     top: @spot.top + @size.inches - size.inches,
   }
 }

@@ -1,7 +1,7 @@
 // The proof that taking the ads' areas from a page's area gives the number of cells that are free.
 // Here a page's cells are numbered from 0 to 59, down each column in turn.
-import ./dummy { Ad, AdId, Dummy, is_clear, is_good_drop, news_around }
-import ./grid { Block, PageNumber, Spot }
+import ./dummy { Ad }
+import ./grid { PageNumber }
 
 spec fn covers(ad: Ad, page: PageNumber, cell: Int) -> Bool {
   ad.place is :page(spot)
@@ -77,48 +77,4 @@ pub proof fn pages_add_up(ads: [Ad]) {
   claim range_list(1, 9).sum(page => ads.sum(ad => ad.area_on(page))) == ads.sum(placed_area)
 
   if ads.size > 0 { pages_add_up(ads[..ads.size - 1]) }
-}
-
-pub spec fn area_of(ad: Ad?, page: PageNumber) -> Int { ad?.area_on(page) else 0 }
-
-// Leaving one ad aside, a page that has lost none of its ads has gained no news.
-pub proof fn more_ads_leave_less_news(few: Dummy, many: Dummy, id: AdId, page: PageNumber) {
-  require every other: AdId {
-    other == id or area_of(few.ads.get(other), page) <= area_of(many.ads.get(other), page)
-  }
-
-  claim news_around(many.ads, page) + area_of(many.ads.get(id), page)
-    <= news_around(few.ads, page) + area_of(few.ads.get(id), page)
-
-  more_ads_take_more_room(SpecMap.of(few.ads).without(id), SpecMap.of(many.ads).without(id), page)
-}
-
-proof fn more_ads_take_more_room(
-  few: SpecMap<AdId, Ad>,
-  many: SpecMap<AdId, Ad>,
-  page: PageNumber,
-) {
-  require every id: AdId { area_of(few.get(id), page) <= area_of(many.get(id), page) }
-  claim few.entry_list().sum(entry => entry.value.area_on(page))
-    <= many.entry_list().sum(entry => entry.value.area_on(page))
-  decreases few.size()
-
-  if few.keys().first() is some(id) {
-    more_ads_take_more_room(few.without(id), many.without(id), page)
-  }
-}
-
-// With no promises, a page takes whatever fits, so no ad is turned away for news that nobody kept.
-pub proof fn keeping_nothing_refuses_nothing(dummy: Dummy, id: AdId, ad: Ad, spot: Spot) {
-  require dummy.ads.get(id) == ad
-    and ad.booking.sold_for == :anywhere
-    and dummy.keep(spot.page) == 0
-
-  spec fits = is_clear(dummy, id, Block { spot, size: ad.booking.size })
-  claim is_good_drop(dummy, id, :page(spot)) == fits
-
-  if fits {
-    moved = SpecMap.of(dummy.ads).with_entry(id, Ad { ..ad, place: :page(spot) })
-    areas_add_up(moved.entry_list().map(entry => entry.value), spot.page)
-  }
 }

@@ -1,8 +1,7 @@
 // Placing the waiting ads for her, one at a time.
 import ./aiming
 import ./booking { Booking }
-import ./dummy { Ad, AdId, Dummy, has_same_terms, is_good_drop, is_same_apart_from }
-import ./gathering_proof { are_distinct }
+import ./dummy { Ad, AdId, Dummy, are_distinct, has_same_terms, is_good_drop, is_same_apart_from }
 import ./grid { Block, Spot }
 import ./news
 import ./placing_proof {

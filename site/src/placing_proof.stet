@@ -1,7 +1,7 @@
 // What Place the slip promises, and why one pass over the slip is enough to keep its promises.
 import ./dummy { AdId, Dummy, has_same_terms, is_good_drop, is_same_apart_from, news_around }
 import ./grid { PageNumber, Spot }
-import ./news_proof { area_of, more_ads_leave_less_news }
+import ./keep_proof { area_of, more_ads_leave_less_news }
 import ./press { Side, is_color, puts_color_on }
 
 pub spec fn is_on_slip(dummy: Dummy, id: AdId) -> Bool { dummy.ads.get(id)?.place == :slip }

@@ -23,8 +23,13 @@ pub fn Side.has(self, page: PageNumber) -> Bool { page == @low or page == @high 
 // The page that shares a side with this one.
 pub fn partner(page: PageNumber) -> PageNumber { grid.page_count + 1 - page }
 
-pub fn is_color_ad_on(ad: Ad, page: PageNumber) -> Bool {
+fn is_color_ad_on(ad: Ad, page: PageNumber) -> Bool {
   ad.booking.ink == :color and ad.place is :page(spot) and spot.page == page
+}
+
+// Whether this ad alone would make the side a color side.
+pub fn makes_color(ad: Ad, side: Side) -> Bool {
+  is_color_ad_on(ad, side.low) or is_color_ad_on(ad, side.high)
 }
 
 // Whether a page prints in color, and why.
@@ -46,7 +51,7 @@ pub fn printing(dummy: Dummy, page: PageNumber) -> Printing {
 pub fn is_color(dummy: Dummy, side: Side) -> Bool {
   claim result == (holds_color(dummy, side.low) or holds_color(dummy, side.high))
 
-  dummy.ads.any((_, ad) => is_color_ad_on(ad, side.low) or is_color_ad_on(ad, side.high))
+  dummy.ads.any((_, ad) => makes_color(ad, side))
 }
 
 pub fn color_sides(dummy: Dummy) -> List<Side> {
