@@ -23,7 +23,7 @@ fn snap(edge: F64, last: Size) -> Int {
   if -1.0 < edge < F64(last + 1) { nearest.clamp(0, last) } else { nearest }
 }
 
-// The spot for a click or a tap. A finger gets no preview, so this looks for the nearest free spot
+// The spot for a click or a tap. A finger gets no preview, so this looks for the nearest clear spot
 // that puts the ad under it.
 pub fn clicked_at(dummy: Dummy, id: AdId, point: Point, grip: Grip) -> Spot? {
   size = (try dummy.ads.get(id)).booking.size
@@ -47,18 +47,20 @@ pub fn pulled_in(spot: Spot, size: AdSize) -> Spot {
   }
 }
 
-// Every spot on a page that would take the ad, in the same order as its clear spots.
-pub fn free_spots(dummy: Dummy, id: AdId, page: PageNumber) -> List<Spot> {
-  claim every spot: Spot { result.has(spot) == is_free_on(page, dummy, id, spot) }
+// Every spot on a page where a drop would succeed. Those are its clear spots, in the same order, if
+// Sold for and Keep let the ad on the page at all.
+pub fn good_drops(dummy: Dummy, id: AdId, page: PageNumber) -> List<Spot> {
+  claim every spot: Spot { result.has(spot) == is_good_drop_on(page, dummy, id, spot) }
   claim result.size <= 60
 
   ad = dummy.ads.get(id) else return []
   if dummy.admits(ad, page) { clear_spots(dummy, id, page) } else { [] }
 }
 
-// Every spot on a page that has nothing in the ad's way. A click or a key aims at one of these even
-// on a page that won't take the ad, so that she's told why, and not of an overlap that she could
-// avoid. By custom, ads are stacked up from the bottom outside corner, so that comes first.
+// Every spot on a page that has nothing in the ad's way, whatever Sold for and Keep say. A click or
+// a key aims at one of these even on a page that won't take the ad, so that she's told why, and not
+// of an overlap that she could avoid. By custom, ads are stacked up from the bottom outside corner,
+// so that comes first.
 pub fn clear_spots(dummy: Dummy, id: AdId, page: PageNumber) -> List<Spot> {
   claim every spot: Spot { result.has(spot) == is_clear_on(page, dummy, id, spot) }
   claim result.size <= 60
@@ -81,7 +83,7 @@ pub fn clear_spots(dummy: Dummy, id: AdId, page: PageNumber) -> List<Spot> {
   spots
 }
 
-spec fn is_free_on(page: PageNumber, dummy: Dummy, id: AdId, spot: Spot) -> Bool {
+spec fn is_good_drop_on(page: PageNumber, dummy: Dummy, id: AdId, spot: Spot) -> Bool {
   spot.page == page and is_good_drop(dummy, id, :page(spot))
 }
 

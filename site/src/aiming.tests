@@ -16,7 +16,7 @@ test "an ad that's just over the margin is pulled in, but not one that's a whole
   expect dragged(-1.0, -1.0) == (-1, -1) and dragged(4.0, 9.0) == (4, 9)
 }
 
-test "a click beside another ad finds the free spot, and a click on that ad doesn't" {
+test "a click beside another ad finds the clear spot, and a click on that ad doesn't" {
   var dummy = Dummy()
   _ = add(edit dummy, 5, 6, at(2, 0, 6))
   id = add(edit dummy, 2, 4, :slip)
@@ -26,20 +26,20 @@ test "a click beside another ad finds the free spot, and a click on that ad does
   expect over == Spot { page: 2, left: 0, top: 7 }
 }
 
-test "free spots begin at the bottom outside corner" {
+test "good drops begin at the bottom outside corner" {
   var dummy = Dummy()
   id = add(edit dummy, 2, 4, :slip)
-  expect free_spots(dummy, id, 2).size == 4 * 9
-  expect free_spots(dummy, id, 2).first() == Spot { page: 2, left: 0, top: 8 }
-  expect free_spots(dummy, id, 3).first() == Spot { page: 3, left: 3, top: 8 }
+  expect good_drops(dummy, id, 2).size == 4 * 9
+  expect good_drops(dummy, id, 2).first() == Spot { page: 2, left: 0, top: 8 }
+  expect good_drops(dummy, id, 3).first() == Spot { page: 3, left: 3, top: 8 }
 }
 
-test "a page that keeps too much has no free spots, but a click there still avoids its ads" {
+test "a page that keeps too much has no good drops, but a click there still avoids its ads" {
   var dummy = Dummy()
   _ = add(edit dummy, 5, 6, at(2, 0, 6))
   dummy.set_keep(2, 23)
   id = add(edit dummy, 2, 4, :slip)
-  expect free_spots(dummy, id, 2).is_empty()
+  expect good_drops(dummy, id, 2).is_empty()
   above = clicked_at(dummy, id, Point { page: 2, x: 0.2, y: 5.5 }, Grip {})
   expect above == Spot { page: 2, left: 0, top: 2 }
 }

@@ -228,6 +228,9 @@ pub fn Dummy.rebook(edit self, id: AdId, booking: Booking) -> ignorable Refusal?
   claim never panics
 
   block = (@ads.get(id) else return :not_booked).block()
+
+  // The new details might break a rule where the ad is, and they can't on the slip. From there, an
+  // ordinary move judges its old corner as it would any drop, and a refusal leaves it on the slip.
   @ads[id] = Ad { booking, place: :slip }
   @move(id, :page((try block).spot_at_size(booking.size))) catch refusal { return refusal }
   none

@@ -2,9 +2,9 @@
 import ./aiming
 import ./dummy { AdId, Dummy }
 import ./gathering_proof {
-  being_stuck_is_a_dead_end, is_dead_end, is_stuck, each_way_begins_with_a_free_spot,
+  being_stuck_is_a_dead_end, is_dead_end, is_stuck, each_way_begins_with_a_good_drop,
   gathering_frees_just_that_side, gathering_is_moving_the_list, has_moved, is_gathered, is_room,
-  is_waiting, lists_each_once, the_rest_follow_the_first,
+  are_yet_to_move, lists_each_once, the_rest_follow_the_first,
 }
 import ./grid { Spot }
 import ./press { Side, is_color, makes_color, puts_color_on }
@@ -74,10 +74,10 @@ fn largest_first(dummy: Dummy, side: Side) -> List<AdId> {
   ids.sorted_by(id => -(dummy.ads.get(id)?.booking.size.area() else 0))
 }
 
-// Tries the first ad at each of its free spots, until one leaves room for the rest.
+// Tries the first ad at each spot that would take it, until one leaves room for the rest.
 fn move_all(dummy: Dummy, ids: [AdId], sides: [Side], edit retries: Int) -> Dummy?
     fails TooManyWays {
-  proved require is_waiting(ids, sides, dummy) and 0 <= retries <= max_retries
+  proved require are_yet_to_move(ids, sides, dummy) and 0 <= retries <= max_retries
   claim if succeeds and result is some(after) { has_moved(ids, sides, dummy, after) }
   claim if succeeds and result is none {
     every after: Dummy { not has_moved(ids, sides, dummy, after) }
@@ -118,7 +118,7 @@ fn move_all(dummy: Dummy, ids: [AdId], sides: [Side], edit retries: Int) -> Dumm
     }
 
     var moved = copy dummy
-    moved.move(id, :page(spot)) catch _ { panic("the spot was free") }
+    moved.move(id, :page(spot)) catch _ { panic("the drop was good") }
     proof the_rest_follow_the_first(ids, sides, spot, dummy, moved)
     if move_all(moved, ids[1..], sides, edit retries) is some(after) { return after }
     if retries == max_retries { fail TooManyWays {} }
@@ -126,12 +126,12 @@ fn move_all(dummy: Dummy, ids: [AdId], sides: [Side], edit retries: Int) -> Dumm
   }
 
   // Any way would have put the first ad at one of the spots that were tried.
-  proof each_way_begins_with_a_free_spot(ids, sides, dummy)
+  proof each_way_begins_with_a_good_drop(ids, sides, dummy)
   prove if spots.is_empty() { is_stuck(ids, sides, dummy, dummy) }
   none
 }
 
-// An ad's free spots from the back of the paper, so that the front page is the last to lose news.
+// An ad's good drops from the back of the paper, so that the front page is the last to lose news.
 fn rooms(dummy: Dummy, id: AdId, sides: [Side]) -> List<Spot> {
   claim every spot: Spot { result.has(spot) == is_room(dummy, id, sides, spot) }
   claim every at in 1..result.size { result[at - 1].page >= result[at].page }
@@ -146,7 +146,7 @@ fn rooms(dummy: Dummy, id: AdId, sides: [Side]) -> List<Spot> {
     invariant every at in 1..spots.size { spots[at - 1].page >= spots[at].page }
     invariant spots.size <= 60 * (8 - page)
 
-    if sides.any(side => side.has(page)) { spots += aiming.free_spots(dummy, id, page) }
+    if sides.any(side => side.has(page)) { spots += aiming.good_drops(dummy, id, page) }
   }
 
   spots

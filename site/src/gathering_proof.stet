@@ -51,7 +51,7 @@ spec fn is_on(sides: [Side], dummy: Dummy, id: AdId) -> Bool {
 }
 
 // None of these ads is on these sides yet.
-pub spec fn is_waiting(ids: [AdId], sides: [Side], dummy: Dummy) -> Bool {
+pub spec fn are_yet_to_move(ids: [AdId], sides: [Side], dummy: Dummy) -> Bool {
   are_distinct(ids) and every id in ids { not is_on(sides, dummy, id) }
 }
 
@@ -93,16 +93,16 @@ pub proof fn gathering_is_moving_the_list(ids: [AdId], side: Side, before: Dummy
   require lists_each_once(ids, side, before) and is_color(before, side)
 
   spec paid = paid_sides(before, side)
-  claim is_waiting(ids, paid, before)
+  claim are_yet_to_move(ids, paid, before)
   claim every after: Dummy {
     is_gathered(side, before, after) == has_moved(ids, paid, before, after)
   }
 }
 
-// The ads that are waiting aren't on these sides, so they can't be in the first one's way, and
+// The ads that are yet to move aren't on these sides, so they can't be in the first one's way, and
 // moving them there only takes more news.
-pub proof fn each_way_begins_with_a_free_spot(ids: [AdId], sides: [Side], before: Dummy) {
-  require ids.size > 0 and is_waiting(ids, sides, before)
+pub proof fn each_way_begins_with_a_good_drop(ids: [AdId], sides: [Side], before: Dummy) {
+  require ids.size > 0 and are_yet_to_move(ids, sides, before)
   claim every after: Dummy {
     if has_moved(ids, sides, before, after) {
       after.ads.get(ids[0])?.place is some(:page(spot)) and is_room(before, ids[0], sides, spot)
@@ -123,10 +123,10 @@ pub proof fn the_rest_follow_the_first(
   before: Dummy,
   moved: Dummy,
 ) {
-  require ids.size > 0 and is_waiting(ids, sides, before) and is_room(before, ids[0], sides, spot)
+  require ids.size > 0 and are_yet_to_move(ids, sides, before) and is_room(before, ids[0], sides, spot)
   require has_same_terms(moved, before) and is_same_apart_from(ids[0], moved, before)
   require moved.ads.get(ids[0])?.place == :page(spot)
-  claim is_waiting(ids[1..], sides, moved)
+  claim are_yet_to_move(ids[1..], sides, moved)
   claim every after: Dummy {
     has_moved(ids[1..], sides, moved, after)
       == (has_moved(ids, sides, before, after) and after.ads.get(ids[0])?.place == :page(spot))

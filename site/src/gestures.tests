@@ -129,7 +129,7 @@ fn snapped(middle: F64, length: Int, page_length: Int) -> Int {
   start.round().to_int_clamped(-12, 12)
 }
 
-// The ad may go to any free place that's under the click, and stays where it was if there's none.
+// The ad may go to any clear place that's under the click, and stays where it was if there's none.
 fn Editor.click(edit self, index: Int, cell: Spot) {
   @tab.click(ad(@name(index)))
   wait(1s)

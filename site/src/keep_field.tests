@@ -20,7 +20,7 @@ test "a page takes ads until it has just the news that it keeps" {
   expect drawn_on(tab, 3, ad("Dunn")) == "0 0 3 4"
     and news_by_page(tab) == "60 60 48 60 60 60 60 60"
 
-  // The keys find a free spot, though Dunn Feed is in the corner that they'd fall back on.
+  // The keys find a clear spot, though Dunn Feed is in the corner that they'd fall back on.
   tab.press_in(ad("Ives"), "enter")
   tab.press("3")
   expect status(tab) == "Ives Piano would leave 47 for news, and page 3 keeps 48."

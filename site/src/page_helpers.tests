@@ -62,7 +62,7 @@ pub fn totals(tab: BrowserTab) -> Text { tab.texts(css(".totals dd")).join(" | "
 pub fn status(tab: BrowserTab) -> Text { tab.texts(css("#note")).join("") }
 pub fn has_toast(tab: BrowserTab, text: Str) -> Bool { tab.has_text(css(".toast"), text) }
 
-// Puts an ad in the first free spot of a page, by the keys.
+// Puts an ad in the first clear spot of a page, by the keys.
 pub fn place(tab: BrowserTab, name: Str, page: Int) {
   tab.press_in(ad(name), "enter")
   tab.press("{page}")

@@ -60,7 +60,7 @@ fn place_one(edit dummy: Dummy, id: AdId) {
   claim never panics
 
   spot = best_spot(dummy, id) else return
-  dummy.move(id, :page(spot)) catch _ { panic("the spot was free") }
+  dummy.move(id, :page(spot)) catch _ { panic("the drop was good") }
 }
 
 // The sort is stable, so ads that tie stay in the slip's order.
@@ -93,7 +93,7 @@ fn best_spot(dummy: Dummy, id: AdId) -> Spot? {
   ad = try dummy.ads.get(id)
   var spots = List<Spot>()
   for page in 1..=grid.page_count {
-    if aiming.free_spots(dummy, id, page).first() is some(spot) { spots.push(spot) }
+    if aiming.good_drops(dummy, id, page).first() is some(spot) { spots.push(spot) }
   }
 
   spots.max_by(spot => merit(dummy, ad, spot))

@@ -3,7 +3,7 @@
 import browser
 import ./pick
 
-const keep_field = ".keep :is(label, input)"
+const keep_selector = ".keep :is(label, input)"
 
 data Touch { x: F64, y: F64, under: Element }
 
@@ -44,7 +44,7 @@ fn intercepted(event: MouseEvent) -> Touch? {
   target = try event.target?.as<Element>()
   is_by_key = event.detail == 0
   is_off_pages = not is_in(tap.under, ".sides") and not is_in(target, ".sides")
-  is_for_keep = is_in(tap.under, keep_field) and is_in(target, keep_field)
+  is_for_keep = is_in(tap.under, keep_selector) and is_in(target, keep_selector)
   if is_by_key or is_off_pages or is_for_keep { none } else { tap }
 }
 
