@@ -57,6 +57,6 @@ fn grip(ad: Ad, event: PointerEvent) -> Grip {
 fn description(ad: Ad) -> Text {
   booking = ad.booking
   var text = "{booking.advertiser}, {booking.size.label()}, {booking.ink.name}"
-  if booking.sold_for != :anywhere { text += ", sold for {wording.sale(booking.sold_for)}" }
+  if booking.sold_for != :anywhere { text += ", sold for {wording.sale(booking.sold_for).phrase}" }
   "{text}, on {wording.place(ad.place)}"
 }

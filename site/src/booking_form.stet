@@ -98,7 +98,7 @@ pub view BookingForm(original: Original? = none, on.close) {
           "Sold for"
           <select value={edit @sold_for_index}>
             for index, each in sold_for_choices key index {
-              <option value="{index}">{wording.choice(each)}</option>
+              <option value="{index}">{wording.sale(each).choice}</option>
             }
           </select>
         </label>
@@ -107,7 +107,7 @@ pub view BookingForm(original: Original? = none, on.close) {
       if original is some(was) {
         <p class="warning" role="status">
           if @is_stale {
-            "Another tab has changed or canceled this booking. Note your changes, and then close the form."
+            {wording.stale_booking}
           } else {
             {wording.warning(desk.dummy, was.id, @draft)}
           }
@@ -143,7 +143,7 @@ view WordsField(label: Str, kind: Literal, edit text: Text) {
   </label>
   if @is_over {
     <p class="warning" id="long-{kind}" role="alert">
-      "A {kind} can have {max_characters} characters, and this one has {length(@text)}."
+      {wording.too_long(kind, max_characters, length(@text))}
     </p>
   }
 }

@@ -67,14 +67,14 @@ pub fn move(id: AdId, place: Place) {
 pub fn book(booking: Booking) -> AdId {
   var changed = latest()
   id = changed.book(booking)
-  save(changed, "{booking.advertiser} is booked, and on the slip.")
+  save(changed, wording.booked(booking))
   id
 }
 
 pub fn cancel(id: AdId) {
   var changed = latest_with(id) else return
   changed.cancel(id)
-  save(changed, "{wording.name(@dummy, id)} is canceled. Undo brings it back.")
+  save(changed, wording.canceled(@dummy, id))
 }
 
 pub fn sell_for(id: AdId, sold_for: SoldFor) {
@@ -95,12 +95,12 @@ pub fn rebook(id: AdId, was: Booking, booking: Booking) -> Bool {
 pub fn set_keep(page: PageNumber, inches: Int) {
   var changed = latest()
   changed.set_keep(page, inches)
-  save(changed, "Page {page} keeps {inches} for news.")
+  save(changed, wording.kept(page, inches))
 }
 
 pub fn gather(side: Side) {
   gathered = (gathering.gather(latest(), side) catch _ { none }) else return
-  save(gathered, wording.gathered(@dummy, gathered, side))
+  save(gathered, wording.gathered(@dummy, gathered))
 }
 
 // She's told even if nothing would fit.
@@ -113,7 +113,7 @@ pub fn place_slip() {
 pub fn clear_pages() {
   var changed = latest()
   changed.clear_pages()
-  save(changed, "Every ad is back on the slip.")
+  save(changed, wording.pages_cleared)
 }
 
 pub type NewWeek = blank | sample
@@ -121,19 +121,19 @@ pub type NewWeek = blank | sample
 pub fn start_over(week: NewWeek) {
   now = latest()
   match week {
-    :blank => save(now.without_bookings(), "This is a new week. Book its first ad on the slip.")
-    :sample => save(sample.week(), "This is the sample week.")
+    :blank => save(now.without_bookings(), wording.blank_week)
+    :sample => save(sample.week(), wording.sample_week)
   }
 }
 
 pub fn step_back() {
   var earlier = latest()
-  if @history.undo(edit earlier) { show(earlier, "Undone.") }
+  if @history.undo(edit earlier) { show(earlier, wording.undone) }
 }
 
 pub fn step_forward() {
   var later = latest()
-  if @history.redo(edit later) { show(later, "Redone.") }
+  if @history.redo(edit later) { show(later, wording.redone) }
 }
 
 // A tab that has been asleep may not have heard of another tab's changes.
@@ -167,11 +167,7 @@ fn show(changed: Dummy, summary: Str) {
   // `change` refuses to, but it also refuses when the save has just been moved, cleared or damaged.
   is_behind = stored is not none and stored != @last_followed
   if is_behind { @saved.change(it => it = copy changed) } else { @saved.set(changed) }
-  @report = if @saved.has_failed and is_behind {
-    "Another tab has changed the dummy. Note your changes here, and then reload."
-  } else {
-    summary
-  }
+  @report = if @saved.has_failed and is_behind { wording.overtaken } else { summary }
 
   hand.let_go()
 }
@@ -192,7 +188,7 @@ fn stored_week() -> Dummy? {
 // Undo would now erase the work that has come in.
 fn follow_save() {
   @history.clear()
-  @report = "The dummy was changed in another tab."
+  @report = wording.changed_elsewhere
   hand.let_go()
 }
 
@@ -200,6 +196,6 @@ fn follow_older_save() {
   if @shows_older {
     follow_save()
   } else if @older.found is not none {
-    @report = "A tab with an older version of this page has changes that aren't here. Note them, and then reload it."
+    @report = wording.changed_in_older_version
   }
 }

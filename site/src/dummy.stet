@@ -79,6 +79,8 @@ pub fn Dummy.without_bookings(self) -> Dummy {
   Dummy { ads: Map(), next_id: 1, keeps: @keeps }
 }
 
+pub fn Dummy.count_on_slip(self) -> Int { @ads.count((_, ad) => ad.place == :slip) }
+
 pub fn Dummy.keep(self, page: PageNumber) -> Int { @keeps[page - 1] }
 
 pub fn Dummy.set_keep(edit self, page: PageNumber, inches: Int) fails CannotKeep {

@@ -123,7 +123,9 @@ pub proof fn the_rest_follow_the_first(
   before: Dummy,
   moved: Dummy,
 ) {
-  require ids.size > 0 and are_yet_to_move(ids, sides, before) and is_room(before, ids[0], sides, spot)
+  require ids.size > 0
+    and are_yet_to_move(ids, sides, before)
+    and is_room(before, ids[0], sides, spot)
   require has_same_terms(moved, before) and is_same_apart_from(ids[0], moved, before)
   require moved.ads.get(ids[0])?.place == :page(spot)
   claim are_yet_to_move(ids[1..], sides, moved)

@@ -211,7 +211,7 @@ fn Editor.sell(edit self, index: Int) {
   sold_for = sold_for_choices[@rng.below(10)]
   @tab.press_in(ad(@name(index)), "enter")
   @tab.click("Sold for")
-  @tab.click(wording.choice(sold_for))
+  @tab.click(wording.sale(sold_for).choice)
   var sold = copy @ads
   sold[index].booking.sold_for = sold_for
   if page_of(sold[index]) is some(page) and not plain.is_sold_for(sold[index], page) {

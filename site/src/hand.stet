@@ -50,8 +50,7 @@ pub fn drop() -> ignorable Bool {
   let_go()
   keep_field.leave()
   target = dropped.aim else {
-    name = wording.name(desk.dummy, dropped.id)
-    toasts.show("{name} missed the pages, so it's back on {wording.place(home)}.")
+    toasts.show(wording.missed(desk.dummy, dropped.id, home))
     return false
   }
 

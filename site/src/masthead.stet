@@ -7,7 +7,7 @@ pub view Masthead() {
   live totals = news.totals(desk.dummy)
   live pages = press.color_pages(desk.dummy).map(page => "{page}")
   live sides = press.color_sides(desk.dummy).size
-  live waiting = desk.dummy.ads.count((_, ad) => ad.place == :slip)
+  live waiting = desk.dummy.count_on_slip()
 
   <header class="masthead">
     <hgroup>

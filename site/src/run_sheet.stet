@@ -29,11 +29,7 @@ fn entry(id: AdId, ad: Ad) -> Entry {
     size: ad.booking.size.label(),
     area: ad.booking.size.area(),
     ink: ad.booking.ink.label,
-    sold_for: match ad.booking.sold_for {
-      :anywhere => ""
-      :right_hand => "Right-hand"
-      :page(page) => "Page {page}"
-    },
+    sold_for: wording.sale(ad.booking.sold_for).entry,
   }
 }
 

@@ -11,7 +11,7 @@ import ./wording
 
 pub view Slip() {
   var is_booking = false
-  live waiting = desk.dummy.ads.count((_, ad) => ad.place == :slip)
+  live waiting = desk.dummy.count_on_slip()
 
   <aside
     class="slip"
@@ -69,7 +69,7 @@ view Line(booking: Booking) {
     <span>{booking.size.label()}</span>
     <span class="ink" class.in-color={booking.ink == :color}>{booking.ink.label}</span>
     if booking.sold_for != :anywhere {
-      <span class="sold">"Sold for {wording.sale(booking.sold_for)}"</span>
+      <span class="sold">"Sold for {wording.sale(booking.sold_for).phrase}"</span>
     }
   </span>
 }

@@ -37,7 +37,7 @@ view SoldForMenu() {
         checked={hand.ad?.booking.sold_for == choice}
         on.click={pick.sell_for(choice)}
       >
-        {wording.choice(choice)}
+        {wording.sale(choice).choice}
       </menus.RadioItem>
     }
   </menus.Menu>
@@ -99,20 +99,16 @@ action replace_week(week: desk.NewWeek) {
 fn note() -> Text {
   if hand.held is some(held) {
     if held.aim is some(target) { return wording.outcome(desk.dummy, held.id, target) }
-    name = wording.name(desk.dummy, held.id)
     return match held.grasp {
-      :dragged => "Drop {name} on a page, or on the slip."
-      :picked => "Click or tap a place for {name}. Or press 1 to 8, then the arrows, then Enter."
+      :dragged => wording.how_to_drop(desk.dummy, held.id)
+      :picked => wording.how_to_put_down(desk.dummy, held.id)
     }
   }
 
   // Once the storage's own warning has been dismissed, it doesn't come back.
-  if desk.is_unsaved { return "Not saved. {desk.report}" }
-  if desk.is_recovered { return "Your latest saved changes have been brought back." }
+  if desk.is_unsaved { return wording.not_saved(desk.report) }
+  if desk.is_recovered { return wording.recovered }
   if not desk.report.is_empty() { return desk.report }
-  if desk.is_unreadable {
-    return "The saved dummy couldn't be read, so this is the sample week."
-  }
-
-  "Drag ads from the slip onto the pages. Pages print in pairs, so a color ad on page 2 makes page 7 color too."
+  if desk.is_unreadable { return wording.unreadable }
+  wording.welcome
 }

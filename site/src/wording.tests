@@ -28,8 +28,7 @@ test "a gathering of more than two ads gives their number" {
   }
 
   after = gathering.gather(dummy, :outer_back) else panic("there's room")
-  expect gathered(dummy, after, :outer_back)
-    == "Moved 3 color ads. Pages 2 and 7 turn black: −$240."
+  expect gathered(dummy, after) == "Moved 3 color ads. Pages 2 and 7 turn black: −$240."
 }
 
 test "a refusal says what the ad was sold for" {
