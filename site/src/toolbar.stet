@@ -85,7 +85,8 @@ view StartOverMenu() {
 action replace_week(week: desk.NewWeek) {
   skip if running
 
-  is_agreed = desk.latest().ads.is_empty()
+  desk.catch_up()
+  is_agreed = desk.dummy.ads.is_empty()
     or await dialog.confirm(
       "Replace this week's bookings?",
       detail: "Undo can bring them back, but only until you leave this page.",
