@@ -5,7 +5,6 @@ import ./booking { Booking, SoldFor }
 import ./dummy { AdId, Dummy, Place, Refusal }
 import ./gathering
 import ./grid { PageNumber }
-import ./hand
 import ./placing
 import ./press { Side }
 import ./sample
@@ -21,6 +20,9 @@ var history = undo.History<Dummy>.new()
 
 // What the latest change did, in words.
 pub var report = ""
+
+// This goes up each time that the dummy is replaced, here or by another tab.
+pub var revision = 0
 
 pub live dummy = @saved.week
 pub live can_undo = @history.can_undo()
@@ -139,12 +141,12 @@ fn make_step(changed: Dummy, summary: Str) {
 fn replace_dummy(changed: Dummy, summary: Str) {
   @saved.write(changed)
   @report = if @saved.is_overtaken { wording.overtaken } else { summary }
-  hand.let_go()
+  @revision += 1
 }
 
 // Undo would now erase the work that has come in.
 fn follow_outside_change() {
   @history.clear()
   @report = wording.changed_elsewhere
-  hand.let_go()
+  @revision += 1
 }

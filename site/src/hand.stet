@@ -5,7 +5,7 @@ import ./aiming { Grip }
 import ./desk
 import ./dummy { AdId, Dummy, Place }
 import ./grid { PageNumber }
-import ./keep_field
+import ./typed_keep
 import ./wording
 
 pub type Grasp = dragged | picked
@@ -13,7 +13,11 @@ pub type Grasp = dragged | picked
 // `aim` is where the ad would go if it were dropped now.
 pub data Held { id: AdId, grasp: Grasp, grip: Grip, aim: Place? = none }
 
-pub var held: Held? = none
+var taken: Held? = none
+var taken_at_revision = 0
+
+// Any change to the dummy makes her let go.
+pub live held = if @taken_at_revision == desk.revision { @taken } else { none }
 
 pub live ad = if @held is some(held) { desk.dummy.ads.get(held.id) } else { none }
 
@@ -31,24 +35,25 @@ fn after_drop(take changed: Dummy, held: Held) -> Dummy? {
   changed
 }
 
-// A typed Keep is set first, since any change to the dummy makes her let go.
+// A typed Keep is set first, since setting it afterward would make her let go.
 pub fn hold(id: AdId, grasp: Grasp, grip: Grip) {
-  keep_field.leave()
-  @held = Held { id, grasp, grip }
+  typed_keep.leave()
+  @taken = Held { id, grasp, grip }
+  @taken_at_revision = desk.revision
 }
 
 pub fn aim(place: Place?) {
-  if @held is some(held) and held.aim != place { @held = Held { ..held, aim: place } }
+  if @held is some(held) and held.aim != place { @taken = Held { ..held, aim: place } }
 }
 
-pub fn let_go() { @held = none }
+pub fn let_go() { @taken = none }
 
 // Returns false if the ad has to go back to where it was.
 pub fn drop() -> ignorable Bool {
   dropped = @held else return false
   home = @ad?.place else return false
   let_go()
-  keep_field.leave()
+  typed_keep.leave()
   target = dropped.aim else {
     toasts.show(wording.missed(desk.dummy, dropped.id, home))
     return false
