@@ -2,6 +2,7 @@ import widgets/dialog
 import widgets/toasts
 import widgets/tooltips
 import ./booking_form { BookingForm }
+import ./clicks
 import ./drag { DraggedAd }
 import ./keys
 import ./masthead { Masthead }
@@ -10,7 +11,6 @@ import ./pick
 import ./press { Side }
 import ./sheet_side { SheetSide }
 import ./slip { Slip }
-import ./taps
 import ./toolbar { Toolbar }
 
 // On paper, a held ad would seem to run in two places, and its stamps would be struck out.
@@ -26,7 +26,7 @@ view Page() {
     class="desk light"
     on.mount={
       mouse.watch()
-      taps.intercept()
+      clicks.listen_for_taps()
     }
     on.keydown={keys.press(event)}
     on.touchmove={if drag.is_under_way { event.prevent_default() }}
@@ -55,7 +55,7 @@ view Sides() {
     role="presentation"
     on.pointermove={if @is_aiming and mouse.is_real_move(event) { pick.aim_at_pointer(event) }}
     on.pointerleave={if @is_aiming and mouse.is_real_leave(event) { pick.aim_at_pointer(event) }}
-    on.click={pick.put_down_at(event.client_x, event.client_y)}
+    on.click={clicks.on_pages(event.client_x, event.client_y)}
   >
     for side in Side.all { <SheetSide side={side}/> }
   </div>

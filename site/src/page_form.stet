@@ -1,6 +1,7 @@
 // One page of the dummy, with its ruled columns, its ads and its boxed totals.
 import ./ad_button { AdButton }
 import ./artwork { Artwork }
+import ./clicks
 import ./desk
 import ./grid { Block, PageNumber, page_columns, page_inches }
 import ./hand
@@ -39,12 +40,11 @@ pub view PageForm(number: PageNumber) {
         <dt>"News, col. in."</dt>
         <dd class="news-inches">"{news.news_inches(desk.dummy, number)}"</dd>
       </div>
-      // A click here isn't a drop on the page.
       <div
         class="keep"
         class.none={desk.dummy.keep(number) == 0}
         role="presentation"
-        on.click={event.stop_propagation()}
+        on.click={clicks.on_keep(event)}
       >
         <dt><label for="keep-{number}">"Keep"</label></dt>
         <dd><KeepField page={number}/></dd>

@@ -1,20 +1,21 @@
-// A browser gives a tap to the nearest control, and moves its point there too. With an ad in hand,
-// a tap on the pages goes by where the finger came down instead, so it does what a click would.
+// Where a finger really came down. A browser gives a tap to the nearest control, and moves its
+// point there too. With an ad in hand, that's not what she meant, so clicks.stet asks here first.
 import browser
 import ./pick
 
 const keep_selector = ".keep :is(label, input)"
 
-data Touch { x: F64, y: F64, under: Element }
+pub data Touch { x: F64, y: F64, under: Element }
+
+pub fn Touch.is_on_pages(self) -> Bool { is_in(@under, ".sides") }
+pub fn Touch.is_on_keep(self) -> Bool { is_in(@under, ".keep") }
 
 // The latest press, if it was by a finger or a pen while an ad was picked up.
 var touch: Touch? = none
 
-// These listeners hear a tap before the control that the browser chose.
-pub fn intercept() {
+pub fn watch() {
   document.on_pointerdown(event => @touch = touch_of(event), capture: true)
   document.on_mousedown(event => move_focus(event), capture: true)
-  document.on_click(event => click(event), capture: true)
 }
 
 fn touch_of(event: browser.PointerEvent) -> Touch? {
@@ -30,12 +31,11 @@ fn move_focus(event: MouseEvent) {
   if document.active_element is some(focused) { focused.blur() }
 }
 
-fn click(event: MouseEvent) {
-  tap = intercepted(event) else return
+// Returns the touch that led to a click, just once, unless the browser is to keep that click.
+pub fn take_over(event: MouseEvent) -> Touch? {
+  tap = try intercepted(event)
   @touch = none
-  event.prevent_default()
-  event.stop_propagation()
-  if is_in(tap.under, ".sides") and not is_in(tap.under, ".keep") { pick.put_down_at(tap.x, tap.y) }
+  tap
 }
 
 // The browser keeps a tap that has nothing to do with the pages, or that's really on a Keep field.
@@ -43,7 +43,7 @@ fn intercepted(event: MouseEvent) -> Touch? {
   tap = try @touch
   target = try event.target?.as<Element>()
   is_by_key = event.detail == 0
-  is_off_pages = not is_in(tap.under, ".sides") and not is_in(target, ".sides")
+  is_off_pages = not tap.is_on_pages() and not is_in(target, ".sides")
   is_for_keep = is_in(tap.under, keep_selector) and is_in(target, keep_selector)
   if is_by_key or is_off_pages or is_for_keep { none } else { tap }
 }
