@@ -4,6 +4,7 @@ import widgets/tooltips
 import ./booking_form { BookingForm }
 import ./clicks
 import ./drag { DraggedAd }
+import ./editing
 import ./keys
 import ./masthead { Masthead }
 import ./mouse
@@ -37,8 +38,8 @@ view Page() {
       <Toolbar/>
       <Sides/>
     </main>
-    if pick.changing is not none {
-      <BookingForm original={pick.changing} on.close={pick.close_booking()}/>
+    if editing.form is some(form) {
+      <BookingForm original={form.original} on.close={editing.close()}/>
     }
     <DraggedAd/>
     <dialog.ConfirmDialog/>

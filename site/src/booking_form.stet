@@ -6,8 +6,8 @@ import widgets/dialog
 import ./artwork { Artwork }
 import ./booking { Booking, Ink, Trade, sold_for_choices }
 import ./desk
+import ./editing { Original }
 import ./grid { AdSize, Columns, Inches, page_columns, page_inches }
-import ./pick { Original }
 import ./wording
 
 // The limit for a name, and for a slogan.
@@ -15,8 +15,7 @@ const max_characters = 40
 
 const blank = Booking { advertiser: "", size: AdSize { columns: 2, inches: 4 }, ink: :black }
 
-// With no `original`, the form books a new ad.
-pub view BookingForm(original: Original? = none, on.close) {
+pub view BookingForm(original: Original?, on.close) {
   live start = original?.booking else blank
   var advertiser = @start.advertiser
   var slogan = @start.slogan

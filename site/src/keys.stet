@@ -1,11 +1,12 @@
 // The keyboard's shortcuts.
 import widgets/menus
 import widgets/shortcuts { Command }
+import ./desk
 import ./drag
+import ./editing
 import ./grid { PageNumber }
 import ./hand
 import ./pick
-import ./desk
 
 pub type Action =
   | undo
@@ -71,7 +72,7 @@ pub fn run(chosen: Action) {
     :redo => desk.step_forward()
     :let_go => if drag.is_under_way { drag.cancel() } else { hand.let_go() }
     :to_slip => pick.return_to_slip()
-    :change_booking => pick.open_booking()
+    :change_booking => editing.open_picked()
     :choose_sold_for => menus.open_menu("sold-for")
     :to_page(page) => pick.aim_at_page(page)
     :nudge(columns, inches) => pick.nudge(columns, inches)

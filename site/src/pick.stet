@@ -1,6 +1,6 @@
 // Moving an ad without dragging it. A click, a tap or Enter picks it up, and another puts it down.
 import ./aiming { Grip }
-import ./booking { Booking, SoldFor }
+import ./booking { SoldFor }
 import ./desk
 import ./dummy { AdId }
 import ./grid { PageNumber, Spot }
@@ -8,11 +8,6 @@ import ./hand
 import ./measure
 
 pub live picked = if hand.held?.grasp == :picked { hand.held } else { none }
-
-// An ad's booking, as it was when the form for changing it opened.
-pub data Original { id: AdId, booking: Booking }
-
-pub var changing: Original? = none
 
 pub fn pick_up(id: AdId, grip: Grip) {
   hand.hold(id, :picked, grip)
@@ -38,17 +33,6 @@ pub fn sell_for(sold_for: SoldFor) {
   hand.let_go()
   desk.sell_for(held.id, sold_for)
   Window.focus("ad-{held.id}")
-}
-
-pub fn open_booking() {
-  held = @picked else return
-  @changing = Original { id: held.id, booking: hand.ad?.booking else return }
-  hand.let_go()
-}
-
-pub fn close_booking() {
-  original = @changing.take() else return
-  Window.focus("ad-{original.id}")
 }
 
 pub fn put_down_at(x: F64, y: F64) {

@@ -4,13 +4,12 @@ import icons { Icon }
 import ./ad_button { AdButton }
 import ./artwork { Thumbnail }
 import ./booking { Booking }
-import ./booking_form { BookingForm }
 import ./desk
+import ./editing
 import ./hand
 import ./wording
 
 pub view Slip() {
-  var is_booking = false
   live waiting = desk.dummy.count_on_slip()
 
   <aside
@@ -49,17 +48,10 @@ pub view Slip() {
     >
       "Place the slip"
     </button>
-    <button
-      class="book"
-      on.click={
-        hand.let_go()
-        @is_booking = true
-      }
-    >
+    <button class="book" on.click={editing.open_new()}>
       <Icon name={icons.plus}/>"Book an ad"
     </button>
   </aside>
-  if @is_booking { <BookingForm on.close={@is_booking = false}/> }
 }
 
 view Line(booking: Booking) {

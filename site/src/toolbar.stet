@@ -5,6 +5,7 @@ import widgets/menus
 
 import ./booking { sold_for_choices }
 import ./desk
+import ./editing
 import ./hand
 import ./help { Help }
 import ./pick
@@ -16,7 +17,7 @@ pub view Toolbar() {
     <p id="note" role="status" class.refused={hand.is_refused}>{note()}</p>
     if pick.picked is some(held) {
       <button class="small ghost danger" on.click={desk.cancel(held.id)}>"Cancel booking"</button>
-      <button class="small" on.click={pick.open_booking()}>"Change booking"</button>
+      <button class="small" on.click={editing.open_picked()}>"Change booking"</button>
       <SoldForMenu/>
       if hand.ad?.place != :slip {
         <button class="small" on.click={pick.return_to_slip()}>"Back to the slip"</button>
