@@ -58,8 +58,6 @@ h1, h2, h3, p { margin: 0; }
   user-select: none;
 }
 
-body:has(.cutout:not(.flying)), body:has(.cutout:not(.flying)) * { cursor: grabbing; }
-
 button.small:not(.ghost), footer button:not(.primary) { border: 1px solid #0005; background: var(--sheet); }
 button.small:not(.ghost):hover, footer button:not(.primary):hover { background: var(--highlight); }
 dialog { background: var(--paper); }

@@ -25,6 +25,7 @@ task leave_ad_before_printing {
 view Page() {
   <div
     class="desk light"
+    class.dragging={drag.is_under_way}
     on.mount={
       mouse.watch()
       clicks.listen_for_taps()

@@ -1,3 +1,6 @@
+/* The body has captured the pointer, and whatever is under it may have a cursor of its own. */
+:global(body:has(.desk.dragging)), :global(.desk.dragging *) { cursor: grabbing; }
+
 .cutout {
   position: fixed;
   z-index: 20;
