@@ -1,18 +1,12 @@
 import test_tabs { BoundingBox, BrowserTab, css, open_tab, role, wait }
 import ./dummy { Dummy }
-import ./grid { AdSize, Columns, Inches, PageNumber }
-import ./helpers { at }
+import ./helpers { add, at }
 import ./page_helpers { drawn_on }
 import ./proofreading { open_with }
 
 with test_tabs
 
 const slogan = "Everything must go by Saturday at noon"
-
-fn put(edit dummy: Dummy, advertiser: Str, columns: Columns, inches: Inches, page: PageNumber) {
-  id = dummy.book(Booking { advertiser, size: AdSize { columns, inches }, ink: :black, slogan })
-  dummy.move(id, at(page, 0, 0))
-}
 
 fn open_on_screen_or_paper(dummy: Dummy, is_printed: Bool) -> BrowserTab {
   tab = open_with(dummy)
@@ -31,9 +25,9 @@ fn is_inside(part: BoundingBox, box: BoundingBox) -> Bool {
 test "long names are shown whole, and nothing is cut through" {
   names: List<Text> = ["Ridgeway Motors", "Schneiderman's", "Card of Thanks: the Gustafson family"]
   var dummy = Dummy()
-  put(edit dummy, names[0], 1, 4, 1)
-  put(edit dummy, names[1], 2, 3, 2)
-  put(edit dummy, names[2], 3, 6, 3)
+  _ = add(edit dummy, 1, 4, at(1, 0, 0), name: names[0], slogan: slogan)
+  _ = add(edit dummy, 2, 3, at(2, 0, 0), name: names[1], slogan: slogan)
+  _ = add(edit dummy, 3, 6, at(3, 0, 0), name: names[2], slogan: slogan)
   tab = open_on_screen_or_paper(dummy, each(false, true))
   expect tab.texts(css(".placed b")) == names
   expect tab.texts(css(".placed .size")) == ["1×4", "2×3", "3×6"]
@@ -58,7 +52,7 @@ test "an ad keeps its slogan and its picture where there's room for them" {
 test "a name that can't fit is shortened to a line, and its tooltip keeps it whole" {
   name = "W".repeat(40)
   var dummy = Dummy()
-  put(edit dummy, name, 1, 1, 1)
+  _ = add(edit dummy, 1, 1, at(1, 0, 0), name: name, slogan: slogan)
   tab = open_on_screen_or_paper(dummy, each(false, true))
   expect tab.texts(css(".placed")) == ["WWW…"]
   expect drawn_on(tab, 1, css(".placed .frame")) == "0 0 1 1"
@@ -69,7 +63,7 @@ test "a name that can't fit is shortened to a line, and its tooltip keeps it who
 test "the tooltip and the run sheet show all of a long name" {
   name = each("W".repeat(40), "St. Olaf Lutheran Church Rummage Sale", "Al's {"M".repeat(35)}")
   var dummy = Dummy()
-  put(edit dummy, name, 1, 1, 1)
+  _ = add(edit dummy, 1, 1, at(1, 0, 0), name: name, slogan: slogan)
   tab = open_with(dummy)
   tab.resize(each(1440, 390), 900)
   if each(true, false) {

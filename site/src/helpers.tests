@@ -13,8 +13,10 @@ pub fn add(
   ink: Ink = :black,
   sold_for: SoldFor = :anywhere,
   name: Str = "Someone",
+  slogan: Str = "",
 ) -> AdId {
-  id = dummy.book(Booking { advertiser: name, size: AdSize { columns, inches }, ink, sold_for })
+  size = AdSize { columns, inches }
+  id = dummy.book(Booking { advertiser: name, size, ink, slogan, sold_for })
   dummy.move(id, place)
   id
 }
@@ -25,15 +27,16 @@ pub type Top = Int where -1 <= it <= 12
 pub data Drop { size: AdSize, ink: Ink, page: PageNumber, left: Left, top: Top }
 
 // An ad whose drop is refused stays on the slip.
+fn Drop.make(self, edit dummy: Dummy, sold_for: SoldFor = :anywhere) {
+  place = at(@page, @left, @top)
+  _ = add(edit dummy, @size.columns, @size.inches, place, ink: @ink, sold_for: sold_for) catch _ {
+    return
+  }
+}
+
 pub fn dummy_after(drops: [Drop]) -> Dummy {
   var dummy = Dummy()
-  for drop in drops {
-    place = at(drop.page, drop.left, drop.top)
-    _ = add(edit dummy, drop.size.columns, drop.size.inches, place, ink: drop.ink) catch _ {
-      continue
-    }
-  }
-
+  for drop in drops { drop.make(edit dummy) }
   dummy
 }
 
@@ -53,20 +56,8 @@ pub data Week { drops: List<(Drop, SoldFor?)>, spare: [Spare?; 8] }
 
 pub fn Week.dummy(self) -> Dummy {
   var dummy = Dummy()
-  for (drawn, sold) in @drops {
-    drop = inside_margin(drawn)
-    (size, place) = (drop.size, at(drop.page, drop.left, drop.top))
-    sold_for = sold else SoldFor.anywhere
-    _ = add(
-      edit dummy,
-      size.columns,
-      size.inches,
-      place,
-      ink: drop.ink,
-      sold_for: sold_for,
-    ) catch _ {
-      continue
-    }
+  for (drop, sold) in @drops {
+    inside_margin(drop).make(edit dummy, sold_for: sold else :anywhere)
   }
 
   for index, spare in @spare {

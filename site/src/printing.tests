@@ -1,7 +1,5 @@
 import test_tabs { BrowserTab, css, open_tab }
-import ./booking { Booking }
-import ./dummy { Dummy, Place }
-import ./grid { AdSize }
+import ./dummy { Dummy }
 import ./helpers { add, at, older_save, promised_week }
 import ./page_helpers { ad, drag_to, hold_over, keeps, open_with_older, place, type_keep, totals }
 import ./proofreading { expect_form, expect_pages, open_with, saved_ads }
@@ -156,8 +154,7 @@ test "a long run sheet prints in full, and so do the longest names" {
   var dummy = Dummy(), expected = List<Text>()
   for i in 0..96 {
     (advertiser, page, top) = ("{i}".pad_start(40, fill: 'W'), i / 12 + 1, i % 12)
-    id = dummy.book(Booking { advertiser, size: AdSize { columns: 5, inches: 1 }, ink: :black })
-    dummy.move(id, at(page, 0, top))
+    _ = add(edit dummy, 5, 1, at(page, 0, top), name: advertiser)
     depth = if top == 0 { "at the top" } else { "{top} in down" }
     expected.push("{advertiser} {page} col 1–5, {depth} 5 col × 1 in 5 Black")
   }
@@ -179,17 +176,10 @@ fn is_one_line(tab: BrowserTab, row: Int) -> Bool {
   tab.bounding_boxes(css("tbody tr:has(td + td)"))[row].height < 44.0
 }
 
-fn book_at(edit dummy: Dummy, advertiser: Str, size: AdSize, place: Place) {
-  id = dummy.book(Booking { advertiser, size, ink: :black })
-  dummy.move(id, place)
-}
-
 test "long names are whole on the printed run sheet, and their sizes and positions don't wrap" {
   names: List<Text> = ["St. Olaf Lutheran Church Rummage Sale", "W".repeat(40), "Al"]
   var dummy = Dummy()
-  for i, name in names {
-    book_at(edit dummy, name, AdSize { columns: 2, inches: 2 }, at(2 * i + 1, 3, 10))
-  }
+  for i, name in names { _ = add(edit dummy, 2, 2, at(2 * i + 1, 3, 10), name: name) }
 
   tab = open_with(dummy)
   tab.click("Run sheet")
@@ -203,10 +193,10 @@ test "long names are whole on the printed run sheet, and their sizes and positio
 test "on the printed run sheet, only a name wraps, even if she turns the paper upright" {
   set_time_limit(120s)
   var dummy = Dummy()
-  book_at(edit dummy, "W".repeat(40), AdSize { columns: 1, inches: 1 }, at(1, 0, 0))
-  book_at(edit dummy, "Al", AdSize { columns: 5, inches: 12 }, at(2, 0, 0))
+  _ = add(edit dummy, 1, 1, at(1, 0, 0), name: "W".repeat(40))
+  _ = add(edit dummy, 5, 12, at(2, 0, 0), name: "Al")
   _ = add(edit dummy, 5, 1, at(3, 0, 11), sold_for: :right_hand, name: "Bo")
-  book_at(edit dummy, "Cy", AdSize { columns: 5, inches: 12 }, :slip)
+  _ = add(edit dummy, 5, 12, :slip, name: "Cy")
   tab = open_with(dummy)
   tab.click("Run sheet")
   print(tab)
