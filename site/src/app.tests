@@ -3,8 +3,9 @@ import test_tabs { css, open_tab }
 import ./dummy { Dummy }
 import ./helpers { add, at, eleven_ads_for_ten_spots, small_color_ads }
 import ./page_helpers { ad, drawn_on, news_by_page, place, sample_news, status, totals }
-import ./proofreading { expect_form, open_with, saved_ads }
+import ./proofreading { expect_form, saved_ads }
 import ./sample
+import ./tab_helpers { open_with }
 
 with test_tabs
 

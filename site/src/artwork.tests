@@ -1,19 +1,12 @@
-import test_tabs { BoundingBox, BrowserTab, css, open_tab, role, wait }
+import test_tabs { BoundingBox, css, open_tab, role, wait }
 import ./dummy { Dummy }
 import ./helpers { add, at }
 import ./page_helpers { drawn_on }
-import ./proofreading { open_with }
+import ./tab_helpers { open_on_screen_or_paper, open_with }
 
 with test_tabs
 
 const slogan = "Everything must go by Saturday at noon"
-
-fn open_on_screen_or_paper(dummy: Dummy, is_printed: Bool) -> BrowserTab {
-  tab = open_with(dummy)
-  tab.set_printing(is_printed)
-  if is_printed { tab.resize(979, 739) } else { tab.resize(1440, 900) }
-  tab
-}
 
 fn is_inside(part: BoundingBox, box: BoundingBox) -> Bool {
   box.x <= part.x

@@ -2,6 +2,7 @@ import test_tabs { BrowserTab, css, open_tab, wait }
 import ./page_helpers { ad, book_ad, drawn_on, news_by_page, place, status, totals, type_keep }
 import ./proofreading { expect_form, saved_ads }
 import ./sample
+import ./tab_helpers { open_window, pass_on }
 
 with test_tabs
 
@@ -177,8 +178,7 @@ test "C needs a picked ad, and the dummy's keys don't act behind the form" {
 
 test "on a phone, taps change a booking, and the buttons hold their labels" {
   width = each(320, 360, 414)
-  tab = open_tab("/")
-  tab.resize(width, 740)
+  tab = open_window(width, 740)
   tab.tap(ad("Millers"))
   toolbar = tab.bounding_box(css("#toolbar"))
   for box in tab.bounding_boxes(css("#toolbar button")) {
@@ -227,18 +227,13 @@ test "a color ad that outgrows the margin takes its color to the slip" {
   expect tab.texts(css("#slip li"))[0] == "Petal & Stem 2 col × 12 in Color"
 }
 
-// Gives a tab the week that another has saved. One that's asleep doesn't hear of it.
-fn pass_on(from: BrowserTab, to: BrowserTab, is_heard: Bool) {
-  to.store(:unsent, "dummy", from.stored(:unsent, "dummy"), is_heard: is_heard)
-}
-
 test "the form outlasts another tab's work, and changes the ad where it is by then" {
   (tab, other) = (open_tab("/"), open_tab("/", browser: "elsewhere"))
   open_form(tab, "Okafor")
   set_size(tab, 3, 4)
   place(other, "Okafor", 5)
   place(other, "Ives", 3)
-  pass_on(other, tab, each(true, false))
+  pass_on(other, tab, is_heard: each(true, false))
   tab.click("Save changes")
   tab.reload()
   expect news_by_page(tab) == "50 52 58 54 48 56 46 30"
@@ -261,7 +256,7 @@ test "the form isn't saved over a booking that another tab has changed, canceled
   }
 
   is_heard = each(true, false)
-  pass_on(other, tab, is_heard)
+  pass_on(other, tab, is_heard: is_heard)
   if not is_heard { tab.click("Save changes") }
   expect warning(tab).starts_with("Another tab has changed or canceled this booking.")
   expect tab.is_disabled("Save changes") and tab.value("Slogan (optional)") == "Free checking"

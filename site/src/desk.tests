@@ -1,9 +1,9 @@
 import json
 import test_tabs { BrowserTab, css, open_tab, role, wait }
 import ./page_helpers {
-  ad, book_ad, hold_over, keeps, news_by_page, open_with_save, place, sample_news, type_keep,
-  status, totals,
+  ad, book_ad, hold_over, keeps, news_by_page, place, sample_news, status, totals, type_keep,
 }
+import ./tab_helpers { open_with, open_with_save, pass_on }
 
 with test_tabs
 
@@ -67,7 +67,7 @@ test "a tab that missed another's change doesn't erase it" {
   place(elsewhere, "Ridgeway", 5)
   tab = open_tab("/")
   place(tab, "Ives", 3)
-  tab.store(:unsent, "dummy", elsewhere.stored(:unsent, "dummy"), is_heard: false)
+  pass_on(elsewhere, tab)
   if uses_undo { tab.click("Undo") } else { place(tab, "Bluebird", 2) }
   expect tab.texts(css("#page-5 .news-inches")) == ["42"]
 }
@@ -183,7 +183,7 @@ test "a tab that missed the start of a new week doesn't move or cancel the wrong
   elsewhere.type("Advertiser", "County Fair")
   elsewhere.click("Add to the slip")
   tab = open_tab("/")
-  tab.store(:unsent, "dummy", elsewhere.stored(:unsent, "dummy"), is_heard: false)
+  pass_on(elsewhere, tab)
   if cancels {
     tab.press_in(ad("Millers"), "enter")
     tab.click("Cancel booking")
@@ -199,7 +199,7 @@ test "a tab that missed another's Gather doesn't gather the last color side" {
   elsewhere = open_tab("/", browser: "elsewhere")
   elsewhere.click(css("#side-4 .gather"))
   tab = open_tab("/")
-  tab.store(:unsent, "dummy", elsewhere.stored(:unsent, "dummy"), is_heard: false)
+  pass_on(elsewhere, tab)
   tab.click(css("#side-1 .gather"))
   expect news_by_page(tab) == "50 52 54 60 60 56 46 24"
   expect status(tab) == "The dummy was changed in another tab."
@@ -208,8 +208,8 @@ test "a tab that missed another's Gather doesn't gather the last color side" {
 test "a tab that missed the week's first booking still asks before it starts over" {
   elsewhere = open_tab("/", browser: "elsewhere")
   book_ad(elsewhere, "County Fair")
-  tab = open_with_save(json.encode(Dummy()))
-  tab.store(:unsent, "dummy", elsewhere.stored(:unsent, "dummy"), is_heard: false)
+  tab = open_with(Dummy())
+  pass_on(elsewhere, tab)
   for control in ["Start over", "Bring back the sample week"] { tab.click(control) }
   expect tab.stored(:unsent, "dummy") == elsewhere.stored(:unsent, "dummy")
   tab.click("Keep this week")
@@ -262,7 +262,7 @@ test "a tab that missed a figure obeys it, and one that missed an ad doesn't kee
   place(elsewhere, "Ridgeway", 5)
   type_keep(elsewhere, 5, "42")
   tab = open_tab("/")
-  tab.store(:unsent, "dummy", elsewhere.stored(:unsent, "dummy"), is_heard: false)
+  pass_on(elsewhere, tab)
   match each("drop", "keep", "place") {
     "drop" => place(tab, "Ives", 5)
     "keep" => type_keep(tab, 5, "50")

@@ -2,6 +2,7 @@ import test_tabs { css, open_tab, wait }
 import ./page_helpers {
   ad, drag_to, drawn_on, has_toast, hold_over, news_by_page, point_on, sample_news, status, totals,
 }
+import ./tab_helpers { open_window }
 
 with test_tabs
 
@@ -104,8 +105,7 @@ test "the stamps show what a drop would change" {
 }
 
 test "on a phone, the page fits, and scrolls while an ad is held at the window's edge" {
-  tab = open_tab("/")
-  tab.resize(360, 740)
+  tab = open_window(360, 740)
   expect not tab.overflows_horizontally(css("html, .fold, .page dl"))
   top = tab.bounding_box(css("#page-5")).y
   tab.hover(ad("Millers"))
@@ -135,8 +135,7 @@ test "dragging one ad while another is picked up moves only the dragged one" {
 }
 
 test "a drop on the toolbar doesn't reach a page that has scrolled behind it" {
-  tab = open_tab("/")
-  tab.resize(360, 740)
+  tab = open_window(360, 740)
   tab.scroll_by(css("#grid-8"), 0.0, tab.bounding_box(css("#grid-1")).y)
   wait(1s)
   expect tab.bounding_box(css("#grid-1")).y.abs() < 1.0

@@ -2,10 +2,10 @@ import test_tabs { BrowserTab, css, open_tab, wait }
 import ./dummy { Dummy }
 import ./helpers { add, at }
 import ./page_helpers {
-  ad, book_as, drag_to, drawn_on, has_toast, keeps, news_by_page, place, sample_news, type_keep,
-  open_touch_screen, status,
+  ad, book_as, drag_to, drawn_on, has_toast, keeps, news_by_page, place, sample_news, status,
+  type_keep,
 }
-import ./proofreading { open_with }
+import ./tab_helpers { open_touch_screen, open_with }
 
 with test_tabs
 

@@ -1,8 +1,9 @@
 // A booking is saved with all the words that she gave it, or not at all.
 import test_tabs { BrowserTab, css, open_tab }
-import ./page_helpers { ad, open_with_older, place, status }
+import ./page_helpers { ad, place, status }
 import ./proofreading { saved_ads }
 import ./sample
+import ./tab_helpers { open_with_older }
 
 with test_tabs
 

@@ -1,10 +1,8 @@
 // Weeks that older versions of the page saved, in `:local`.
 import test_tabs { css, open_tab, wait }
 import ./helpers { older_save }
-import ./page_helpers {
-  ad, book_ad, keeps, news_by_page, open_with_older, open_with_save, place, sample_news, status,
-  totals,
-}
+import ./page_helpers { ad, book_ad, keeps, news_by_page, place, sample_news, status, totals }
+import ./tab_helpers { open_with_older, open_with_save }
 
 with test_tabs
 

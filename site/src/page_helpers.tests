@@ -1,20 +1,5 @@
-import test_tabs { BrowserTab, css, open_blank_tab, open_tab }
-
-// A test can't write to `:unsent` until the page has been opened.
-pub fn open_with_save(text: Str) -> BrowserTab {
-  tab = open_tab("/")
-  tab.store(:unsent, "dummy", text, is_heard: false)
-  tab.reload()
-  tab
-}
-
-// Older versions of the page saved the week in `:local`.
-pub fn open_with_older(text: Str) -> BrowserTab {
-  tab = open_blank_tab()
-  tab.store(:local, "dummy", text)
-  tab.visit("/")
-  tab
-}
+// What she does on the page, and what she reads there.
+import test_tabs { BrowserTab, css }
 
 // An ad, wherever it is, by the start of its advertiser's name.
 pub fn ad(name: Str) -> Text { css(".ad[aria-label^='{name}']") }
@@ -107,14 +92,6 @@ pub fn keeps(tab: BrowserTab) -> Text {
 pub fn point_in_window(tab: BrowserTab, x: F64, y: F64) {
   body = tab.bounding_box(css("body"))
   tab.point_at(css("body"), x - body.x, y - body.y)
-}
-
-pub fn open_touch_screen(width: Int, height: Int, browser: Str = "tab") -> BrowserTab {
-  tab = open_blank_tab(browser: browser)
-  tab.add_touch_screen()
-  tab.resize(width, height)
-  tab.visit("/")
-  tab
 }
 
 // Puts a finger on a point of a page, in columns and inches.

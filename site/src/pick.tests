@@ -2,6 +2,7 @@ import test_tabs { BrowserTab, css, open_tab, wait }
 import ./page_helpers {
   ad, drawn_on, has_toast, news_by_page, point_on, sample_news, status, totals,
 }
+import ./tab_helpers { open_window }
 
 with test_tabs
 
@@ -126,8 +127,7 @@ fn expect_outline_in_sight(tab: BrowserTab, window_height: Int) {
 }
 
 test "the outline is in sight on a laptop that's zoomed to twice the size" {
-  tab = open_tab("/")
-  tab.resize(640, 400)
+  tab = open_window(640, 400)
   tab.press_in(ad("Ives"), "enter")
   tab.press("5")
   expect_outline_in_sight(tab, 400)
@@ -135,8 +135,7 @@ test "the outline is in sight on a laptop that's zoomed to twice the size" {
 
 test "the keys keep the outline in sight, in each layout and from a page's foot to its top" {
   (width, height) = each((360, 640), (640, 400), (900, 400), (1280, 400))
-  tab = open_tab("/")
-  tab.resize(width, height)
+  tab = open_window(width, height)
   tab.press_in(ad("Ives"), "enter")
   for key in ("1 8 2 7 3 6 5 4" + " up".repeat(10)).words() {
     tab.press(key)
@@ -145,8 +144,7 @@ test "the keys keep the outline in sight, in each layout and from a page's foot 
 }
 
 test "the mouse doesn't aim at a page that has scrolled behind the toolbar or the slip" {
-  tab = open_tab("/")
-  tab.resize(360, 700)
+  tab = open_window(360, 700)
   tab.scroll_by(css("#grid-1"), 0.0, tab.bounding_box(css("#grid-1")).y)
   wait(1s)
   tab.click(ad("Ives"))

@@ -1,21 +1,11 @@
 import test_tabs { BrowserTab, css, open_tab }
 import ./dummy { Dummy }
 import ./helpers { add, at, older_save, promised_week }
-import ./page_helpers { ad, drag_to, hold_over, keeps, open_with_older, place, type_keep, totals }
-import ./proofreading { expect_form, expect_pages, open_with, saved_ads }
+import ./page_helpers { ad, drag_to, hold_over, keeps, place, totals, type_keep }
+import ./proofreading { expect_form, expect_pages, saved_ads }
+import ./tab_helpers { Paper, open_with, open_with_older, print }
 
 with test_tabs
-
-// A sheet on its side, less margins of 0.4 inches, at 96 pixels to the inch.
-table Paper | width: Int | height: Int {
-  letter    | 979        | 739
-  a4        | 1045       | 716
-}
-
-fn print(tab: BrowserTab, paper: Paper = :letter) {
-  tab.set_printing(true)
-  tab.resize(paper.width, paper.height)
-}
 
 fn words(tab: BrowserTab, selector: Str) -> Text { tab.texts(css(selector)).join(" ") }
 

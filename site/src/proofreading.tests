@@ -6,13 +6,10 @@ import ./booking { Booking, Ink, SoldFor }
 import ./dummy { Ad, Dummy }
 import ./grid { AdSize, Spot }
 import ./helpers { at, cells, page_of }
-import ./page_helpers { open_with_save }
 import ./sample
 
 // The pages, in the order that they're drawn.
 const pages = [1, 8, 2, 7, 3, 6, 4, 5]
-
-pub fn open_with(dummy: Dummy) -> BrowserTab { open_with_save(json.encode(dummy)) }
 
 // The ads that a reload would bring.
 pub fn saved_ads(tab: BrowserTab) -> List<Ad> {

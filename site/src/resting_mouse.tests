@@ -1,15 +1,10 @@
 // A mouse that's lying still has no say in where the keys put an ad.
 import random
-import test_tabs { BrowserTab, css, open_tab }
+import test_tabs { BrowserTab, css }
 import ./page_helpers { ad, drawn_on, hold_over, point_in_window, point_on, status, totals }
+import ./tab_helpers { open_window }
 
 with test_tabs
-
-fn open_window(width: Int, height: Int, browser: Str = "tab") -> BrowserTab {
-  tab = open_tab("/", browser: browser)
-  tab.resize(width, height)
-  tab
-}
 
 fn press_all(tab: BrowserTab, keys: Str) {
   for key in keys.words() { tab.press(key) }

@@ -1,11 +1,11 @@
 // Two tabs are used in turn, while their storage fills up and is freed, and the save is damaged.
 import json
-import test_tabs { BrowserTab, TabStorageArea, css, open_blank_tab, open_tab, wait }
+import test_tabs { BrowserTab, TabStorageArea, css, open_tab, wait }
 import ./dummy { Dummy }
 import ./helpers { add }
-import ./page_helpers { ad, book_ad, open_with_older, place, status }
-import ./proofreading { open_with }
+import ./page_helpers { ad, book_ad, place, status }
 import ./sample
+import ./tab_helpers { open_with, open_with_older }
 
 with test_tabs
 
@@ -128,9 +128,7 @@ test "whatever a sleeping tab last saw, none of its controls loses a later booki
 // A crash can undo any recent write outside `:unsent`. test/crash.mjs tries a real one.
 test "whatever she last did, a crash doesn't undo it" {
   on_disk = each(none, some(json.encode(sample.week())), some("[1, 2"))
-  tab = open_blank_tab()
-  tab.store(:local, "dummy", on_disk)
-  tab.visit("/")
+  tab = open_with_older(on_disk)
   for name in ["Stall", "Booth"] { book_ad(tab, name) }
   tab.press("ctrl+z")
   before = tab.texts(css(".ad, .page dl"))

@@ -2,7 +2,8 @@ import test_tabs { css, open_tab, wait }
 import ./dummy { Dummy }
 import ./helpers { promised_week }
 import ./page_helpers { ad, news_by_page, sample_news, status, totals }
-import ./proofreading { expect_form, open_with, saved_ads }
+import ./proofreading { expect_form, saved_ads }
+import ./tab_helpers { open_with }
 
 with test_tabs
 

@@ -3,7 +3,7 @@ import ./dummy { Dummy }
 import ./page_helpers {
   ad, book_as, drag_to, has_toast, hold_over, news_by_page, place, sample_news, status, totals,
 }
-import ./proofreading { open_with }
+import ./tab_helpers { open_window, open_with }
 
 with test_tabs
 
@@ -105,8 +105,7 @@ test "Escape closes the menu and leaves the ad in hand, and the same position is
 }
 
 test "on a phone, taps change a position, and the buttons fit in their row" {
-  tab = open_tab("/")
-  tab.resize(each(320, 360), 740)
+  tab = open_window(each(320, 360), 740)
   tab.tap(ad("Millers"))
   boxes = tab.bounding_boxes(css("#toolbar button"))
   expect boxes.size == 5 and boxes.all(box => box.y == boxes[0].y and box.x >= 0.0)

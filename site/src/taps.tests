@@ -1,7 +1,8 @@
 import test_tabs { BrowserTab, css, wait }
 import ./page_helpers {
-  ad, drag_to, drawn_on, has_toast, news_by_page, open_touch_screen, sample_news, totals, touch_on,
+  ad, drag_to, drawn_on, has_toast, news_by_page, sample_news, totals, touch_on,
 }
+import ./tab_helpers { open_touch_screen }
 
 with test_tabs
 

@@ -1,5 +1,6 @@
 import test_tabs { css, open_tab }
 import ./page_helpers { news_by_page, sample_news, totals }
+import ./tab_helpers { open_window }
 
 with test_tabs
 
@@ -38,8 +39,7 @@ test "the help explains Change booking, the promises and Place the slip, and lis
 }
 
 test "the help opens at its beginning, though it's too long for the window" {
-  tab = open_tab("/")
-  tab.resize(1366, 600)
+  tab = open_window(1366, 600)
   tab.click("How it works")
   expect tab.bounding_box(css("dialog h2")).y > 0.0
 }

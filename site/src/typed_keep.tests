@@ -1,6 +1,7 @@
 // A figure that's typed in Keep, with no Enter, against each way of moving an ad.
 import test_tabs { BrowserTab, css, wait }
-import ./page_helpers { ad, keeps, open_touch_screen, point_on, touch_on }
+import ./page_helpers { ad, keeps, point_on, touch_on }
+import ./tab_helpers { open_touch_screen }
 
 with test_tabs
 
