@@ -1,5 +1,5 @@
 import test_tabs { css, open_tab }
-import ./page_helpers { ad, news_by_page, place, sample_news, totals }
+import ./page_helpers { ad, book_with_details, news_by_page, place, sample_news, set_size, totals }
 
 with test_tabs
 
@@ -7,8 +7,7 @@ test "a new booking goes on the slip, and is placed at its size and in its ink" 
   tab = open_tab("/")
   tab.click("Book an ad")
   tab.type("Advertiser", "  Loon Lake Bait ")
-  tab.type("Columns wide", "3")
-  tab.type("Inches deep", "7")
+  set_size(tab, 3, 7)
   tab.type("Ink", "Color")
   tab.type("Slogan (optional)", "Live minnows")
   expect tab.texts(css("dialog .artwork")) == ["Loon Lake Bait Live minnows"]
@@ -35,11 +34,7 @@ test "nothing is booked without a name, or by a form that's abandoned" {
 
 test "a full-page ad fits only on an empty page" {
   tab = open_tab("/")
-  tab.click("Book an ad")
-  tab.type("Advertiser", "County Fair")
-  tab.type("Columns wide", "5")
-  tab.type("Inches deep", "12")
-  tab.click("Add to the slip")
+  book_with_details(tab, "County Fair", 5, 12)
   place(tab, "County", 6)
   expect news_by_page(tab) == sample_news
   place(tab, "County", 5)

@@ -1,30 +1,22 @@
-import test_tabs { BrowserTab, css, open_tab, wait }
-import ./page_helpers { ad, book_ad, drawn_on, news_by_page, place, status, totals, type_keep }
+import test_tabs { BrowserTab, css, open_tab }
+import ./page_helpers {
+  ad, book_by_name, click_all, drawn_on, news_by_page, open_change_form, place, press_all, set_size,
+  status, totals, type_keep,
+}
 import ./proofreading { expect_form, saved_ads }
 import ./sample
 import ./tab_helpers { open_window, pass_on }
 
 with test_tabs
 
-fn open_form(tab: BrowserTab, name: Str) {
-  wait(1s)  // Otherwise this could be taken for a double press.
-  tab.click(ad(name))
-  tab.click("Change booking")
-}
-
-fn set_size(tab: BrowserTab, columns: Int, inches: Int) {
-  tab.type("Columns wide", "{columns}")
-  tab.type("Inches deep", "{inches}")
-}
-
 fn change(tab: BrowserTab, name: Str, field: Str, text: Str) {
-  open_form(tab, name)
+  open_change_form(tab, name)
   tab.type(field, text)
   tab.click("Save changes")
 }
 
 fn resize(tab: BrowserTab, name: Str, columns: Int, inches: Int) {
-  open_form(tab, name)
+  open_change_form(tab, name)
   set_size(tab, columns, inches)
   tab.click("Save changes")
 }
@@ -37,7 +29,7 @@ fn details(tab: BrowserTab) -> Text {
 
 test "an ad on a left-hand page grows up and to the right, in one step of Undo" {
   tab = open_tab("/")
-  open_form(tab, "Lindqvist")
+  open_change_form(tab, "Lindqvist")
   expect tab.texts(css("dialog h2, dialog button")) == ["Change a booking", "Close", "Save changes"]
   expect details(tab) == "Lindqvist Hardware | Shovels are in | 2 | 4 | Black | Hardware | Anywhere"
   set_size(tab, 3, 5)
@@ -89,7 +81,7 @@ test "the keys alone change an ad on the slip, which keeps its turn" {
   tab.press("c")
   expect tab.is_focused("Advertiser") and tab.value("Advertiser") == "Attic Books"
   tab.type("Advertiser", "Attic Books & Maps")
-  for key in "tab tab down tab up up tab down tab tab tab tab enter".words() { tab.press(key) }
+  press_all(tab, "tab tab down tab up up tab down tab tab tab tab enter")
   lines[6] = "Attic Books & Maps 2 col × 2 in Color"
   expect tab.texts(css("#slip li")) == lines and lines.size == 10
   expect status(tab) == "Attic Books & Maps is changed, and is still on the slip."
@@ -98,8 +90,8 @@ test "the keys alone change an ad on the slip, which keeps its turn" {
 
 test "the form shows a sold position, and a change keeps it" {
   tab = open_tab("/")
-  for control in [ad("Hovland"), "Sold for", "Page 8, Back"] { tab.click(control) }
-  open_form(tab, "Hovland")
+  click_all(tab, [ad("Hovland"), "Sold for", "Page 8, Back"])
+  open_change_form(tab, "Hovland")
   expect details(tab).ends_with("5 | 6 | Color | Grocer | Page 8, Back")
   set_size(tab, 3, 4)
   tab.type("Slogan (optional)", "Cider is in")
@@ -113,12 +105,12 @@ test "the form shows a sold position, and a change keeps it" {
 
 test "saving the form as it was, or closing it, changes nothing" {
   tab = open_tab("/")
-  open_form(tab, "Town Clerk")
+  open_change_form(tab, "Town Clerk")
   tab.click("Save changes")
-  open_form(tab, "Town Clerk")
+  open_change_form(tab, "Town Clerk")
   tab.type("Ink", "Color")
   tab.click("Close")
-  open_form(tab, "Town Clerk")
+  open_change_form(tab, "Town Clerk")
   expect details(tab) == "Town Clerk | Dog tags due | 2 | 2 | Black | Public notice | Anywhere"
   tab.type("Advertiser", each("", "  "))
   tab.press("enter")
@@ -143,10 +135,10 @@ test "she's asked before she leaves the page, only once she has altered somethin
     ("Sold for", "Page 6, Records"),
   )
   tab = open_tab("/")
-  open_form(tab, "Town Clerk")
+  open_change_form(tab, "Town Clerk")
   tab.reload()
   expect tab.browser_messages().is_empty()
-  open_form(tab, "Town Clerk")
+  open_change_form(tab, "Town Clerk")
   tab.type(field, text)
   tab.reload()
   expect tab.browser_messages() == ["Leave site?"]
@@ -155,7 +147,7 @@ test "she's asked before she leaves the page, only once she has altered somethin
 test "a change is made where the ad is, and not where it was being aimed" {
   tab = open_tab("/")
   tab.press_in(ad("Okafor"), "enter")
-  for key in ["5", "c"] { tab.press(key) }
+  press_all(tab, "5 c")
   tab.type("Trade", "Bank")
   tab.click("Save changes")
   var ads = sample.week().ads.values()
@@ -172,7 +164,7 @@ test "C needs a picked ad, and the dummy's keys don't act behind the form" {
   tab.press("enter")
   tab.press("ctrl+c")
   expect tab.count(css("dialog")) == 0
-  for key in ["c", "5", "delete", "ctrl+z", "escape"] { tab.press(key) }
+  press_all(tab, "c 5 delete ctrl+z escape")
   expect news_by_page(tab) == "50 52 52 54 60 56 46 30" and tab.count(css("dialog")) == 0
 }
 
@@ -203,7 +195,7 @@ test "a change that the page won't take sends the ad to the slip, and she's warn
   )
   tab = open_tab("/")
   type_keep(tab, 7, "43")
-  open_form(tab, "Dunn")
+  open_change_form(tab, "Dunn")
   tab.type("Inches deep", "5")
   expect warning(tab) == ""
   tab.type(field, text)
@@ -219,7 +211,7 @@ test "a change that the page won't take sends the ad to the slip, and she's warn
 test "a color ad that outgrows the margin takes its color to the slip" {
   tab = open_tab("/")
   tab.press_in(ad("Petal"), "enter")
-  for key in ["up", "enter"] { tab.press(key) }
+  press_all(tab, "up enter")
   change(tab, "Petal", "Inches deep", "12")
   expect status(tab)
     == "Petal & Stem is changed, and is back on the slip: it would cross the margin."
@@ -229,7 +221,7 @@ test "a color ad that outgrows the margin takes its color to the slip" {
 
 test "the form outlasts another tab's work, and changes the ad where it is by then" {
   (tab, other) = (open_tab("/"), open_tab("/", browser: "elsewhere"))
-  open_form(tab, "Okafor")
+  open_change_form(tab, "Okafor")
   set_size(tab, 3, 4)
   place(other, "Okafor", 5)
   place(other, "Ives", 3)
@@ -241,17 +233,14 @@ test "the form outlasts another tab's work, and changes the ad where it is by th
 
 test "the form isn't saved over a booking that another tab has changed, canceled or replaced" {
   (tab, other) = (open_tab("/"), open_tab("/", browser: "elsewhere"))
-  open_form(tab, "Millers")
+  open_change_form(tab, "Millers")
   tab.type("Slogan (optional)", "Free checking")
   match each("change", "cancel", "replace") {
     "change" => change(other, "Millers", "Ink", "Color")
-    "cancel" => for control in [ad("Millers"), "Cancel booking"] { other.click(control) }
+    "cancel" => click_all(other, [ad("Millers"), "Cancel booking"])
     else => {
-      for control in ["Start over", "Begin a week with no bookings", "Replace it"] {
-        other.click(control)
-      }
-
-      book_ad(other, "County Fair")
+      click_all(other, ["Start over", "Begin a week with no bookings", "Replace it"])
+      book_by_name(other, "County Fair")
     }
   }
 
@@ -278,7 +267,7 @@ test "a change that can't be saved is still made, and she's told" {
 test "a stray click outside the form neither closes it nor lets Undo act behind it" {
   tab = open_tab("/")
   change(tab, "Okafor", "Inches deep", "4")
-  open_form(tab, "Okafor")
+  open_change_form(tab, "Okafor")
   tab.point_at(css("dialog"), -50.0, 50.0)
   tab.pointer_down()
   tab.pointer_up()

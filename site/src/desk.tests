@@ -1,7 +1,8 @@
 import json
 import test_tabs { BrowserTab, css, open_tab, role, wait }
 import ./page_helpers {
-  ad, book_ad, hold_over, keeps, news_by_page, place, sample_news, status, totals, type_keep,
+  ad, book_by_name, click_all, hold_over, keeps, news_by_page, place, press_all, sample_news,
+  status, totals, type_keep,
 }
 import ./tab_helpers { open_with, open_with_save, pass_on }
 
@@ -18,7 +19,7 @@ test "a move can be undone and redone, and a bad drop isn't a step" {
   tab = open_tab("/")
   place(tab, "Bluebird", 2)
   tab.press_in(ad("Sal"), "enter")
-  for key in ["right", "enter"] { tab.press(key) }
+  press_all(tab, "right enter")
   tab.click("Undo")
   expect news_by_page(tab) == sample_news and tab.is_disabled("Undo")
   tab.press("ctrl+shift+z")
@@ -109,7 +110,7 @@ test "after the warning is dismissed, each move still says that it isn't saved" 
 test "she's asked before she leaves a booking that isn't saved" {
   tab = open_tab("/")
   tab.set_storage_full(true)
-  book_ad(tab, "County Fair")
+  book_by_name(tab, "County Fair")
   tab.reload()
   expect tab.browser_messages() == ["Leave site?"]
 }
@@ -167,7 +168,7 @@ test "a save that's damaged while the page is open doesn't cost her the week" {
 
 test "a week whose save has been damaged is called unsaved, and not the sample" {
   tab = open_tab("/")
-  book_ad(tab, "County Fair")
+  book_by_name(tab, "County Fair")
   tab.reload()
   tab.store(:unsent, "dummy", "[1, 2")
   expect tab.count(ad("County Fair")) == 1 and status(tab) == "Not saved."
@@ -176,12 +177,8 @@ test "a week whose save has been damaged is called unsaved, and not the sample" 
 test "a tab that missed the start of a new week doesn't move or cancel the wrong ad" {
   cancels = each(true, false)
   elsewhere = open_tab("/", browser: "elsewhere")
-  for control in ["Start over", "Begin a week with no bookings", "Replace it", "Book an ad"] {
-    elsewhere.click(control)
-  }
-
-  elsewhere.type("Advertiser", "County Fair")
-  elsewhere.click("Add to the slip")
+  click_all(elsewhere, ["Start over", "Begin a week with no bookings", "Replace it"])
+  book_by_name(elsewhere, "County Fair")
   tab = open_tab("/")
   pass_on(elsewhere, tab)
   if cancels {
@@ -207,10 +204,10 @@ test "a tab that missed another's Gather doesn't gather the last color side" {
 
 test "a tab that missed the week's first booking still asks before it starts over" {
   elsewhere = open_tab("/", browser: "elsewhere")
-  book_ad(elsewhere, "County Fair")
+  book_by_name(elsewhere, "County Fair")
   tab = open_with(Dummy())
   pass_on(elsewhere, tab)
-  for control in ["Start over", "Bring back the sample week"] { tab.click(control) }
+  click_all(tab, ["Start over", "Bring back the sample week"])
   expect tab.stored(:unsent, "dummy") == elsewhere.stored(:unsent, "dummy")
   tab.click("Keep this week")
   expect tab.count(ad("County Fair")) == 1
@@ -221,7 +218,7 @@ test "unsaved work outlasts another tab's save, and doesn't erase it" {
   tab.set_storage_full(true)
   place(tab, "Ives", 3)
   tab.set_storage_full(false)
-  book_ad(other, "County Fair")
+  book_by_name(other, "County Fair")
   expect news_by_page(tab) == "50 52 52 54 60 56 46 30" and status(tab).starts_with("Not saved")
   place(tab, "Bluebird", 2)
   expect news_by_page(tab) == "50 44 52 54 60 56 46 30"
@@ -248,7 +245,7 @@ test "unsaved work can still be saved after the old save is cleared or damaged" 
 
 test "an Undo that couldn't be saved is saved with the next change" {
   tab = open_tab("/")
-  book_ad(tab, "County Fair")
+  book_by_name(tab, "County Fair")
   tab.set_storage_full(true)
   tab.press("ctrl+z")
   tab.set_storage_full(false)

@@ -5,7 +5,7 @@ import ./booking { Booking, Ink, sold_for_choices }
 import ./dummy { Ad, Place }
 import ./grid { AdSize, Spot }
 import ./helpers { at, cells, page_of }
-import ./page_helpers { ad, drag_to, hold_over, keeps, point_on, type_keep }
+import ./page_helpers { ad, drag_to, hold_over, keeps, point_on, set_size, type_keep }
 import ./plain
 import ./proofreading { expect_form, saved_ads }
 import ./sample
@@ -201,8 +201,7 @@ fn Editor.fill_in(edit self) -> Booking {
   }
 
   @tab.type("Advertiser", booking.advertiser)
-  @tab.type("Columns wide", "{booking.size.columns}")
-  @tab.type("Inches deep", "{booking.size.inches}")
+  set_size(@tab, booking.size.columns, booking.size.inches)
   @tab.type("Ink", booking.ink.label)
   booking
 }

@@ -2,8 +2,8 @@ import test_tabs { BrowserTab, css, open_tab, wait }
 import ./dummy { Dummy }
 import ./helpers { add, at }
 import ./page_helpers {
-  ad, book_as, drag_to, drawn_on, has_toast, keeps, news_by_page, place, sample_news, status,
-  type_keep,
+  ad, book_with_details, click_all, drag_to, drawn_on, has_toast, keeps, news_by_page, place,
+  press_all, sample_news, status, type_keep,
 }
 import ./tab_helpers { open_touch_screen, open_with }
 
@@ -13,8 +13,8 @@ test "a page takes ads until it has just the news that it keeps" {
   tab = open_with(Dummy())
   type_keep(tab, 3, "48")
   expect status(tab) == "Page 3 keeps 48 for news."
-  book_as(tab, "Dunn Feed", 3, 4)
-  book_as(tab, "Ives Piano", 1, 1)
+  book_with_details(tab, "Dunn Feed", 3, 4)
+  book_with_details(tab, "Ives Piano", 1, 1)
   place(tab, "Dunn", 3)
   drag_to(tab, "Dunn", 3, 1.5, 2.0)
   expect drawn_on(tab, 3, ad("Dunn")) == "0 0 3 4"
@@ -57,11 +57,11 @@ test "a figure is one step of Undo, even from its field, and an unchanged one is
 test "a tap selects the figure, leaving enters it, and Escape takes it back" {
   tab = open_tab("/")
   tab.tap(css("#page-2 .keep label"))
-  for key in ["3", "5", "tab"] { tab.press(key) }
+  press_all(tab, "3 5 tab")
   tab.tap("Keep for news on page 4")
-  for key in ["2", "tab"] { tab.press(key) }
+  press_all(tab, "2 tab")
   tab.click("Keep for news on page 2")
-  for key in ["9", "escape", "tab"] { tab.press(key) }
+  press_all(tab, "9 escape tab")
   expect keeps(tab) == "0 35 0 2 0 0 0 0"
 }
 
@@ -69,7 +69,7 @@ test "with an ad picked up, a click on Keep isn't a drop, and its digits don't c
   tab = open_tab("/")
   tab.click(ad("Ives"))
   tab.click("Keep for news on page 5")
-  for key in ["4", "2", "backspace", "1", "enter"] { tab.press(key) }
+  press_all(tab, "4 2 backspace 1 enter")
   expect keeps(tab) == "0 0 0 0 41 0 0 0" and news_by_page(tab) == sample_news
 }
 
@@ -109,13 +109,13 @@ test "one drag by finger sets a typed figure and places the ad, in two steps of 
 test "the figures outlast the ads, until the sample week is brought back" {
   tab = open_tab("/")
   type_keep(tab, 3, "48")
-  for control in ["Start over", "Put every ad back on the slip"] { tab.click(control) }
+  click_all(tab, ["Start over", "Put every ad back on the slip"])
   expect keeps(tab) == "0 0 48 0 0 0 0 0"
-  for control in ["Start over", "Begin a week with no bookings"] { tab.click(control) }
+  click_all(tab, ["Start over", "Begin a week with no bookings"])
   type_keep(open_tab("/"), 1, "60")
   tab.click("Replace it")
   expect keeps(tab) == "60 0 48 0 0 0 0 0" and tab.count(css(".ad")) == 0
-  for control in ["Start over", "Bring back the sample week"] { tab.click(control) }
+  click_all(tab, ["Start over", "Bring back the sample week"])
   expect keeps(tab) == "0 0 0 0 0 0 0 0"
 }
 

@@ -1,6 +1,6 @@
 // A booking is saved with all the words that she gave it, or not at all.
 import test_tabs { BrowserTab, css, open_tab }
-import ./page_helpers { ad, place, status }
+import ./page_helpers { open_change_form, place, status }
 import ./proofreading { saved_ads }
 import ./sample
 import ./tab_helpers { open_with_older }
@@ -8,11 +8,6 @@ import ./tab_helpers { open_with_older }
 with test_tabs
 
 fn complaints(tab: BrowserTab) -> List<Text> { tab.texts(css("dialog [role=alert]")) }
-
-fn change_lindqvist(tab: BrowserTab) {
-  tab.press_in(ad("Lindqvist"), "enter")
-  tab.press("c")
-}
 
 test "a long name stays whole in the form, and is booked once she has shortened it" {
   tab = open_tab("/")
@@ -31,14 +26,14 @@ test "a long name stays whole in the form, and is booked once she has shortened 
 
 test "a booking can't be changed to have a long slogan" {
   tab = open_tab("/")
-  change_lindqvist(tab)
+  open_change_form(tab, "Lindqvist")
   tab.type("Slogan (optional)", "Snow shovels, sleds and salt are all in stock")
   expect tab.value("Slogan (optional)") == "Snow shovels, sleds and salt are all in stock"
   expect complaints(tab) == ["A slogan can have 40 characters, and this one has 45."]
   tab.press("enter")
   expect tab.is_disabled("Save changes")
   tab.click("Close")
-  change_lindqvist(tab)
+  open_change_form(tab, "Lindqvist")
   expect tab.value("Slogan (optional)") == "Shovels are in"
 }
 
@@ -52,8 +47,7 @@ test "a long name in an older save opens whole, and is only held to the limit in
   )
   place(tab, "Tamarack", 3)
   expect status(tab) == "{name} to page 3, col 4–5, 8 in down, leaves 52 for news."
-  tab.press_in(ad("Tamarack"), "enter")
-  tab.click("Change booking")
+  open_change_form(tab, "Tamarack")
   expect complaints(tab) == ["A name can have 40 characters, and this one has 51."]
   expect tab.is_disabled("Save changes")
 }
@@ -80,7 +74,7 @@ test "her words are saved whole, or else she's told which are too long" (
   is_new: Bool,
 ) {
   tab = open_tab("/")
-  if is_new { tab.click("Book an ad") } else { change_lindqvist(tab) }
+  if is_new { tab.click("Book an ad") } else { open_change_form(tab, "Lindqvist") }
   give(tab, "Advertiser", name)
   give(tab, "Slogan (optional)", slogan)
   too_long = [("name", name.length), ("slogan", slogan.length)].filter(((_, length)) => length > 40)

@@ -1,7 +1,9 @@
 // Weeks that older versions of the page saved, in `:local`.
 import test_tabs { css, open_tab, wait }
 import ./helpers { older_save }
-import ./page_helpers { ad, book_ad, keeps, news_by_page, place, sample_news, status, totals }
+import ./page_helpers {
+  ad, book_by_name, click_all, keeps, news_by_page, place, sample_news, status, totals,
+}
 import ./tab_helpers { open_with_older, open_with_save }
 
 with test_tabs
@@ -25,10 +27,7 @@ test "an older save opens as she left it, and her first change can be undone" {
 
 test "the older save doesn't come back in a week with no bookings" {
   tab = open_with_older(older_save)
-  for control in ["Start over", "Begin a week with no bookings", "Replace it"] {
-    tab.click(control)
-  }
-
+  click_all(tab, ["Start over", "Begin a week with no bookings", "Replace it"])
   tab.reload()
   expect tab.count(css(".ad")) == 0 and totals(tab) == "0 0% | 480 | None | $0 0 sides"
 }
@@ -48,7 +47,7 @@ test "an older save stays while storage is full, and her changes are saved once 
   place(tab, "VFW", 3)
   expect status(tab).starts_with("Not saved. VFW") and tab.stored(:local, "dummy") == older_save
   tab.set_storage_full(false)
-  book_ad(tab, "County Fair")
+  book_by_name(tab, "County Fair")
   wait(1s)
   expect status(tab) == "County Fair is booked, and on the slip."
   tab.reload()
@@ -80,7 +79,7 @@ test "an older save that's damaged while the page is open doesn't cost her the w
 
 test "a second tab follows the first change to an older save" {
   (tab, other) = (open_with_older(older_save), open_tab("/"))
-  book_ad(tab, "County Fair")
+  book_by_name(tab, "County Fair")
   wait(1s)
   expect other.is_visible("2 to place") and status(other) == "The dummy was changed in another tab."
 }
@@ -88,7 +87,7 @@ test "a second tab follows the first change to an older save" {
 test "the first change keeps what a tab with the older version has just saved" {
   tab = open_with_older(older_save)
   tab.store(:local, "dummy", later_save, is_heard: each(true, false))
-  book_ad(tab, "Stall")
+  book_by_name(tab, "Stall")
   tab.reload()
   expect tab.texts(css("#slip li b")) == ["County Fair", "Stall"]
 }
@@ -96,10 +95,10 @@ test "the first change keeps what a tab with the older version has just saved" {
 test "unsaved work doesn't erase what a tab with the older version has saved" {
   tab = open_with_older(older_save)
   tab.set_storage_full(true)
-  book_ad(tab, "Stall")
+  book_by_name(tab, "Stall")
   tab.set_storage_full(false)
   tab.store(:local, "dummy", later_save)
-  book_ad(tab, "Booth")
+  book_by_name(tab, "Booth")
   expect status(tab).starts_with("Not saved. Another tab has changed the dummy.")
   tab.reload()
   expect tab.texts(css("#slip li b")) == ["County Fair"]
@@ -107,10 +106,10 @@ test "unsaved work doesn't erase what a tab with the older version has saved" {
 
 test "once the week has changed, a save by the older version is reported and left alone" {
   tab = open_with_older(older_save)
-  book_ad(tab, "Stall")
+  book_by_name(tab, "Stall")
   tab.store(:local, "dummy", later_save)
   expect status(tab).starts_with("A tab with an older version of this page has changes")
-  book_ad(tab, "Booth")
+  book_by_name(tab, "Booth")
   tab.reload()
   expect tab.texts(css("#slip li b")) == ["VFW Bingo", "Stall", "Booth"]
   expect tab.stored(:local, "dummy") == later_save
@@ -120,7 +119,7 @@ test "a save that has no ids left can't be read, and is kept when she books an a
   spent = older_save.replace(`"next_id":3`, `"next_id":9223372036854775807`)
   tab = if each(true, false) { open_with_older(spent) } else { open_with_save(spent) }
   (news, note) = (news_by_page(tab), status(tab))
-  book_ad(tab, "County Fair")
+  book_by_name(tab, "County Fair")
   expect news == sample_news
   expect note == "The saved dummy couldn't be read, so this is the sample week."
   expect tab.is_visible("11 to place") and tab.stored(:unsent, "dummy.unread") == spent

@@ -1,5 +1,5 @@
 // What she does on the page, and what she reads there.
-import test_tabs { BrowserTab, css }
+import test_tabs { BrowserTab, css, wait }
 
 // An ad, wherever it is, by the start of its advertiser's name.
 pub fn ad(name: Str) -> Text { css(".ad[aria-label^='{name}']") }
@@ -47,14 +47,29 @@ pub fn totals(tab: BrowserTab) -> Text { tab.texts(css(".totals dd")).join(" | "
 pub fn status(tab: BrowserTab) -> Text { tab.texts(css("#note")).join("") }
 pub fn has_toast(tab: BrowserTab, text: Str) -> Bool { tab.has_text(css(".toast"), text) }
 
+// The keys' names have spaces between them, as in "5 left enter".
+pub fn press_all(tab: BrowserTab, keys: Str) {
+  for key in keys.words() { tab.press(key) }
+}
+
+pub fn click_all(tab: BrowserTab, controls: [Text]) {
+  for control in controls { tab.click(control) }
+}
+
 // Puts an ad in the first clear spot of a page, by the keys.
 pub fn place(tab: BrowserTab, name: Str, page: Int) {
   tab.press_in(ad(name), "enter")
-  tab.press("{page}")
-  tab.press("enter")
+  press_all(tab, "{page} enter")
 }
 
-pub fn book_as(
+// Chooses a size in the open booking form.
+pub fn set_size(tab: BrowserTab, columns: Int, inches: Int) {
+  tab.type("Columns wide", "{columns}")
+  tab.type("Inches deep", "{inches}")
+}
+
+// Books an ad by the mouse, and fills in its size, ink and sold position.
+pub fn book_with_details(
   tab: BrowserTab,
   name: Str,
   columns: Int,
@@ -64,18 +79,22 @@ pub fn book_as(
 ) {
   tab.click("Book an ad")
   tab.type("Advertiser", name)
-  tab.type("Columns wide", "{columns}")
-  tab.type("Inches deep", "{inches}")
+  set_size(tab, columns, inches)
   tab.type("Ink", ink)
   tab.type("Sold for", sold_for)
   tab.click("Add to the slip")
 }
 
-// Books a black ad of 2 columns by 4 inches, by the keys.
-pub fn book_ad(tab: BrowserTab, name: Str) {
+// Books an ad by the keys, and gives only its name. So it's black, and 2 columns by 4 inches.
+pub fn book_by_name(tab: BrowserTab, name: Str) {
   tab.press_in("Book an ad", "enter")
   tab.type("Advertiser", name)
   tab.press("enter")
+}
+
+pub fn open_change_form(tab: BrowserTab, name: Str) {
+  wait(1s)  // Otherwise this could be taken for a double press.
+  click_all(tab, [ad(name), "Change booking"])
 }
 
 pub fn type_keep(tab: BrowserTab, page: Int, text: Str) {

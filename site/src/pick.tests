@@ -1,6 +1,6 @@
 import test_tabs { BrowserTab, css, open_tab, wait }
 import ./page_helpers {
-  ad, drawn_on, has_toast, news_by_page, point_on, sample_news, status, totals,
+  ad, drawn_on, has_toast, news_by_page, point_on, press_all, sample_news, status, totals,
 }
 import ./tab_helpers { open_window }
 
@@ -47,11 +47,11 @@ test "a double click leaves an ad where it was" {
 test "the keys place an ad, stop at the margin, and keep the focus on it" {
   tab = open_tab("/")
   tab.press_in(ad("Bluebird"), "enter")
-  for key in ["5", "right", "down", "left", "left", "right", "up", "up", "down"] { tab.press(key) }
+  press_all(tab, "5 right down left left right up up down")
   expect status(tab) == "Bluebird Diner to page 5, col 3–4, 7 in down, leaves 52 for news."
   tab.press("enter")
   expect news_by_page(tab) == "50 52 54 54 52 56 46 30" and tab.is_focused(ad("Bluebird"))
-  for key in ["enter", "delete"] { tab.press(key) }
+  press_all(tab, "enter delete")
   expect news_by_page(tab) == sample_news and tab.is_focused(ad("Bluebird"))
 }
 
@@ -60,7 +60,7 @@ test "with no page chosen, an arrow takes an ad from the slip to the front page"
   tab.press_in(ad("Bluebird"), "enter")
   tab.press("up")
   expect status(tab) == "Bluebird Diner to page 1, col 4–5, 6 in down, leaves 42 for news."
-  for key in ["up", "enter"] { tab.press(key) }
+  press_all(tab, "up enter")
   expect drawn_on(tab, 1, ad("Bluebird")) == "3 5 2 4" and totals(tab).ends_with("$480 2 sides")
 }
 
@@ -80,7 +80,7 @@ test "a click on the slip swaps the ad in hand, and Book an ad leaves it where i
 test "Escape leaves an ad where it was, and the keys then do nothing" {
   tab = open_tab("/")
   tab.press_in(ad("Okafor"), "enter")
-  for key in ["5", "escape", "6", "delete"] { tab.press(key) }
+  press_all(tab, "5 escape 6 delete")
   expect news_by_page(tab) == sample_news and tab.count(css(".landing")) == 0
 }
 
@@ -95,7 +95,7 @@ test "Enter puts the ad down after a click on the masthead" {
   tab = open_tab("/")
   tab.click(ad("Bluebird"))
   tab.click(css("h1"))
-  for key in ["5", "enter"] { tab.press(key) }
+  press_all(tab, "5 enter")
   expect news_by_page(tab) == "50 52 54 54 52 56 46 30"
 }
 

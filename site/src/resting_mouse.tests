@@ -1,14 +1,12 @@
 // A mouse that's lying still has no say in where the keys put an ad.
 import random
-import test_tabs { BrowserTab, css }
-import ./page_helpers { ad, drawn_on, hold_over, point_in_window, point_on, status, totals }
+import test_tabs { css }
+import ./page_helpers {
+  ad, click_all, drawn_on, hold_over, point_in_window, point_on, press_all, status, totals,
+}
 import ./tab_helpers { open_window }
 
 with test_tabs
-
-fn press_all(tab: BrowserTab, keys: Str) {
-  for key in keys.words() { tab.press(key) }
-}
 
 test "opening the Sold for menu over a resting mouse leaves the aim as it was" {
   tab = open_window(1440, 900)
@@ -55,7 +53,7 @@ test "the mouse has no say, however it came to lie where it does" {
       point_in_window(tab, 700.0, 200.0)
       tab.press("escape")
     }
-    "dialog" => for control in ["Book an ad", "Close"] { tab.click(control) }
+    "dialog" => click_all(tab, ["Book an ad", "Close"])
     else => {
       point_on(tab, 3, 2.5, 2.0)
       tab.reload()

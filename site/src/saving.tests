@@ -3,7 +3,7 @@ import json
 import test_tabs { BrowserTab, TabStorageArea, css, open_tab, wait }
 import ./dummy { Dummy }
 import ./helpers { add }
-import ./page_helpers { ad, book_ad, place, status }
+import ./page_helpers { ad, book_by_name, place, status }
 import ./sample
 import ./tab_helpers { open_with, open_with_older }
 
@@ -45,7 +45,7 @@ test "no booking is lost without her say" (steps: [Step; 8], is_older: Bool) {
     (before, was_warned) = (saved(tab) else [], is_warned(tab))
     tab.set_storage_full(step.is_full)
     match step.deed {
-      :book => book_ad(tab, "{step.which.name} {number}")
+      :book => book_by_name(tab, "{step.which.name} {number}")
       :move => place(tab, "Millers", number + 1)
       :undo => {
         own = shown(tab).filter(name => name.starts_with(step.which.name))
@@ -109,7 +109,7 @@ fn operate(tab: BrowserTab, control: Str) {
 
 test "whatever a sleeping tab last saw, none of its controls loses a later booking unasked" {
   tab = open_with(each(Dummy(), sample.week()))
-  book_ad(tab, "Stall")
+  book_by_name(tab, "Stall")
   if each(true, false) { tab.press("ctrl+z") }
 
   var later = sample.week()
@@ -129,7 +129,7 @@ test "whatever a sleeping tab last saw, none of its controls loses a later booki
 test "whatever she last did, a crash doesn't undo it" {
   on_disk = each(none, some(json.encode(sample.week())), some("[1, 2"))
   tab = open_with_older(on_disk)
-  for name in ["Stall", "Booth"] { book_ad(tab, name) }
+  for name in ["Stall", "Booth"] { book_by_name(tab, name) }
   tab.press("ctrl+z")
   before = tab.texts(css(".ad, .page dl"))
   for control in errands[each(0..errands.size)] { operate(tab, control) }

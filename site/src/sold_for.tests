@@ -1,7 +1,8 @@
 import test_tabs { BrowserTab, css, open_tab, role, wait }
 import ./dummy { Dummy }
 import ./page_helpers {
-  ad, book_as, drag_to, has_toast, hold_over, news_by_page, place, sample_news, status, totals,
+  ad, book_with_details, click_all, drag_to, has_toast, hold_over, news_by_page, place, press_all,
+  sample_news, status, totals,
 }
 import ./tab_helpers { open_window, open_with }
 
@@ -18,9 +19,9 @@ test "an ad can be sold for anywhere, a right-hand page, or a page by its number
 
 test "the slip, the tooltip and the run sheet show a sold position" {
   tab = open_with(Dummy())
-  book_as(tab, "Market", 5, 6, sold_for: "Page 8, Back")
-  book_as(tab, "Motors", 3, 6, sold_for: "Right-hand page")
-  book_as(tab, "Books", 1, 4)
+  book_with_details(tab, "Market", 5, 6, sold_for: "Page 8, Back")
+  book_with_details(tab, "Motors", 3, 6, sold_for: "Right-hand page")
+  book_with_details(tab, "Books", 1, 4)
   expect tab.texts(css("#slip li")) == [
     "Market 5 col × 6 in Black Sold for page 8",
     "Motors 3 col × 6 in Black Sold for a right-hand page",
@@ -44,14 +45,12 @@ test "the slip, the tooltip and the run sheet show a sold position" {
 fn dimmed(tab: BrowserTab) -> Text { tab.texts(css(".dimmed h3 b")).sorted().join(" ") }
 
 fn sell_for(tab: BrowserTab, name: Str, choice: Str) {
-  tab.click(ad(name))
-  tab.click("Sold for")
-  tab.click(choice)
+  click_all(tab, [ad(name), "Sold for", choice])
 }
 
 test "an ad that's sold for the back page goes nowhere else, until that's changed" {
   tab = open_with(Dummy())
-  book_as(tab, "Hovland Market", 5, 6, ink: "Color", sold_for: "Page 8, Back")
+  book_with_details(tab, "Hovland Market", 5, 6, ink: "Color", sold_for: "Page 8, Back")
   expect dimmed(tab) == ""
   hold_over(tab, "Hovland", 7, 2.5, 11.0)
   expect dimmed(tab) == "1 2 3 4 5 6 7"
@@ -96,7 +95,7 @@ test "the keys change a position in one step, and neither move the ad nor act on
 test "Escape closes the menu and leaves the ad in hand, and the same position isn't a step" {
   tab = open_tab("/")
   tab.press_in(ad("Ives"), "enter")
-  for key in ["s", "escape", "5"] { tab.press(key) }
+  press_all(tab, "s escape 5")
   expect tab.count(css("#page-5 .landing")) == 1
   tab.click("Sold for")
   expect tab.texts(css("[aria-checked=true]")) == ["Anywhere"]

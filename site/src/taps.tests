@@ -1,6 +1,6 @@
 import test_tabs { BrowserTab, css, wait }
 import ./page_helpers {
-  ad, drag_to, drawn_on, has_toast, news_by_page, sample_news, totals, touch_on,
+  ad, drag_to, drawn_on, has_toast, news_by_page, sample_news, set_size, totals, touch_on,
 }
 import ./tab_helpers { open_touch_screen }
 
@@ -39,8 +39,7 @@ test "a tap fills a gap of one inch" {
   expect drawn_on(tab, 2, ad("Four Paws")) == "0 4 2 3"
   tab.press_in(ad("Ives"), "enter")
   tab.press("c")
-  tab.type("Columns wide", "2")
-  tab.type("Inches deep", "1")
+  set_size(tab, 2, 1)
   tab.click("Save changes")
   tap_into(tab, "Ives", 2, 1.0, 7.5)
   expect news_by_page(tab) == "50 44 54 54 60 56 46 30"

@@ -1,5 +1,5 @@
 import test_tabs { css, open_tab }
-import ./page_helpers { news_by_page, sample_news, totals }
+import ./page_helpers { click_all, news_by_page, sample_news, totals }
 import ./tab_helpers { open_window }
 
 with test_tabs
@@ -15,13 +15,9 @@ test "clearing the pages keeps every booking, on the slip" {
 
 test "a blank week has no bookings, and the sample can be brought back" {
   tab = open_tab("/")
-  tab.click("Start over")
-  tab.click("Begin a week with no bookings")
-  tab.click("Keep this week")
+  click_all(tab, ["Start over", "Begin a week with no bookings", "Keep this week"])
   expect news_by_page(tab) == sample_news
-  tab.click("Start over")
-  tab.click("Begin a week with no bookings")
-  tab.click("Replace it")
+  click_all(tab, ["Start over", "Begin a week with no bookings", "Replace it"])
   expect tab.count(css(".ad")) == 0 and tab.is_visible("Nothing is booked yet.")
   tab.click("Start over")
   tab.click("Bring back the sample week")
