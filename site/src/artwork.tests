@@ -1,7 +1,7 @@
-import test_tabs { BoundingBox, css, open_tab, role, wait }
+import test_tabs { BoundingBox, css, open_tab, role }
 import ./dummy { Dummy }
 import ./helpers { add, at }
-import ./page_helpers { drawn_on }
+import ./page_helpers { drawn_on, wait_for_tooltip }
 import ./tab_helpers { open_on_screen_or_paper, open_with }
 
 with test_tabs
@@ -61,7 +61,7 @@ test "the tooltip and the run sheet show all of a long name" {
   tab.resize(each(1440, 390), 900)
   if each(true, false) {
     tab.hover(css(".placed .ad"))
-    wait(1s)
+    wait_for_tooltip()
     expect tab.has_text(role(:tooltip), name) and not tab.overflows_horizontally(role(:tooltip))
   } else {
     tab.click("Run sheet")

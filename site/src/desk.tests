@@ -2,7 +2,7 @@ import json
 import test_tabs { BrowserTab, css, open_tab, role, wait }
 import ./page_helpers {
   ad, book_by_name, click_all, hold_over, keeps, news_by_page, place, press_all, sample_news,
-  status, totals, type_keep,
+  status, totals, type_keep, wait_for_storage_events,
 }
 import ./tab_helpers { open_with, open_with_save, pass_on }
 
@@ -57,7 +57,7 @@ test "two tabs that aim at the same spot can't both have it" {
   first.press_in(ad("Bluebird"), "enter")
   first.press("5")
   place(second, "Ridgeway", 5)
-  wait(1s)
+  wait_for_storage_events()
   expect first.count(css(".landing")) == 0 and first.is_disabled("Undo")
   expect news_by_page(first) == "50 52 52 54 42 56 46 30"
 }
@@ -84,7 +84,7 @@ test "work goes on when the browser's storage is full, and she's told until it's
   expect alerts(tab) == not_saved
   place(tab, "Ridgeway", 5)
   expect news_by_page(tab) == "50 52 52 54 42 56 46 30"
-  wait(5m)
+  wait(5m)  // The warning doesn't go away by itself.
   expect alerts(tab) == not_saved and tab.stored(:unsent, "dummy") is none
 
   tab.set_storage_full(false)

@@ -1,6 +1,7 @@
 import test_tabs { css, open_tab, wait }
 import ./page_helpers {
-  ad, drag_to, drawn_on, has_toast, hold_over, news_by_page, point_on, sample_news, status, totals,
+  ad, drag_to, drawn_on, has_toast, hold_over, news_by_page, point_on, rest_finger, sample_news,
+  status, totals,
 }
 import ./tab_helpers { open_window }
 
@@ -33,7 +34,7 @@ test "a drop on another ad goes back to the page that it came from" {
   expect drawn_on(tab, 2, css(".landing.refused")) == "1 8 2 3"
   tab.pointer_up()
   expect has_toast(tab, "Okafor Dental would overlap Lindqvist Hardware, so it's back on page 3.")
-  wait(1s)
+  wait(1s)  // The cutout flies home.
   expect drawn_on(tab, 3, ad("Okafor")) == "3 9 2 3" and news_by_page(tab) == sample_news
   expect tab.count(css(".cutout, .landing")) == 0
 }
@@ -71,7 +72,7 @@ test "Escape calls off a drag" {
   tab.press("escape")
   point_on(tab, 5, 2.0, 6.0)
   tab.pointer_up()
-  wait(1s)
+  wait(1s)  // The cutout flies home.
   expect news_by_page(tab) == sample_news and tab.count(css(".cutout, .landing")) == 0
 }
 
@@ -79,7 +80,7 @@ test "a finger drags an ad after resting on it, unless it's interrupted" {
   tab = open_tab("/")
   for is_interrupted in [true, false] {
     tab.finger_down(ad("Bluebird"), 60.0, 20.0)
-    wait(1s)
+    rest_finger()
     tab.finger_move(css("#grid-5"), 80.0, 80.0)
     expect tab.count(css(".landing")) == 1
     if is_interrupted { tab.cancel_touch() } else { tab.finger_up() }
@@ -111,7 +112,7 @@ test "on a phone, the page fits, and scrolls while an ad is held at the window's
   tab.hover(ad("Millers"))
   tab.pointer_down()
   tab.point_at(css("#slip"), 100.0, 100.0)
-  wait(3s)
+  wait(3s)  // The window scrolls for as long as she holds it there.
   expect top > 740.0 and tab.bounding_box(css("#page-5")).y < 500.0
   point_on(tab, 5, 2.5, 1.0)
   tab.pointer_up()
@@ -137,7 +138,7 @@ test "dragging one ad while another is picked up moves only the dragged one" {
 test "a drop on the toolbar doesn't reach a page that has scrolled behind it" {
   tab = open_window(360, 740)
   tab.scroll_by(css("#grid-8"), 0.0, tab.bounding_box(css("#grid-1")).y)
-  wait(1s)
+  wait(1s)  // The scrolling takes a moment.
   expect tab.bounding_box(css("#grid-1")).y.abs() < 1.0
   hold_over(tab, "Sal", 1, 2.5, 3.0)
   tab.pointer_up()

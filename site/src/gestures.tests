@@ -5,7 +5,9 @@ import ./booking { Booking, Ink, sold_for_choices }
 import ./dummy { Ad, Place }
 import ./grid { AdSize, Spot }
 import ./helpers { at, cells, page_of }
-import ./page_helpers { ad, drag_to, hold_over, keeps, point_on, set_size, type_keep }
+import ./page_helpers {
+  ad, drag_to, hold_over, keeps, point_on, set_size, type_keep, wait_out_double_press,
+}
 import ./plain
 import ./proofreading { expect_form, saved_ads }
 import ./sample
@@ -132,7 +134,7 @@ fn snapped(middle: F64, length: Int, page_length: Int) -> Int {
 // The ad may go to any clear place that's under the click, and stays where it was if there's none.
 fn Editor.click(edit self, index: Int, cell: Spot) {
   @tab.click(ad(@name(index)))
-  wait(1s)
+  wait_out_double_press()
   point_on(@tab, cell.page, F64(cell.left) + 0.5, F64(cell.top) + 0.5)
   @tab.pointer_down()
   @tab.pointer_up()

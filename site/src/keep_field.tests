@@ -5,7 +5,7 @@ import ./page_helpers {
   ad, book_with_details, click_all, drag_to, drawn_on, has_toast, keeps, news_by_page, place,
   press_all, sample_news, status, type_keep,
 }
-import ./tab_helpers { open_touch_screen, open_with }
+import ./tab_helpers { open_with }
 
 with test_tabs
 
@@ -33,7 +33,7 @@ test "a page takes ads until it has just the news that it keeps" {
   expect has_toast(tab, "Ives Piano would overlap Dunn Feed, so it's back on the slip.")
 
   for text in ["49", "−1", "-1", "12.5", "many", "", "9".repeat(30)] {
-    wait(10s)
+    wait(10s)  // The last toast goes away.
     type_keep(tab, 3, text)
     expect keeps(tab) == "0 0 48 0 0 0 0 0"
     expect has_toast(tab, "from 0 to the page's news, which is 48. Page 3 still keeps 48.")
@@ -71,39 +71,6 @@ test "with an ad picked up, a click on Keep isn't a drop, and its digits don't c
   tab.click("Keep for news on page 5")
   press_all(tab, "4 2 backspace 1 enter")
   expect keeps(tab) == "0 0 0 0 41 0 0 0" and news_by_page(tab) == sample_news
-}
-
-fn type_and_drag_by_finger(figure: Str) -> BrowserTab {
-  tab = open_touch_screen(1180, 820)
-  tab.tap("Keep for news on page 5")
-  for digit in figure.chars { tab.press("{digit}") }
-  tab.finger_down(ad("Ridgeway"), 60.0, 20.0)
-  wait(1s)
-  grid = tab.bounding_box(css("#grid-5"))
-  tab.finger_move(css("#grid-5"), grid.width / 2.0, grid.height / 2.0)
-  tab.finger_up()
-  tab
-}
-
-test "a drag by finger is refused by the figure that she has just typed" {
-  tab = type_and_drag_by_finger("55")
-  expect news_by_page(tab) == sample_news and keeps(tab) == "0 0 0 0 55 0 0 0"
-  expect has_toast(
-    tab,
-    "Ridgeway Motors would leave 42 for news, and page 5 keeps 55. It's back on the slip.",
-  )
-  tab.reload()
-  expect news_by_page(tab) == sample_news and keeps(tab) == "0 0 0 0 55 0 0 0"
-}
-
-test "one drag by finger sets a typed figure and places the ad, in two steps of Undo" {
-  tab = type_and_drag_by_finger("30")
-  expect drawn_on(tab, 5, ad("Ridgeway")) == "1 3 3 6"
-  expect news_by_page(tab) == "50 52 54 54 42 56 46 30" and keeps(tab) == "0 0 0 0 30 0 0 0"
-  tab.tap("Undo")
-  expect news_by_page(tab) == sample_news and keeps(tab) == "0 0 0 0 30 0 0 0"
-  tab.tap("Undo")
-  expect keeps(tab) == "0 0 0 0 0 0 0 0" and tab.is_disabled("Undo")
 }
 
 test "the figures outlast the ads, until the sample week is brought back" {

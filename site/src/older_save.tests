@@ -1,8 +1,9 @@
 // Weeks that older versions of the page saved, in `:local`.
-import test_tabs { css, open_tab, wait }
+import test_tabs { css, open_tab }
 import ./helpers { older_save }
 import ./page_helpers {
   ad, book_by_name, click_all, keeps, news_by_page, place, sample_news, status, totals,
+  wait_for_storage_events,
 }
 import ./tab_helpers { open_with_older, open_with_save }
 
@@ -16,7 +17,7 @@ test "an older save opens as she left it, and her first change can be undone" {
   expect news_by_page(tab) == "60 54 60 60 60 60 60 60" and tab.is_visible("1 to place")
   expect totals(tab) == "6 1% | 474 | 2, 7 | $240 1 side" and status(tab).starts_with("Drag ads")
   place(tab, "VFW", 3)
-  wait(1s)
+  wait_for_storage_events()
   expect status(tab).starts_with("VFW Bingo to page 3")
   tab.click("Undo")
   expect tab.is_visible("1 to place")
@@ -48,7 +49,7 @@ test "an older save stays while storage is full, and her changes are saved once 
   expect status(tab).starts_with("Not saved. VFW") and tab.stored(:local, "dummy") == older_save
   tab.set_storage_full(false)
   book_by_name(tab, "County Fair")
-  wait(1s)
+  wait_for_storage_events()
   expect status(tab) == "County Fair is booked, and on the slip."
   tab.reload()
   expect news_by_page(tab) == "60 54 58 60 60 60 60 60" and tab.is_visible("1 to place")
@@ -80,7 +81,7 @@ test "an older save that's damaged while the page is open doesn't cost her the w
 test "a second tab follows the first change to an older save" {
   (tab, other) = (open_with_older(older_save), open_tab("/"))
   book_by_name(tab, "County Fair")
-  wait(1s)
+  wait_for_storage_events()
   expect other.is_visible("2 to place") and status(other) == "The dummy was changed in another tab."
 }
 

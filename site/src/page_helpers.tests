@@ -93,7 +93,7 @@ pub fn book_by_name(tab: BrowserTab, name: Str) {
 }
 
 pub fn open_change_form(tab: BrowserTab, name: Str) {
-  wait(1s)  // Otherwise this could be taken for a double press.
+  wait_out_double_press()
   click_all(tab, [ad(name), "Change booking"])
 }
 
@@ -118,3 +118,14 @@ pub fn touch_on(tab: BrowserTab, page: Int, x: F64, y: F64) {
   grid = tab.bounding_box(css("#grid-{page}"))
   tab.finger_down(css("#grid-{page}"), x * grid.width / 5.0, y * grid.height / 12.0)
 }
+
+// The page ignores a press that comes just after one on another control in the same place.
+pub fn wait_out_double_press() { wait(1s) }
+
+// A finger has to rest on an ad before it can drag it.
+pub fn rest_finger() { wait(1s) }
+
+pub fn wait_for_tooltip() { wait(1s) }
+
+// Each tab, even the one that saved, hears of a write to storage a moment afterward.
+pub fn wait_for_storage_events() { wait(1s) }

@@ -1,6 +1,7 @@
 import test_tabs { BrowserTab, css, open_tab, wait }
 import ./page_helpers {
   ad, drawn_on, has_toast, news_by_page, point_on, press_all, sample_news, status, totals,
+  wait_out_double_press,
 }
 import ./tab_helpers { open_window }
 
@@ -21,7 +22,7 @@ test "taps move an ad to another page, and back to the slip" {
   tab.tap(ad("Okafor"))
   tab.tap(css("#grid-5"))
   expect news_by_page(tab) == "50 52 60 54 54 56 46 30"
-  wait(1s)  // A tap in the same place at once would be ignored as a double tap.
+  wait_out_double_press()
   tab.tap(ad("Okafor"))
   tab.tap("Back to the slip")
   expect news_by_page(tab) == "50 52 60 54 60 56 46 30" and tab.is_visible("11 to place")
@@ -146,7 +147,7 @@ test "the keys keep the outline in sight, in each layout and from a page's foot 
 test "the mouse doesn't aim at a page that has scrolled behind the toolbar or the slip" {
   tab = open_window(360, 700)
   tab.scroll_by(css("#grid-1"), 0.0, tab.bounding_box(css("#grid-1")).y)
-  wait(1s)
+  wait(1s)  // The scrolling takes a moment.
   tab.click(ad("Ives"))
   cover = each("#toolbar", "#slip")
   point_on(tab, 8, 2.5, 1.0)

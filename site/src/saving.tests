@@ -1,9 +1,9 @@
 // Two tabs are used in turn, while their storage fills up and is freed, and the save is damaged.
 import json
-import test_tabs { BrowserTab, TabStorageArea, css, open_tab, wait }
+import test_tabs { BrowserTab, TabStorageArea, css, open_tab }
 import ./dummy { Dummy }
 import ./helpers { add }
-import ./page_helpers { ad, book_by_name, place, status }
+import ./page_helpers { ad, book_by_name, place, status, wait_for_storage_events }
 import ./sample
 import ./tab_helpers { open_with, open_with_older }
 
@@ -64,7 +64,7 @@ test "no booking is lost without her say" (steps: [Step; 8], is_older: Bool) {
       }
     }
 
-    wait(1s)
+    wait_for_storage_events()
 
     // A saved booking goes only once it's been undone in the tab that made it.
     gone = before.filter(name => not (saved(tab) else []).has(name))

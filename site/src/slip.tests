@@ -1,7 +1,7 @@
-import test_tabs { css, open_tab, wait }
+import test_tabs { css, open_tab }
 import ./dummy { Dummy }
 import ./helpers { promised_week }
-import ./page_helpers { ad, news_by_page, sample_news, status, totals }
+import ./page_helpers { ad, news_by_page, sample_news, status, totals, wait_out_double_press }
 import ./proofreading { expect_form, saved_ads }
 import ./tab_helpers { open_with }
 
@@ -24,7 +24,7 @@ test "what won't fit stays on the slip, and a second press isn't a step" {
   expect status(tab) == "Placed 5 ads. 2 won't fit. Pages 1, 2, 7 and 8 turn color: +$480."
   expect tab.texts(css("#slip li b")) == ["Auction", "Realty"]
   expect totals(tab) == "70 15% | 410 | 1, 2, 7, 8 | $480 2 sides"
-  wait(1s)
+  wait_out_double_press()
   tab.click(ad("Auction"))
   tab.click("Place the slip")
   expect status(tab) == "Placed 0 ads. 2 won't fit."

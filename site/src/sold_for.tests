@@ -1,8 +1,8 @@
-import test_tabs { BrowserTab, css, open_tab, role, wait }
+import test_tabs { BrowserTab, css, open_tab, role }
 import ./dummy { Dummy }
 import ./page_helpers {
   ad, book_with_details, click_all, drag_to, has_toast, hold_over, news_by_page, place, press_all,
-  sample_news, status, totals,
+  sample_news, status, totals, wait_for_tooltip, wait_out_double_press,
 }
 import ./tab_helpers { open_window, open_with }
 
@@ -30,7 +30,7 @@ test "the slip, the tooltip and the run sheet show a sold position" {
 
   place(tab, "Motors", 3)
   tab.hover(ad("Motors"))
-  wait(1s)
+  wait_for_tooltip()
   expect tab.texts(role(:tooltip))
     == ["Motors, 3 col × 6 in, black, sold for a right-hand page, on page 3"]
   tab.click("Run sheet")
@@ -62,7 +62,7 @@ test "an ad that's sold for the back page goes nowhere else, until that's change
 
   drag_to(tab, "Hovland", 8, 2.5, 9.0)
   expect totals(tab) == "30 6% | 450 | 1, 8 | $240 1 side"
-  wait(1s)
+  wait_out_double_press()
   sell_for(tab, "Hovland", "Right-hand page")
   expect status(tab)
     == "Hovland Market is now sold for a right-hand page, so it's back on the slip."
@@ -118,7 +118,7 @@ test "an ad has a pin just while it has a sold position" {
   expect tab.count(css(".pin")) == 0
   sell_for(tab, "Okafor", "Right-hand page")
   expect tab.texts(css(".placed:has(.pin)")) == ["Okafor Dental Open Saturdays 2×3"]
-  wait(1s)
+  wait_out_double_press()
   sell_for(tab, "Okafor", "Anywhere")
   expect tab.count(css(".pin")) == 0 and status(tab) == "Okafor Dental is now sold for any page."
 }

@@ -1,16 +1,16 @@
-import test_tabs { BrowserTab, css, wait }
+import test_tabs { BrowserTab, css }
 import ./page_helpers {
-  ad, drag_to, drawn_on, has_toast, news_by_page, sample_news, set_size, totals, touch_on,
+  ad, drag_to, drawn_on, has_toast, news_by_page, rest_finger, sample_news, set_size, totals,
+  touch_on, wait_out_double_press,
 }
 import ./tab_helpers { open_touch_screen }
 
 with test_tabs
 
-// The waits keep one tap from being taken with the last for a double one.
 fn tap_into(tab: BrowserTab, name: Str, page: Int, x: F64, y: F64) {
-  wait(1s)
+  wait_out_double_press()
   tab.tap(ad(name))
-  wait(1s)
+  wait_out_double_press()
   touch_on(tab, page, x, y)
   tab.finger_up()
 }
@@ -50,9 +50,9 @@ test "a finger that rests just above an ad lifts it only if she has nothing in h
   has_ad = each(true, false)
   tab = open_touch_screen(390, 844)
   if has_ad { tab.tap(ad("Bluebird")) }
-  wait(1s)
+  wait_out_double_press()
   touch_on(tab, 2, 1.0, 7.75)
-  wait(1s)
+  rest_finger()
   expect tab.count(css(".lifted")) == if has_ad { 0 } else { 1 }
 }
 
