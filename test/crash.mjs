@@ -4,8 +4,6 @@ import assert from "node:assert/strict"
 import { setTimeout as sleep } from "node:timers/promises"
 import { withBrowser } from "./support/chromium.mjs"
 
-setTimeout(() => assert.fail("Chromium stopped answering"), 180_000).unref()
-
 async function crash(browser) {
   await sleep(2000)
   await browser.kill()
@@ -41,7 +39,7 @@ const olderSave = `{"ads":[[1,{"booking":{"advertiser":"Al's","size":{"columns":
 await withBrowser(async browser => {
   let tab = await browser.open()
   await tab.waitFor(".waiting")
-  await tab.run(text => localStorage.setItem("dummy", text), olderSave)
+  await tab.saveAsOlderVersion(olderSave)
   await browser.quit()
 
   tab = await browser.open()

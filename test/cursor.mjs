@@ -3,8 +3,6 @@
 import assert from "node:assert/strict"
 import { withBrowser } from "./support/chromium.mjs"
 
-setTimeout(() => assert.fail("Chromium stopped answering"), 180_000).unref()
-
 const [bluebird, hovland] = ["[aria-label^=Bluebird]", "[aria-label^=Hovland]"]
 
 // This runs in the page.
@@ -18,12 +16,12 @@ async function cursorAt({ x, y }) {
 
 await withBrowser(async browser => {
   const tab = await browser.open()
-  await tab.send("Emulation.setDeviceMetricsOverride", { width: 1440, height: 900, deviceScaleFactor: 1, mobile: false })
+  await tab.resize(1440, 900)
   await tab.waitFor(".ad")
 
   // Sends a mouse event to the middle of an element, and returns the cursor there.
   async function mouse(type, selector, button = "left") {
-    const box = await tab.run(selector => document.querySelector(selector).getBoundingClientRect().toJSON(), selector)
+    const box = await tab.box(selector)
     const point = { x: box.x + box.width / 2, y: box.y + box.height / 2 }
     await tab.send("Input.dispatchMouseEvent", { type, ...point, button, clickCount: 1 })
     return tab.run(cursorAt, point)

@@ -4,8 +4,6 @@
 import assert from "node:assert/strict"
 import { withBrowser } from "./support/chromium.mjs"
 
-setTimeout(() => assert.fail("Chromium stopped answering"), 480_000).unref()
-
 const wordings = [
   ["Ridgeway Motors", "Everything must go by Saturday at noon"],
   ["Schneiderman's", "Walk in"],
@@ -134,12 +132,12 @@ await withBrowser(async browser => {
   const worded = wordings.flatMap(wording => weeks(...wording))
   for (const ads of [...worded, ...worded.map(sold), ...alphabets()]) {
     const week = { ads: [...ads.entries()], next_id: ads.length }
-    await writer.run(text => localStorage.setItem("dummy", text), JSON.stringify(week))
+    await writer.saveAsOlderVersion(JSON.stringify(week))
     const tab = await browser.open()
     await tab.waitFor("#ad-0")
     for (const { media, width, height, smallest } of layouts) {
       await tab.send("Emulation.setEmulatedMedia", { media })
-      await tab.send("Emulation.setDeviceMetricsOverride", { width, height, deviceScaleFactor: 1, mobile: false })
+      await tab.resize(width, height)
       const drawn = await tab.run(`ids => ids.map(${measure})`, [...ads.keys()])
       for (const [id, { booking }] of ads.entries()) {
         try {

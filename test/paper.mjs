@@ -5,8 +5,6 @@ import { setTimeout as sleep } from "node:timers/promises"
 import { inflateSync } from "node:zlib"
 import { withBrowser } from "./support/chromium.mjs"
 
-setTimeout(() => assert.fail("Chromium stopped answering"), 480_000).unref()
-
 const letter = { name: "letter", paperWidth: 8.5, paperHeight: 11 }
 const a4 = { name: "A4", paperWidth: 8.27, paperHeight: 11.69 }
 
@@ -30,9 +28,6 @@ async function print(tab, { paperWidth, paperHeight } = letter) {
 const style = (tab, selector, property) =>
   tab.run((selector, property) => getComputedStyle(document.querySelector(selector))[property], selector, property)
 
-const box = (tab, selector) =>
-  tab.run(selector => document.querySelector(selector).getBoundingClientRect().toJSON(), selector)
-
 async function setFontSize(tab, size) {
   await tab.send("Page.setFontSizes", { fontSizes: { standard: size } })
   for (let tries = 0; (await style(tab, "html", "fontSize")) !== `${size}px`; tries++) {
@@ -42,13 +37,13 @@ async function setFontSize(tab, size) {
 }
 
 async function hover(tab, selector) {
-  const { x, y, width, height } = await box(tab, selector)
+  const { x, y, width, height } = await tab.box(selector)
   await tab.send("Input.dispatchMouseEvent", { type: "mouseMoved", x: x + width / 2, y: y + height / 2 })
 }
 
 async function open(browser) {
   const tab = await browser.open()
-  await tab.send("Emulation.setDeviceMetricsOverride", { width: 1440, height: 900, deviceScaleFactor: 1, mobile: false })
+  await tab.resize(1440, 900)
   await tab.waitFor(".ad")
   return tab
 }
@@ -67,7 +62,7 @@ await withBrowser(async browser => {
       expect(sheets === 1, `at ${size} px, the dummy takes ${sheets} sheets of ${paper.name}`)
     }
     await tab.send("Emulation.setEmulatedMedia", { media: "print" })
-    const [page, ad] = [await box(tab, "#grid-8"), await box(tab, "[aria-label^=Hovland]")]
+    const [page, ad] = [await tab.box("#grid-8"), await tab.box("[aria-label^=Hovland]")]
     const isLowerHalf = Math.abs(ad.top - page.top - page.height / 2) < 1 && Math.abs(ad.bottom - page.bottom) < 1
     expect(isLowerHalf, `at ${size} px, Hovland Market is out of place`)
     await tab.send("Emulation.setEmulatedMedia", { media: "" })

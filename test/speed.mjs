@@ -4,8 +4,6 @@
 import assert from "node:assert/strict"
 import { withBrowser } from "./support/chromium.mjs"
 
-setTimeout(() => assert.fail("Chromium stopped answering"), 180_000).unref()
-
 const ad = (columns, inches, ink, sold_for = "anywhere") => ({ size: { columns, inches }, ink, sold_for })
 
 // Each gives the ad for a line of the slip.
@@ -35,7 +33,7 @@ for (const [name, line] of Object.entries(weeks)) {
   await withBrowser(async browser => {
     const writer = await browser.open()
     await writer.waitFor(".ad")
-    await writer.run(text => localStorage.setItem("dummy", text), JSON.stringify(week))
+    await writer.saveAsOlderVersion(JSON.stringify(week))
     await writer.send("Page.close")
     const tab = await browser.open()
     await tab.waitFor("#ad-0")

@@ -5,8 +5,6 @@ import assert from "node:assert/strict"
 import { setTimeout as sleep } from "node:timers/promises"
 import { withBrowser } from "./support/chromium.mjs"
 
-setTimeout(() => assert.fail("Chromium stopped answering"), 480_000).unref()
-
 // Where the window is scrolled, pages pass under the toolbar's buttons and the slip's.
 const windows = [
   { width: 390, height: 844, scroll: 0 },
@@ -77,7 +75,7 @@ async function outcomesOf(press, { width, height, scroll }) {
   const outcomes = []
   await withBrowser(async browser => {
     const tab = await browser.open()
-    await tab.send("Emulation.setDeviceMetricsOverride", { width, height, deviceScaleFactor: 1, mobile: true })
+    await tab.resize(width, height, { mobile: true })
     await tab.send("Emulation.setTouchEmulationEnabled", { enabled: true })
     await tab.waitFor(".ad")
     await tab.run(pickUp, scroll)

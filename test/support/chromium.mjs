@@ -1,4 +1,5 @@
 // Serves the built site on the loopback address, and drives a Chromium that can be killed.
+import assert from "node:assert/strict"
 import { spawn } from "node:child_process"
 import { once } from "node:events"
 import { mkdtemp, readFile, rm } from "node:fs/promises"
@@ -6,6 +7,9 @@ import { createServer } from "node:http"
 import { tmpdir } from "node:os"
 import { extname, join } from "node:path"
 import { setTimeout as sleep } from "node:timers/promises"
+
+// Any script that imports this is ended if it hangs.
+setTimeout(() => assert.fail("Chromium stopped answering"), 480_000).unref()
 
 const types = { ".html": "text/html", ".js": "text/javascript", ".css": "text/css" }
 
@@ -103,6 +107,20 @@ class Tab {
     })
     if (exceptionDetails) throw new Error(exceptionDetails.exception.description)
     return result.value
+  }
+
+  resize(width, height, { mobile = false } = {}) {
+    return this.send("Emulation.setDeviceMetricsOverride", { width, height, deviceScaleFactor: 1, mobile })
+  }
+
+  // Older versions of the page saved the week in plain local storage. That's also the simplest way
+  // to give this one a week: a tab that's opened next shows it, until the dummy is first changed.
+  saveAsOlderVersion(text) {
+    return this.run(text => localStorage.setItem("dummy", text), text)
+  }
+
+  box(selector) {
+    return this.run(selector => document.querySelector(selector).getBoundingClientRect().toJSON(), selector)
   }
 
   texts(selector) {
