@@ -2,12 +2,28 @@ import json
 import test_tabs { css, open_tab }
 import ./dummy { Dummy }
 import ./helpers { add, at, eleven_ads_for_ten_spots, small_color_ads }
-import ./page_helpers { ad, drawn_on, news_by_page, place, sample_news, status, totals }
+import ./page_helpers { ad, drawn_on, news_by_page, place, press_all, sample_news, status, totals }
 import ./proofreading { expect_form, saved_ads }
 import ./sample
 import ./tab_helpers { open_with }
 
 with test_tabs
+
+test "README.md's example runs as shown" {
+  tab = open_tab("/")
+  expect totals(tab).ends_with("$480 2 sides") and tab.is_visible("10 to place")
+  tab.click(ad("Bluebird"))
+  press_all(tab, "2 enter")
+  expect status(tab)
+    == "Bluebird Diner to page 2, col 3–4, 8 in down, leaves 44 for news. Pages 2 and 7 turn color: +$240."
+  expect tab.texts(css("#page-7 .stamp")) == ["Color with page 2"]
+  expect totals(tab).ends_with("$720 3 sides")
+  tab.click(css("#side-2 .gather"))
+  expect status(tab) == "Moved Bluebird Diner to page 8. Pages 2 and 7 turn black: −$240."
+  tab.click("Place the slip")
+  expect status(tab) == "Placed 9 ads."
+  expect totals(tab) == "166 35% | 314 | 1, 4, 5, 8 | $480 2 sides"
+}
 
 test "each page reports its ads and its room for news" {
   tab = open_tab("/")
