@@ -29,7 +29,7 @@ fn details(tab: BrowserTab) -> Text {
 
 test "an ad on a left-hand page grows up and to the right, in one step of Undo" {
   tab = open_tab("/")
-  open_change_form(tab, "Lindqvist")
+  click_all(tab, [ad("Lindqvist"), "Change booking"])
   expect tab.texts(css("dialog h2, dialog button")) == ["Change a booking", "Close", "Save changes"]
   expect details(tab) == "Lindqvist Hardware | Shovels are in | 2 | 4 | Black | Hardware | Anywhere"
   set_size(tab, 3, 5)

@@ -1,6 +1,6 @@
 // A booking is saved with all the words that she gave it, or not at all.
 import test_tabs { BrowserTab, css, open_tab }
-import ./page_helpers { open_change_form, place, status }
+import ./page_helpers { ad, click_all, open_change_form, place, status }
 import ./proofreading { saved_ads }
 import ./sample
 import ./tab_helpers { open_with_older }
@@ -47,7 +47,7 @@ test "a long name in an older save opens whole, and is only held to the limit in
   )
   place(tab, "Tamarack", 3)
   expect status(tab) == "{name} to page 3, col 4–5, 8 in down, leaves 52 for news."
-  open_change_form(tab, "Tamarack")
+  click_all(tab, [ad("Tamarack"), "Change booking"])
   expect complaints(tab) == ["A name can have 40 characters, and this one has 51."]
   expect tab.is_disabled("Save changes")
 }

@@ -93,8 +93,8 @@ pub fn book_by_name(tab: BrowserTab, name: Str) {
 }
 
 pub fn open_change_form(tab: BrowserTab, name: Str) {
-  wait_out_double_press()
-  click_all(tab, [ad(name), "Change booking"])
+  tab.press_in(ad(name), "enter")
+  tab.press("c")
 }
 
 pub fn type_keep(tab: BrowserTab, page: Int, text: Str) {
