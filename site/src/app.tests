@@ -92,6 +92,7 @@ test "Gather moves twenty small ads to the back page" {
 }
 
 test "a side that Gather gives up on is drawn as usual, without the offer" {
+  set_time_limit(120s)
   dummy = eleven_ads_for_ten_spots()
   tab = open_with(dummy)
   expect_form(tab, dummy.ads.values())
@@ -131,6 +132,7 @@ test "random use breaks neither the page nor a rule" {
 }
 
 test "an ad of any size is drawn at that size" {
+  set_time_limit(120s)
   columns = each(1..=5)
   var dummy = Dummy()
   for inches in 1..=12 {

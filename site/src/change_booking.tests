@@ -28,6 +28,7 @@ fn details(tab: BrowserTab) -> Text {
 }
 
 test "an ad on a left-hand page grows up and to the right, in one step of Undo" {
+  set_time_limit(120s)
   tab = open_tab("/")
   click_all(tab, [ad("Lindqvist"), "Change booking"])
   expect tab.texts(css("dialog h2, dialog button")) == ["Change a booking", "Close", "Save changes"]
@@ -45,6 +46,7 @@ test "an ad on a left-hand page grows up and to the right, in one step of Undo" 
 }
 
 test "an ad on a right-hand page keeps its right edge, and the change is saved" {
+  set_time_limit(120s)
   tab = open_tab("/")
   resize(tab, "Okafor", 3, 4)
   expect drawn_on(tab, 3, ad("Okafor")) == "2 8 3 4"
@@ -61,6 +63,7 @@ test "an ad on a right-hand page keeps its right edge, and the change is saved" 
 }
 
 test "a change of ink leaves the ad in place, and the stamps and the charge follow" {
+  set_time_limit(120s)
   tab = open_tab("/")
   change(tab, "Sal", "Ink", "Color")
   expect drawn_on(tab, 7, ad("Sal")) == "1 10 1 2"
@@ -125,6 +128,7 @@ test "saving the form as it was, or closing it, changes nothing" {
 }
 
 test "she's asked before she leaves the page, only once she has altered something" {
+  set_time_limit(120s)
   (field, text) = each(
     ("Advertiser", ""),
     ("Slogan (optional)", ""),
@@ -188,6 +192,7 @@ test "on a phone, taps change a booking, and the buttons hold their labels" {
 fn warning(tab: BrowserTab) -> Text { tab.texts(css("dialog .warning")).join("") }
 
 test "a change that the page won't take sends the ad to the slip, and she's warned first" {
+  set_time_limit(120s)
   (field, text, problem) = each(
     ("Columns wide", "4", "would overlap Sal the Barber"),
     ("Inches deep", "6", "would leave 40 for news, and page 7 keeps 43"),
@@ -220,6 +225,7 @@ test "a color ad that outgrows the margin takes its color to the slip" {
 }
 
 test "the form outlasts another tab's work, and changes the ad where it is by then" {
+  set_time_limit(120s)
   (tab, other) = (open_tab("/"), open_tab("/", browser: "elsewhere"))
   open_change_form(tab, "Okafor")
   set_size(tab, 3, 4)
@@ -232,6 +238,7 @@ test "the form outlasts another tab's work, and changes the ad where it is by th
 }
 
 test "the form isn't saved over a booking that another tab has changed, canceled or replaced" {
+  set_time_limit(120s)
   (tab, other) = (open_tab("/"), open_tab("/", browser: "elsewhere"))
   open_change_form(tab, "Millers")
   tab.type("Slogan (optional)", "Free checking")

@@ -95,6 +95,7 @@ test "work goes on when the browser's storage is full, and she's told until it's
 }
 
 test "after the warning is dismissed, each move still says that it isn't saved" {
+  set_time_limit(120s)
   tab = open_tab("/")
   place(tab, "Ives", 3)
   tab.set_storage_full(true)

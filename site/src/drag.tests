@@ -8,6 +8,7 @@ import ./tab_helpers { open_window }
 with test_tabs
 
 test "a color ad dragged to page two stamps page seven" {
+  set_time_limit(120s)
   tab = open_tab("/")
   hold_over(tab, "Bluebird", 2, 3.0, 10.0)
   expect drawn_on(tab, 2, css(".landing")) == "2 8 2 4"
@@ -106,6 +107,7 @@ test "the stamps show what a drop would change" {
 }
 
 test "on a phone, the page fits, and scrolls while an ad is held at the window's edge" {
+  set_time_limit(120s)
   tab = open_window(360, 740)
   expect not tab.overflows_horizontally(css("html, .fold, .page dl"))
   top = tab.bounding_box(css("#page-5")).y

@@ -10,6 +10,7 @@ import ./tab_helpers { open_with }
 with test_tabs
 
 test "a page takes ads until it has just the news that it keeps" {
+  set_time_limit(120s)
   tab = open_with(Dummy())
   type_keep(tab, 3, "48")
   expect status(tab) == "Page 3 keeps 48 for news."

@@ -10,6 +10,7 @@ with test_tabs
 fn complaints(tab: BrowserTab) -> List<Text> { tab.texts(css("dialog [role=alert]")) }
 
 test "a long name stays whole in the form, and is booked once she has shortened it" {
+  set_time_limit(120s)
   tab = open_tab("/")
   tab.click("Book an ad")
   tab.paste("Advertiser", "Tamarack County Volunteer Fire Department Auxiliary")

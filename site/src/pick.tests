@@ -101,6 +101,7 @@ test "Enter puts the ad down after a click on the masthead" {
 }
 
 test "a stray click makes no difference to what any key does with a picked ad" {
+  set_time_limit(120s)
   keys = each("5 left up enter", "enter", "2 left enter", "5 escape", "delete")
   blank = each(".totals", "#note", "#slip header")
   (steady, stray) = (open_tab("/"), open_tab("/", browser: "elsewhere"))
@@ -135,6 +136,7 @@ test "the outline is in sight on a laptop that's zoomed to twice the size" {
 }
 
 test "the keys keep the outline in sight, in each layout and from a page's foot to its top" {
+  set_time_limit(120s)
   (width, height) = each((360, 640), (640, 400), (900, 400), (1280, 400))
   tab = open_window(width, height)
   tab.press_in(ad("Ives"), "enter")

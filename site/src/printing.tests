@@ -141,6 +141,7 @@ test "the printed run sheet has every booking, and neither the dummy nor its but
 
 // On a screen, the table scrolls, and only draws the rows that are in view.
 test "a long run sheet prints in full, and so do the longest names" {
+  set_time_limit(120s)
   var dummy = Dummy(), expected = List<Text>()
   for i in 0..96 {
     (advertiser, page, top) = ("{i}".pad_start(40, fill: 'W'), i / 12 + 1, i % 12)

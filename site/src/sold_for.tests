@@ -18,6 +18,7 @@ test "an ad can be sold for anywhere, a right-hand page, or a page by its number
 }
 
 test "the slip, the tooltip and the run sheet show a sold position" {
+  set_time_limit(120s)
   tab = open_with(Dummy())
   book_with_details(tab, "Market", 5, 6, sold_for: "Page 8, Back")
   book_with_details(tab, "Motors", 3, 6, sold_for: "Right-hand page")

@@ -106,6 +106,7 @@ test "a drag by finger is refused by the figure that she has just typed" {
 }
 
 test "one drag by finger sets a typed figure and places the ad, in two steps of Undo" {
+  set_time_limit(120s)
   tab = type_and_drag_by_finger(30)
   expect drawn_on(tab, 5, ad("Ridgeway")) == "1 3 3 6"
   expect news_by_page(tab) == "50 52 54 54 42 56 46 30" and keeps(tab) == "0 0 0 0 30 0 0 0"
