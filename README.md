@@ -9,11 +9,11 @@ This web page lets a production editor fit the week's ads into *The Tamarack Cou
 
 ## Try it
 
-Run this in the project's folder, and open the address that it prints.
+Run this here, and open the address that it prints.
 
     stet run --watch
 
-The page opens with a sample week, which has ten ads on the slip and a color charge of $480. A side's two pages are drawn one above the other.
+The page opens with a sample week, which has ten ads on the slip and a color charge of $480. A side's pages are drawn one above the other.
 
 1. Click **Bluebird Diner** on the slip, and press 2 and then Enter. The note above the pages says "Bluebird Diner to page 2, col 3–4, 8 in down, leaves 44 for news. Pages 2 and 7 turn color: +$240." Page 7 is stamped too, and the charge is $720.
 2. Press **Gather** on side 2 + 7, which moves its color ads to sides that you already pay for. The note says "Moved Bluebird Diner to page 8. Pages 2 and 7 turn black: −$240."
@@ -23,7 +23,7 @@ You can also drag any ad to a page, and Undo takes back a change. For your own w
 
 ## What is proved, and what is only tested
 
-The page is written in Stet, whose compiler proves claims about the code. For every dummy, it's proved that ads never overlap or cross the margin, that moving them loses no booking, and that Sold for and Keep are obeyed. So is the working out of the room for news, the color pages and the charge.
+The page is written in Stet, whose compiler proves that, for every dummy, ads never overlap or cross the margin, moving them loses no booking, and Sold for and Keep are obeyed. The room for news, the color pages and the charge are proved right too.
 
 The proofs begin once the page knows what you asked for. Which ad and spot a drag, a click or a key chooses is only tested, and so are what's drawn and printed, the words of the notes, saving and Undo. Stet's pages are experimental, and this one has only been tried in Chromium.
 
@@ -36,22 +36,22 @@ These are proved, in the named files of site/src.
 | Every booking is either on one page or on the slip, since its type holds just one place. No ad overlaps another or crosses the margin. | grid, dummy |
 | No ad is on a page that it wasn't sold for, and no page has less news than it keeps. | booking, dummy, news |
 | Ads keep their booked size. Moving them, clearing the pages, Gather and Place the slip never lose, add or change a booking. Booking or canceling an ad leaves the others alone. | dummy, gathering, placing |
-| A move to a page succeeds exactly when the ad was sold for it, fits there, and leaves the news that it keeps. With Anywhere and a Keep of 0, fitting is enough. A bad drop leaves everything where it was, and a good one moves only that ad. | dummy, keep_proof |
+| A move to a page succeeds exactly when the ad was sold for it, fits there, and leaves the news that the page keeps. With Anywhere and a Keep of 0, fitting is enough. A bad drop leaves everything where it was, and a good one moves only that ad. | dummy, keep_proof |
 | The reason that's found for refusing a move is true, with the sold position first and Keep last. That the move passes it on to you is only tested. | dummy |
-| A side counts as color exactly when either of its pages holds a color ad. Both pages then print in color, and the side is charged for once. The list of color pages has just those pages, once each and in order. | press |
-| The amount that a side says a held color ad would add or save is just what the charge changes by, if it lands there. There may not be room. | press |
+| A side counts as color exactly when either of its pages holds a color ad. Both pages then print in color, and the side is charged for once. Just those pages are listed, once each and in order. | press |
+| What a held color ad is reckoned to add or save on a side is just what the charge changes by, if it lands there. There may not be room. | press |
 | A page's news is the column inches that no ad covers, and its ad inches are the rest. The paper's ad inches are the booked sizes of its placed ads, its news is the rest of 480, and the ads' share is rounded to the nearest percent. | news, news_proof |
-| A Keep can be set to just the whole numbers from 0 to its page's news, which changes nothing else. No change to the ads alters a Keep, and nor does beginning a week with no bookings. | dummy, gathering, placing |
+| A Keep can be set to just the whole numbers from 0 to its page's news, which changes nothing else. Booking, changing, moving or canceling ads alters no Keep, and nor does beginning a week with no bookings. | dummy, gathering, placing |
 | Changing what an ad is sold for sends it to the slip exactly when its page is ruled out, and changes nothing else. | dummy |
 | Changing a booking gives that ad just the new details. It never adds or loses one, and leaves their order and every other ad as they were. | dummy |
 | A changed ad that's on the slip stays there. One on a page stays, with the same foot and outside edge, if the page would still take it there, and otherwise goes to the slip, for a true reason. | dummy |
 | Changing only an ad's name, slogan, trade or ink never moves it. A change that makes it no wider and no deeper, and keeps its sold position, never costs it its page. | dummy |
 | On each page that they search, Gather and Place the slip find just the spots that would take the ad. | aiming |
-| When Gather finds a way, just that side turns black and the charge falls by $240. Only that side's color ads move, each to a side that was already paid for. With one or two to move, it finds a way whenever the paid sides would take them. With more, it may give up though there's a way, but only after trying an arrangement that left one of them no room. | gathering, gathering_proof |
+| When Gather finds a way, just that side turns black and the charge falls by $240. Only that side's color ads move, each to a side that was already paid for. With one or two to move, it finds a way whenever the paid sides, as they stand, would take them. With more, it may give up though there's a way, but only after trying an arrangement that left one of them no room. | gathering, gathering_proof |
 | Place the slip never moves a placed ad, and no page would take an ad that it leaves waiting. It turns a side color only for an ad that no side already in color would take. When it's done, each side that it turned has a color ad that fits on no side that was color before. | placing, placing_proof |
 | None of these stops with an internal error: booking or moving an ad, changing its booking or sold position, setting a Keep, Place the slip, Gather, and working out the stamps, charges and figures. That Gather doesn't recurse too deeply is only tested. | dummy, placing, gathering, press, news |
 
-Only the last row rules out a panic. The proofs also assume that some unproved code in Stet's library works as it says.
+Only the last row rules out an internal error. The proofs also assume that some unproved code in Stet's library works as it says.
 
 These are only tested.
 
@@ -75,7 +75,7 @@ These are only tested.
 - A name can have 40 characters, and so can a slogan. A letter with its accent counts as one, as does an emoji, and spaces at the ends don't count. If either is longer, the form keeps it all, says which it is, and can't be saved. Nor can a blank name. A saved week isn't held to the limit as it's read.
 - With an ad picked up, **Cancel booking** cancels it, and **Change booking** or the C key puts it down where it was and opens its details. A change is one step of Undo, and closing the form or saving it as it was is none.
 - A change that the ad's page won't take isn't refused, and no other spot is tried. The form warns you why, and so does the note afterward.
-- An ad is **sold for** anywhere, a right-hand page (1, 3, 5 or 7) or one page. You choose when you book it, or with the ad picked up, by the Sold for button or the S key, which puts it down. The slip, the tooltip and the run sheet give a sold position, and on a page the ad has a pin.
+- An ad is **sold for** anywhere, a right-hand page (1, 3, 5 or 7) or one page. Choose when you book it, or pick it up and press Sold for or S. A change puts it down. The slip, the tooltip and the run sheet give a sold position, and on a page the ad has a pin.
 
 ### Keep
 
@@ -86,7 +86,7 @@ These are only tested.
 ### Place the slip and Gather
 
 - **Place the slip** takes the ads sold for one page, then right-hand ones, then the rest. Within each group it takes color before black, then wider, then deeper, then earlier on the slip.
-- On each page it considers the lowest clear spot that's nearest the outside edge. Of the pages that would take the ad, it prefers a side that's color by then (for a color ad), then any but the front, then a spot with no open space directly under the ad, then the most news beyond the Keep, then the higher number. It never goes back on a choice, so you may find an arrangement that fits more ads, costs less or spares the front page.
+- On each page it considers the lowest clear spot that's nearest the outside edge. Of the pages that would take the ad, it prefers a side that's color by then (for a color ad), then any but the front, then a spot with no open space directly under the ad, then the most news beyond the Keep, then the higher number. It never reconsiders, so another arrangement may fit more ads, cost less or spare the front page.
 - **Gather** uses the front page last, and is offered only when it finds room for all of a side's color ads. With three or more it silently gives up after 480 retries. It never shifts other ads either, so you may find a saving that it doesn't, more often when Keep is tight.
 
 ### What's drawn and printed
@@ -99,10 +99,10 @@ These are only tested.
 ### Saving
 
 - Undo lasts until the page is reloaded, or another tab changes the dummy. If another tab changes or cancels a booking that you have in the form, the form says so, and can't be saved.
-- The browser asks before you leave work that isn't saved, or a booking that you're typing or have altered. It doesn't ask about a Keep that you're still typing.
-- A change that was saved two seconds before a **crash** outlasts it. The page may then show an earlier week for a moment, before it says that it has brought your changes back. They replace anything that's done in that moment.
-- If **storage is full,** you can go on working. A warning appears, and the note begins "Not saved" until a change is saved. If another tab saves meanwhile, its dummy is kept. This tab then says that it can't save until it's reloaded, and you have to redo its changes.
-- A save is checked each time that it's read. It **can't be read** if its ads overlap, cross the margin or have an impossible size or page, if it breaks Sold for or Keep, or if its `next_id` can go no higher. The page then says so and opens the sample week. Your next change copies the old text to `dummy.unread` in Stet's `:unsent` storage, where only a programmer can recover it. If the save is damaged while the page is open, your week stays, marked "Not saved" until your next change.
+- The browser asks before you leave unsaved work, or a booking that you're typing or have altered, but not a half-typed Keep.
+- A change that was saved two seconds before a **crash** outlasts it. An earlier week may show for a moment, until the page says that your changes are back. They replace anything done in that moment.
+- If **storage is full,** you can go on working. A warning appears, and the note begins "Not saved" until a change is saved. If another tab saves meanwhile, its dummy is kept. This tab then says that it can't save, and you have to reload it and redo its changes.
+- A save is checked on every read. It **can't be read** if its ads overlap, cross the margin or have an impossible size or page, if it breaks Sold for or Keep, or if its `next_id` can go no higher. The page then says so and opens the sample week. Your next change copies the old text to `dummy.unread` in Stet's `:unsent` storage, where only a programmer can recover it. If the save is damaged while the page is open, your week stays, marked "Not saved" until your next change.
 - A week that an **older version** of the page saved opens as you left it, with Anywhere and a Keep of 0 throughout if it had neither. Your first change moves it to where older versions don't look. A tab that still has one then shows the sample week, and should be reloaded. What's saved there afterward doesn't reach the dummy, and an open tab of this version says so.
 - The version just before Sold for and Keep saves in the same place as this one. A change in a tab that still has it resets them all, so reload such tabs too.
 
@@ -115,17 +115,17 @@ The other rules are only tested, mostly by examples. These checks go further.
 
 - proofreading.tests measures the ads on the screen, and checks the stamps, pins, depths and totals against them, on paper too. Keeping the outline in sight is only tried with a small ad.
 - The choices of Gather and Place the slip are compared with slow versions in plain.tests. test/speed.mjs checks that six kinds of week with sixty ads each take under a second.
-- test/lettering.mjs measures each letter of awkward names in every size of ad, with the fonts' Liberation twins. test/paper.mjs prints to PDF at font sizes from 9 to 24 px. Neither the Print buttons nor where the run sheet breaks between sheets is covered.
+- test/lettering.mjs measures awkward names in every size of ad, in Liberation fonts. test/paper.mjs prints to PDF at font sizes from 9 to 24 px. The Print buttons and the run sheet's page breaks aren't tested.
 - saving.tests draws runs of two tabs, full storage, damaged saves and Undo, and checks that no saved booking is lost unasked, and no unsaved work goes unannounced. test/crash.mjs kills a real Chromium after two kinds of change. Other crashes are simulated, and a power cut hasn't been tried.
 
 ## The code
 
 The code is in site/src, where no files import each other in a circle.
 
-- **The rules** have no vars or views. They are grid, booking, dummy, press, news, aiming, gathering and placing, with lemmas in the `_proof` files. typesetting and ad_layout fit an ad's words, and sample has the sample week. wording has every note, toast and warning.
+- **The rules** have no vars or views. They are grid, booking, dummy, press, news, aiming, gathering, placing and sample, with lemmas in the `_proof` files. typesetting and ad_layout fit an ad's words, and wording has every note, toast and warning.
 - **The week** is in desk, with her changes and Undo. saving keeps it in the browser, and deals with older saves, crashes and other tabs.
 - **Her input** goes to hand, which holds the ad that's being moved, and lets go when the dummy changes. drag and pick steer it. clicks and keys say what a click, a tap or a key means, after mouse, taps and measure have sorted out what the browser reports. typed_keep has a Keep that isn't entered yet, and editing opens the booking form.
-- **The views** are the other files, most of them beside a style sheet, and app puts them together.
+- **The views** are the other files, which app puts together.
 
 Tests build weeks with helpers.tests, open tabs with tab_helpers.tests, and use them with page_helpers.tests. The spec functions, plain.tests and proofreading.tests repeat the rules on purpose, so keep them apart from the code that they check.
 
